@@ -1,0 +1,73 @@
+// The routes for events.
+import error
+import json { Json }
+import server/http { Created, Reply, Request, Response, SignedIn }
+import server/members { Members }
+import server/verbs { Verbs }
+import ./shadow { Shadow }
+import ./state { database, Event, Observer, Title }
+
+pub fn add_routes(edit router: http.Router<Text>) { router.write("POST /events", create) }
+
+data EventReply is Json {
+  id: Text,
+  title: Text,
+  shadow: Shadow,
+  deadline: Moment,
+  observers: List<Text>,
+}
+
+fn event_reply(id: Str, event: Event) -> EventReply {
+  EventReply {
+    id,
+    title: event.title,
+    shadow: event.shadow,
+    deadline: event.deadline,
+    observers: event.observers.map(observer => observer.name),
+  }
+}
+
+// The outline is fitted in the change that closes the event, and other writers wait for that. This
+// limit keeps it to a small part of a second.
+type ObserverNames = List<Text> where 1 <= it.size <= 200, "must have 1 to 200 names"
+
+data NewEvent is Json { title: Title, shadow: Shadow, deadline: Moment, observers: ObserverNames }
+
+fn create(caller: SignedIn<Text>, request: Request, new: NewEvent) -> Response {
+  database.write(request, caller, (state, tx) => {
+    if new.deadline <= tx.now {
+      fail bad_field("deadline", "The deadline has already passed.")
+    }
+
+    event = Event {
+      organizer_id: tx.user_id,
+      title: new.title,
+      shadow: new.shadow,
+      observers: find_observers(tx.members, new.observers),
+      deadline: new.deadline,
+    }
+
+    id = tx.new_id()
+    state.events.insert(id, event)
+    Created(event_reply(id, event)).respond()
+  })
+}
+
+fn find_observers(accounts: Members, names: [Text]) -> List<Observer> {
+  var observers = List<Observer>()
+  for index, name in names {
+    field = "observers[{index}]"
+    member = accounts.by_name(name) else fail bad_field(field, "Nobody has that name.")
+    if observers.any(observer => observer.id == member.id) {
+      fail bad_field(field, "That observer is listed twice.")
+    }
+
+    observers.push(Observer { id: member.id, name: member.name })
+  }
+
+  observers
+}
+
+fn bad_field(field: Str, take reason: error.Sentence) -> error.Error {
+  error.with_field(error.bad_request(reason), field)
+}
