@@ -7,7 +7,11 @@ import server/verbs { Verbs }
 import ./shadow { Shadow }
 import ./state { database, Event, Observer, Title }
 
-pub fn add_routes(edit router: http.Router<Text>) { router.write("POST /events", create) }
+pub fn add_routes(edit router: http.Router<Text>) {
+  router.write("POST /events", create)
+  router.read("GET /events", list)
+  router.read("GET /events/:id", show)
+}
 
 data EventReply is Json {
   id: Text,
@@ -48,7 +52,7 @@ fn create(caller: SignedIn<Text>, request: Request, new: NewEvent) -> Response {
     }
 
     id = tx.new_id()
-    state.events.insert(id, event)
+    state.add_event(id, event)
     Created(event_reply(id, event)).respond()
   })
 }
@@ -70,4 +74,22 @@ fn find_observers(accounts: Members, names: [Text]) -> List<Observer> {
 
 fn bad_field(field: Str, take reason: error.Sentence) -> error.Error {
   error.with_field(error.bad_request(reason), field)
+}
+
+fn show(caller: SignedIn<Text>, request: Request, id: Str) -> EventReply {
+  database.read(request, state => event_reply(id, state.event(caller.id, id)))
+}
+
+type PageSize = Int where 1 <= it <= 200
+data Wanted is http.Query { from: Text = "", limit: PageSize = 50 }
+
+data EventsReply { events: List<EventReply>, next: Text? }
+EventsReply is Json { writes_null = true }
+
+fn list(caller: SignedIn<Text>, request: Request, wanted: Wanted) -> EventsReply {
+  database.read(request, state => {
+    page = state.event_ids(caller.id, wanted.from, wanted.limit)
+    events = page.items.map(id => event_reply(id, state.event(caller.id, id)))
+    EventsReply { events, next: page.next }
+  })
 }

@@ -26,6 +26,11 @@ fn event_body(observers: List<Text>) -> Text {
     .finish()
 }
 
+// Returns the new event's path.
+fn create_event(organizer: TestClient, observers: List<Text>) -> Text {
+  "/events/{organizer.post("/events", event_body(observers)).text_at("id")}"
+}
+
 test "an event names its observers as their accounts do" with scenarios {
   with_server(() => {
     (ann, _) = (sign_up("ann"), sign_up("bo"))
@@ -51,6 +56,31 @@ test "a bad event is refused, and the reply names the field" with scenarios {
       reply = ann.post("/events", body)
       expect reply.status() == 400 and reply.text_at("field") == field
     }
+  })
+}
+
+test "an event is shown to its organizer and its observers, and to nobody else" with scenarios {
+  with_server(() => {
+    (org, ann, eve) = (sign_up("org"), sign_up("ann"), sign_up("eve"))
+    event = create_event(org, ["ann"])
+    for client in [org, ann] {
+      expect client.get(event).int_at("shadow.speed_km_s") == 10
+      expect client.get("/events").int_at("events.size") == 1
+    }
+
+    expect eve.get(event).status() == 404
+    expect eve.get("/events").int_at("events.size") == 0
+  })
+}
+
+test "events are listed in pages, newest first" with scenarios {
+  with_server(() => {
+    ann = sign_up("ann")
+    (older, newer) = (create_event(ann, ["ann"]), create_event(ann, ["ann"]))
+    first = ann.get("/events?limit=1")
+    second = ann.get("/events?limit=1&from={first.text_at("next")}")
+    expect newer.ends_with(first.text_at("events.0.id"))
+    expect older.ends_with(second.text_at("events.0.id")) and second.json_at("next") == "null"
   })
 }
 

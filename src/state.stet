@@ -1,4 +1,8 @@
-// The stored data, and the rules that every change has to follow.
+// The stored data, and the rules that every change has to follow. This is the only module that can
+// reach the tables, and access.stet says who may see what's in them.
+part access
+
+import error
 import server/saved_state { Tx }
 import server/store
 import ./shadow { Shadow }
@@ -19,19 +23,25 @@ pub data Event {
   deadline: Moment,
 }
 
-pub data EventIndexes { organizer: store.Index<Text> }
+fn Event.has_observer(self, id: Str) -> Bool { @observers.any(observer => observer.id == id) }
+
+pub data EventIndexes { organizer: store.Index<Text>, participant: store.Index<Text> }
 
 pub EventIndexes is store.Indexes<Text, Event> {
-  fn add_keys(edit self, _id: Text, event: Event) { @organizer.add(event.organizer_id) }
+  fn add_keys(edit self, _id: Text, event: Event) {
+    @organizer.add(event.organizer_id)
+    if not event.has_observer(event.organizer_id) { @participant.add(event.organizer_id) }
+    for observer in event.observers { @participant.add(observer.id) }
+  }
 }
 
-pub type State {
-  pub events: store.Table<Text, Event, store.InMemory, EventIndexes> = store.Table(),
-}
+pub type State { events: store.Table<Text, Event, store.InMemory, EventIndexes> = store.Table() }
 
 pub State is store.Tables
 
 pub const database = saved_state.Database<State>.new()
+
+pub fn State.add_event(edit self, id: Str, take event: Event) { @events.insert(id, event) }
 
 pub State is saved_state.Stored {
   keeps_members = true

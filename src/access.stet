@@ -1,0 +1,25 @@
+// Who may see what. State's tables are private, so the routes get their rows only from here.
+part of state
+
+// An event is for its organizer and its observers. Anyone else gets 404, as if it didn't exist.
+pub fn State.event(self, viewer_id: Str, id: Str) -> Event {
+  claim succeeds
+    == (@events.row(id) is some(row)
+      and (row.organizer_id == viewer_id or row.observers.any(it => it.id == viewer_id)))
+  claim if succeeds { @events.row(id) is some(row) and identical(result, row) }
+
+  event = error.found(@events.get(id))
+  if event.organizer_id != viewer_id and not event.has_observer(viewer_id) {
+    fail error.not_found()
+  }
+
+  event
+}
+
+// One page of the ids of the events that the viewer organizes or observes, newest first.
+pub fn State.event_ids(self, viewer_id: Str, cursor: Str, limit: Int) -> store.Page<Text> {
+  @events
+    .all_with_key(it => it.participant, viewer_id)
+    .reversed()
+    .page(cursor, limit, (id, _) => id)
+}
