@@ -23,3 +23,15 @@ pub fn State.event_ids(self, viewer_id: Str, cursor: Str, limit: Int) -> store.P
     .reversed()
     .page(cursor, limit, (id, _) => id)
 }
+
+// Those who take part may know who has reported, but not what.
+pub fn State.has_reported(self, id: Str, observer_id: Str) -> Bool {
+  @reports.has((id, observer_id))
+}
+
+// Returns none if there's no such report, or if the viewer may not see it.
+pub fn State.report(self, viewer_id: Str, id: Str, observer_id: Str) -> Report? {
+  claim if result is not none { viewer_id == observer_id }
+
+  if viewer_id == observer_id { @reports.get((id, observer_id)) } else { none }
+}

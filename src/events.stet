@@ -5,7 +5,7 @@ import server/http { Created, Reply, Request, Response, SignedIn }
 import server/members { Members }
 import server/verbs { Verbs }
 import ./shadow { Shadow }
-import ./state { database, Event, Observer, Title }
+import ./state { database, Event, Observer, State, Title }
 
 pub fn add_routes(edit router: http.Router<Text>) {
   router.write("POST /events", create)
@@ -19,15 +19,19 @@ data EventReply is Json {
   shadow: Shadow,
   deadline: Moment,
   observers: List<Text>,
+  not_reported: List<Text>,
 }
 
-fn event_reply(id: Str, event: Event) -> EventReply {
+fn event_reply(state: State, viewer_id: Str, id: Str) -> EventReply {
+  event = state.event(viewer_id, id)
+  missing = event.observers.filter(observer => not state.has_reported(id, observer.id))
   EventReply {
     id,
     title: event.title,
     shadow: event.shadow,
     deadline: event.deadline,
     observers: event.observers.map(observer => observer.name),
+    not_reported: missing.map(observer => observer.name),
   }
 }
 
@@ -53,7 +57,7 @@ fn create(caller: SignedIn<Text>, request: Request, new: NewEvent) -> Response {
 
     id = tx.new_id()
     state.add_event(id, event)
-    Created(event_reply(id, event)).respond()
+    Created(event_reply(state, tx.user_id, id)).respond()
   })
 }
 
@@ -77,7 +81,7 @@ fn bad_field(field: Str, take reason: error.Sentence) -> error.Error {
 }
 
 fn show(caller: SignedIn<Text>, request: Request, id: Str) -> EventReply {
-  database.read(request, state => event_reply(id, state.event(caller.id, id)))
+  database.read(request, state => event_reply(state, caller.id, id))
 }
 
 type PageSize = Int where 1 <= it <= 200
@@ -89,7 +93,7 @@ EventsReply is Json { writes_null = true }
 fn list(caller: SignedIn<Text>, request: Request, wanted: Wanted) -> EventsReply {
   database.read(request, state => {
     page = state.event_ids(caller.id, wanted.from, wanted.limit)
-    events = page.items.map(id => event_reply(id, state.event(caller.id, id)))
+    events = page.items.map(id => event_reply(state, caller.id, id))
     EventsReply { events, next: page.next }
   })
 }

@@ -1,9 +1,11 @@
 // These tests run the real server on a simulated network, disk and clock, which starts just after
 // 09:00 on 2027-03-01.
 import json
+import tasks
 import server/access_test { Customer }
 import server/request_search
-import server/scenarios { Reply, TestClient, anonymous, as_user }
+import server/scenarios { Reply, TestClient, anonymous, as_user, wait }
+import server/two_worlds
 
 fn with_server(scenario: fn()) { scenarios.run(main, scenario) }
 
@@ -84,10 +86,100 @@ test "events are listed in pages, newest first" with scenarios {
   })
 }
 
+fn report_body(north_km: Int, sighting: Str) -> Text {
+  `{"position":{"east_km":0,"north_km":` + "{north_km}" + `},"sighting":` + sighting + "}"
+}
+
+// The times are seconds after 08:00.
+fn blink(north_km: Int, vanished: Str, reappeared: Str) -> Text {
+  sighting = json.object()
+    .put("kind", "blink")
+    .put("vanished_at", "2027-03-01T08:00:{vanished}Z")
+    .put("reappeared_at", "2027-03-01T08:00:{reappeared}Z")
+    .put("uncertainty_ms", 10)
+  report_body(north_km, sighting.finish())
+}
+
+fn miss(north_km: Int) -> Text { report_body(north_km, `{"kind":"miss"}`) }
+fn clouded_out(north_km: Int) -> Text { report_body(north_km, `{"kind":"clouded_out"}`) }
+
+test "a report is sealed once, and reads back as it was sent" with scenarios {
+  sent = each(blink(3, "05.001", "14.999"), miss(3), clouded_out(3))
+  with_server(() => {
+    (ann, bo) = (sign_up("ann"), sign_up("bo"))
+    event = create_event(bo, ["ann", "bo"])
+    expect ann.get("{event}/report").status() == 404
+    expect ann.post("{event}/report", sent).status() == 201
+    expect ann.post("{event}/report", miss(9)).text_at("error") == "already_sealed"
+    expect ann.get("{event}/report").body == sent
+    expect bo.get("{event}/report").status() == 404
+    expect bo.get(event).json_at("not_reported") == `["bo"]`
+  })
+}
+
+test "only an observer can report, and only before the deadline" with scenarios {
+  with_server(() => {
+    (org, ann, eve) = (sign_up("org"), sign_up("ann"), sign_up("eve"))
+    event = create_event(org, ["ann"])
+    expect org.post("{event}/report", miss(0)).status() == 403
+    expect eve.post("{event}/report", miss(0)).status() == 404
+    wait(15h)
+    expect ann.post("{event}/report", miss(0)).text_at("error") == "closed"
+  })
+}
+
+test "a bad report is refused, and doesn't use up the observer's seal" with scenarios {
+  with_server(() => {
+    ann = sign_up("ann")
+    event = create_event(ann, ["ann"])
+    good = blink(0, "05.000", "15.000")
+    for body in [
+      blink(0, "05.0004", "15.000"),
+      blink(0, "15.000", "05.000"),
+      blink(0, "05.000", "05.000"),
+      good.replace("08:00:15.000", "09:00:05.001"),
+      good.replace(`"uncertainty_ms":10`, `"uncertainty_ms":0`),
+      good.replace(`"blink"`, `"miss"`),
+      report_body(0, `{"kind":"blink"}`),
+      miss(10_001),
+    ] {
+      expect ann.post("{event}/report", body).status() == 400
+    }
+
+    expect ann.post("{event}/report", good).status() == 201
+  })
+}
+
+test "of two reports that an observer sends at once, just one is sealed" with scenarios {
+  with_server(() => {
+    (ann, _) = (sign_up("ann"), sign_up("bo"))
+    path = "{create_event(ann, ["ann", "bo"])}/report"
+    statuses = simulate(only: [], () => tasks.map_index(2, i => ann.post(path, miss(i)).status()))
+    expect statuses.sorted() == [201, 409]
+    expect statuses[ann.get(path).int_at("position.north_km")] == 201
+  })
+}
+
+test "while the event is open, nobody else can tell what Ann reported" with scenarios {
+  two_worlds.run(with_server, worlds => {
+    (org, ann, bo, _) = (sign_up("org"), sign_up("ann"), sign_up("bo"), sign_up("cy"))
+    path = "{create_event(org, ["ann", "bo", "cy"])}/report"
+    _ = worlds.secretly_either(
+      owner: ann,
+      outsiders: [org, bo, anonymous()],
+      () => ann.post(path, blink(3, "05.000", "15.000")),
+      () => ann.post(path, clouded_out(70)),
+    )
+    expect bo.post(path, blink(9, "06.000", "14.000")).status() == 201
+  })
+}
+
 // A customer here is one member with events of their own.
 fn set_up_customer(name: Str) -> Customer {
   (owner, spare) = (sign_up(name), log_in(name))
-  expect owner.post("/events", event_body([name])).status() == 201
+  event = create_event(owner, [name])
+  expect owner.post("{event}/report", blink(0, "05.000", "15.000")).status() == 201
+  _ = create_event(owner, [name])
   Customer { people: [owner], leavers: [(spare, spare.new_request("POST", "/logout", ""))] }
 }
 

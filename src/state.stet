@@ -5,6 +5,7 @@ part access
 import error
 import server/saved_state { Tx }
 import server/store
+import ./report { Report }
 import ./shadow { Shadow }
 
 const max_events_per_organizer = 1_000
@@ -35,7 +36,10 @@ pub EventIndexes is store.Indexes<Text, Event> {
   }
 }
 
-pub type State { events: store.Table<Text, Event, store.InMemory, EventIndexes> = store.Table() }
+pub type State {
+  events: store.Table<Text, Event, store.InMemory, EventIndexes> = store.Table(),
+  reports: store.Table<(Text, Text), Report> = store.Table(),  // by event and observer
+}
 
 pub State is store.Tables
 
@@ -43,17 +47,56 @@ pub const database = saved_state.Database<State>.new()
 
 pub fn State.add_event(edit self, id: Str, take event: Event) { @events.insert(id, event) }
 
+pub fn State.seal(edit self, id: Str, observer_id: Str, take report: Report, now: Moment) {
+  // The rules would all hold if every report were refused, so this says exactly when one is taken.
+  claim succeeds
+    == ((old @events).row(id) is some(row)
+      and row.observers.any(it => it.id == observer_id)
+      and (old @reports).row((id, observer_id)) is none
+      and now < row.deadline)
+  claim if succeeds {
+    @reports.row((id, observer_id)) is some(kept) and identical(kept, old report)
+  }
+
+  event = @event(observer_id, id)
+  if not event.has_observer(observer_id) {
+    fail error.forbidden("You aren't one of this event's observers.", code: "not_an_observer")
+  }
+
+  if @has_reported(id, observer_id) {
+    fail error.conflict("You have already sealed your report.", code: "already_sealed")
+  }
+
+  if now >= event.deadline { fail error.conflict("The event has closed.", code: "closed") }
+
+  @reports.insert((id, observer_id), report)
+}
+
 pub State is saved_state.Stored {
   keeps_members = true
 
   // This runs after every change, whichever route or job made it. If a rule is broken, nothing is
   // saved.
   fn rules(before: State, after: State, edit tx: Tx) {
-    State { events } = after
+    State { events, reports } = after
 
     terms_are_fixed = events.all_old_rows(before.events, _ => false)
     kept_terms = tx.keeps_rule("an event's terms never change", terms_are_fixed)
     proved require kept_terms
+
+    stay_sealed = reports.all_old_rows(before.reports, _ => false)
+    kept_seals = tx.keeps_rule("a sealed report is never changed or removed", stay_sealed)
+    proved require kept_seals
+
+    sealed_fairly = reports.all_changes(before.reports, ((id, observer_id), _, _) => {
+      observer_id == tx.user_id
+        and before.events.get(id) is some(event)
+        and event.observers.any(it => it.id == observer_id)
+        and tx.now < event.deadline
+    })
+
+    kept_fair = tx.keeps_rule("a report is sealed by its own observer, in time", sealed_fairly)
+    proved require kept_fair
 
     // A request may break this rule, and then gets 409 with the message.
     within_quota = events.all_new_values(

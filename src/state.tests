@@ -46,3 +46,37 @@ test "an organizer has at most 1,000 events" {
 
   expect allowed == (count == 1_000)
 }
+
+fn sample_report(east_km: report.Coordinate = 0.0) -> Report {
+  Report { position: report.Position { east_km, north_km: 0.0 }, sighting: :miss }
+}
+
+fn with_reports(names: [Str]) -> State {
+  var state = with_event()
+  for name in names { state.reports.insert(("e", name), sample_report()) }
+  state
+}
+
+test "not even its observer can change or remove a report" {
+  before = with_reports(["ann"])
+  key: (Text, Text) = ("e", "ann")
+  expect not is_allowed(before, "ann", early, state => state.reports.put(key, sample_report(1.0)))
+  expect not is_allowed(before, "ann", early, state => state.reports.remove(key))
+}
+
+fn may_add_report(before: State, user_id: Str, now: Moment, id: Str, observer_id: Str) -> Bool {
+  is_allowed(
+    before,
+    user_id,
+    now,
+    state => state.reports.insert((id, observer_id), sample_report()),
+  )
+}
+
+test "a report is sealed by its own observer, in time" {
+  expect may_add_report(with_event(), "ann", early, "e", "ann")
+  expect not may_add_report(with_event(), "ann", deadline, "e", "ann")
+  expect not may_add_report(with_event(), "bo", early, "e", "ann")
+  expect not may_add_report(with_event(), "org", early, "e", "org")
+  expect not may_add_report(with_event(), "ann", early, "other", "ann")
+}
