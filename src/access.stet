@@ -29,9 +29,16 @@ pub fn State.has_reported(self, id: Str, observer_id: Str) -> Bool {
   @reports.has((id, observer_id))
 }
 
+// A report is for its own observer alone until the event closes, and then for all who take part.
 // Returns none if there's no such report, or if the viewer may not see it.
 pub fn State.report(self, viewer_id: Str, id: Str, observer_id: Str) -> Report? {
-  claim if result is not none { viewer_id == observer_id }
+  claim if succeeds and result is not none {
+    viewer_id == observer_id or @events.row(id)?.closed_at is not none
+  }
 
-  if viewer_id == observer_id { @reports.get((id, observer_id)) } else { none }
+  claim if succeeds and result is not none { identical(result, @reports.row((id, observer_id))) }
+
+  event = @event(viewer_id, id)
+  if viewer_id != observer_id and event.closed_at is none { return none }
+  @reports.get((id, observer_id))
 }

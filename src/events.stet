@@ -13,14 +13,17 @@ pub fn add_routes(edit router: http.Router<Text>) {
   router.read("GET /events/:id", show)
 }
 
-data EventReply is Json {
+data EventReply {
   id: Text,
   title: Text,
   shadow: Shadow,
   deadline: Moment,
   observers: List<Text>,
   not_reported: List<Text>,
+  closed_at: Moment?,
 }
+
+EventReply is Json { writes_null = true }
 
 fn event_reply(state: State, viewer_id: Str, id: Str) -> EventReply {
   event = state.event(viewer_id, id)
@@ -32,6 +35,7 @@ fn event_reply(state: State, viewer_id: Str, id: Str) -> EventReply {
     deadline: event.deadline,
     observers: event.observers.map(observer => observer.name),
     not_reported: missing.map(observer => observer.name),
+    closed_at: event.closed_at,
   }
 }
 

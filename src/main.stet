@@ -13,12 +13,14 @@ import server/saved_state
 import ./accounts
 import ./events
 import ./reports
+import ./results
 import ./state { database }
 
 fn add_routes(edit router: http.Router<Text>) {
   accounts.add_routes(edit router)
   events.add_routes(edit router)
   reports.add_routes(edit router)
+  results.add_routes(edit router)
   router.health("/healthz", () => true)
 }
 

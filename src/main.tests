@@ -4,7 +4,7 @@ import json
 import tasks
 import server/access_test { Customer }
 import server/request_search
-import server/scenarios { Reply, TestClient, anonymous, as_user, wait }
+import server/scenarios { Reply, TestClient, anonymous, as_user, kill, start, wait }
 import server/two_worlds
 
 fn with_server(scenario: fn()) { scenarios.run(main, scenario) }
@@ -171,6 +171,71 @@ test "while the event is open, nobody else can tell what Ann reported" with scen
       () => ann.post(path, clouded_out(70)),
     )
     expect bo.post(path, blink(9, "06.000", "14.000")).status() == 201
+  })
+}
+
+test "the last report closes the event, and opens every report to those who take part"
+    with scenarios {
+  with_server(() => {
+    (org, ann, bo, eve) = (sign_up("org"), sign_up("ann"), sign_up("bo"), sign_up("eve"))
+    event = create_event(org, ["ann", "bo"])
+    expect ann.post("{event}/report", blink(3, "05.001", "14.999")).status() == 201
+    expect org.get("{event}/result").text_at("error") == "still_open"
+    expect org.get(event).json_at("closed_at") == "null"
+
+    expect bo.post("{event}/report", clouded_out(9)).status() == 201
+    result = org.get("{event}/result")
+    expect result.json_at("reports.0.report") == blink(3, "05.001", "14.999")
+    expect result.text_at("reports.1.observer") == "bo"
+    expect ann.get("{event}/result").body == result.body
+    expect eve.get("{event}/result").status() == 404
+  })
+}
+
+test "the deadline closes the event, even if the server was down then" with scenarios {
+  was_down = each(false, true)
+  with_server(() => {
+    (ann, bo) = (sign_up("ann"), sign_up("bo"))
+    event = create_event(ann, ["ann", "bo"])
+    expect ann.post("{event}/report", miss(3)).status() == 201
+    wait(14h + 59m)
+    expect bo.get("{event}/result").status() == 409
+
+    if was_down { kill() }
+    wait(1m)
+    if was_down { start([]) }
+    wait(1s)
+    expect bo.get("{event}/result").int_at("reports.size") == 1
+    expect bo.get(event).json_at("not_reported") == `["bo"]`
+    expect bo.post("{event}/report", miss(4)).text_at("error") == "closed"
+  })
+}
+
+// This runs many times, each with a different fault or order inside `simulate`.
+test "whatever fails as all report at once, no report is lost and the event closes" with scenarios {
+  with_server(() => {
+    observers = [sign_up("ann"), sign_up("bo"), sign_up("cy")].map(
+      client => client.with_header("idempotency-key", "report")
+    )
+    event = create_event(log_in("ann"), ["ann", "bo", "cy"])
+    sent = [
+      blink(-30, "06.000", "14.000"),
+      blink(0, "05.000", "15.000"),
+      blink(40, "07.000", "13.000"),
+    ]
+    replies = simulate(() => tasks.map_index(3, i => observers[i].post("{event}/report", sent[i])))
+
+    for i, reply in replies {
+      if reply.end is :status(201) { expect observers[i].get("{event}/report").body == sent[i] }
+    }
+
+    // An observer who got no reply can't tell if their report was sealed, so they try again.
+    for i in 0..3 {
+      expect observers[i].post("{event}/report", sent[i]).status() == 201
+    }
+
+    result = observers[0].get("{event}/result")
+    for i in 0..3 { expect result.json_at("reports.{i}.report") == sent[i] }
   })
 }
 

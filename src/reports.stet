@@ -17,6 +17,7 @@ fn seal(caller: SignedIn<Text>, request: Request, id: Str, new: NewReport) -> Re
   report = Report { position: new.position, sighting: new.sighting }
   database.write(request, caller, (state, tx) => {
     state.seal(id, tx.user_id, report, tx.now)
+    state.close_if_due(id, tx.now)
     Created(report).respond()
   })
 }

@@ -22,14 +22,21 @@ pub data Event {
   shadow: Shadow,
   observers: List<Observer>,
   deadline: Moment,
+  // Closing is saved, and not read off the clock, so that setting the clock back can't undo it.
+  closed_at: Moment? = none,
 }
 
 fn Event.has_observer(self, id: Str) -> Bool { @observers.any(observer => observer.id == id) }
 
-pub data EventIndexes { organizer: store.Index<Text>, participant: store.Index<Text> }
+pub data EventIndexes {
+  organizer: store.Index<Text>,
+  participant: store.Index<Text>,
+  closes: store.Due,
+}
 
 pub EventIndexes is store.Indexes<Text, Event> {
   fn add_keys(edit self, _id: Text, event: Event) {
+    if event.closed_at is none { @closes.add(event.deadline) }
     @organizer.add(event.organizer_id)
     if not event.has_observer(event.organizer_id) { @participant.add(event.organizer_id) }
     for observer in event.observers { @participant.add(observer.id) }
@@ -45,6 +52,8 @@ pub State is store.Tables
 
 pub const database = saved_state.Database<State>.new()
 
+pub fn State.deadlines(self) -> store.Times<Text> { @events.times(it => it.closes) }
+
 pub fn State.add_event(edit self, id: Str, take event: Event) { @events.insert(id, event) }
 
 pub fn State.seal(edit self, id: Str, observer_id: Str, take report: Report, now: Moment) {
@@ -53,6 +62,7 @@ pub fn State.seal(edit self, id: Str, observer_id: Str, take report: Report, now
     == ((old @events).row(id) is some(row)
       and row.observers.any(it => it.id == observer_id)
       and (old @reports).row((id, observer_id)) is none
+      and row.closed_at is none
       and now < row.deadline)
   claim if succeeds {
     @reports.row((id, observer_id)) is some(kept) and identical(kept, old report)
@@ -67,9 +77,25 @@ pub fn State.seal(edit self, id: Str, observer_id: Str, take report: Report, now
     fail error.conflict("You have already sealed your report.", code: "already_sealed")
   }
 
-  if now >= event.deadline { fail error.conflict("The event has closed.", code: "closed") }
+  if event.closed_at is not none or now >= event.deadline {
+    fail error.conflict("The event has closed.", code: "closed")
+  }
 
   @reports.insert((id, observer_id), report)
+}
+
+// Closes the event if all of its reports are in, or if its deadline has come.
+pub fn State.close_if_due(edit self, id: Str, now: Moment) {
+  claim if (old @events).row(id) is some(row)
+      and (now >= row.deadline or row.observers.all(it => @reports.row((id, it.id)) is not none)) {
+    @events.row(id)?.closed_at is not none
+  }
+
+  event = @events.get(id) else panic("an event is never removed")
+  if event.closed_at is not none { return }
+  if now < event.deadline and not event.observers.all(it => @has_reported(id, it.id)) { return }
+
+  @events.put(id, Event { ..event, closed_at: now })
 }
 
 pub State is saved_state.Stored {
@@ -80,9 +106,24 @@ pub State is saved_state.Stored {
   fn rules(before: State, after: State, edit tx: Tx) {
     State { events, reports } = after
 
-    terms_are_fixed = events.all_old_rows(before.events, _ => false)
-    kept_terms = tx.keeps_rule("an event's terms never change", terms_are_fixed)
+    terms_are_fixed = events.all_changes(before.events, (_, was, now) => match (was, now) {
+      (none, _) => true
+      (some(_), none) => false
+      (some(open), some(closed)) => open == Event { ..closed, closed_at: none }
+    })
+
+    kept_terms = tx.keeps_rule("the only change to an event is to close it, once", terms_are_fixed)
     proved require kept_terms
+
+    closed_when_due = events.all_changes(before.events, (id, _, row) => {
+      event = row else return true
+      event.closed_at is none
+        or tx.now >= event.deadline
+        or event.observers.all(it => reports.has((id, it.id)))
+    })
+
+    kept_open = tx.keeps_rule("an event waits for everyone until its deadline", closed_when_due)
+    proved require kept_open
 
     stay_sealed = reports.all_old_rows(before.reports, _ => false)
     kept_seals = tx.keeps_rule("a sealed report is never changed or removed", stay_sealed)
@@ -92,6 +133,7 @@ pub State is saved_state.Stored {
       observer_id == tx.user_id
         and before.events.get(id) is some(event)
         and event.observers.any(it => it.id == observer_id)
+        and event.closed_at is none
         and tx.now < event.deadline
     })
 

@@ -31,6 +31,7 @@ fn is_allowed(before: State, user_id: Str, now: Moment, make_edit: fn(edit State
 test "not even the organizer can change or remove an event" {
   changed = each(
     Event { ..sample_event(), deadline: early },
+    Event { ..sample_event(), deadline: early, closed_at: early },
     Event { ..sample_event(), observers: [] },
     Event { ..sample_event(), shadow: Shadow { speed_km_s: 11.0, direction_deg: 90.0 } },
   )
@@ -79,4 +80,22 @@ test "a report is sealed by its own observer, in time" {
   expect not may_add_report(with_event(), "bo", early, "e", "ann")
   expect not may_add_report(with_event(), "org", early, "e", "org")
   expect not may_add_report(with_event(), "ann", early, "other", "ann")
+}
+
+fn State.force_closed(edit self, closed_at: Moment?) {
+  @events.put("e", Event { ..sample_event(), closed_at })
+}
+
+test "an event waits for everyone until its deadline" {
+  expect not is_allowed(with_reports(["ann"]), "org", early, state => state.force_closed(early))
+  expect is_allowed(with_reports(["ann"]), "", deadline, state => state.force_closed(deadline))
+  expect is_allowed(with_reports(["ann", "bo"]), "bo", early, state => state.force_closed(early))
+}
+
+test "a closed event stays closed, even if the clock is set back" {
+  var closed = with_reports(["ann"])
+  closed.close_if_due("e", deadline)
+  expect not is_allowed(closed, "org", deadline, state => state.force_closed(each(none, early)))
+  expect not may_add_report(closed, "bo", early, "e", "bo")
+  expect closed.seal("e", "bo", sample_report(), early) fails error.Error { status: 409, .. }
 }
