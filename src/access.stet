@@ -29,16 +29,31 @@ pub fn State.has_reported(self, id: Str, observer_id: Str) -> Bool {
   @reports.has((id, observer_id))
 }
 
-// A report is for its own observer alone until the event closes, and then for all who take part.
-// Returns none if there's no such report, or if the viewer may not see it.
-pub fn State.report(self, viewer_id: Str, id: Str, observer_id: Str) -> Report? {
-  claim if succeeds and result is not none {
-    viewer_id == observer_id or @events.row(id)?.closed_at is not none
+// Returns none if the viewer hasn't reported.
+pub fn State.own_report(self, viewer_id: Str, id: Str) -> Report? {
+  claim identical(result, @reports.row((id, viewer_id)))
+
+  @reports.get((id, viewer_id))
+}
+
+// The reports are as they were sealed. Any correction is in the findings.
+pub data Outcome { findings: Findings, reports: List<NamedReport> }
+
+// This is the only way to someone else's report.
+pub fn State.outcome(self, viewer_id: Str, id: Str) -> Outcome {
+  claim if succeeds {
+    @events.row(id) is some(row)
+      and row.closed_at is not none
+      and (row.organizer_id == viewer_id or row.observers.any(it => it.id == viewer_id))
   }
 
-  claim if succeeds and result is not none { identical(result, @reports.row((id, observer_id))) }
-
   event = @event(viewer_id, id)
-  if viewer_id != observer_id and event.closed_at is none { return none }
-  @reports.get((id, observer_id))
+  if event.closed_at is none {
+    fail error.conflict("The reports are sealed until the event closes.", code: "still_open")
+  }
+
+  Outcome {
+    findings: @findings.get(id) else panic("closing saves the findings"),
+    reports: @all_reports(id, event),
+  }
 }

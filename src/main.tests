@@ -187,6 +187,7 @@ test "the last report closes the event, and opens every report to those who take
     result = org.get("{event}/result")
     expect result.json_at("reports.0.report") == blink(3, "05.001", "14.999")
     expect result.text_at("reports.1.observer") == "bo"
+    expect result.json_at("findings.chords.0.length_km") == "99.98"
     expect ann.get("{event}/result").body == result.body
     expect eve.get("{event}/result").status() == 404
   })

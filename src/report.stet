@@ -22,3 +22,6 @@ pub Sighting is Json { tag = :member("kind") }
 
 pub data Report { position: Position, sighting: Sighting }
 pub Report is Json
+
+pub data NamedReport { observer: Text, report: Report }
+pub NamedReport is Json

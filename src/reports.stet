@@ -23,5 +23,5 @@ fn seal(caller: SignedIn<Text>, request: Request, id: Str, new: NewReport) -> Re
 }
 
 fn show_own(caller: SignedIn<Text>, request: Request, id: Str) -> Report {
-  database.read(request, state => error.found(state.report(caller.id, id, caller.id)))
+  database.read(request, state => error.found(state.own_report(caller.id, id)))
 }

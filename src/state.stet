@@ -5,7 +5,8 @@ part access
 import error
 import server/saved_state { Tx }
 import server/store
-import ./report { Report }
+import ./findings { Findings }
+import ./report { NamedReport, Report }
 import ./shadow { Shadow }
 
 const max_events_per_organizer = 1_000
@@ -46,6 +47,7 @@ pub EventIndexes is store.Indexes<Text, Event> {
 pub type State {
   events: store.Table<Text, Event, store.InMemory, EventIndexes> = store.Table(),
   reports: store.Table<(Text, Text), Report> = store.Table(),  // by event and observer
+  findings: store.Table<Text, Findings> = store.Table(),       // by event, once it has closed
 }
 
 pub State is store.Tables
@@ -84,7 +86,8 @@ pub fn State.seal(edit self, id: Str, observer_id: Str, take report: Report, now
   @reports.insert((id, observer_id), report)
 }
 
-// Closes the event if all of its reports are in, or if its deadline has come.
+// Closes the event if all of its reports are in, or if its deadline has come. The findings are
+// saved with it, so that a later release can't change a result that people have already seen.
 pub fn State.close_if_due(edit self, id: Str, now: Moment) {
   claim if (old @events).row(id) is some(row)
       and (now >= row.deadline or row.observers.all(it => @reports.row((id, it.id)) is not none)) {
@@ -96,6 +99,13 @@ pub fn State.close_if_due(edit self, id: Str, now: Moment) {
   if now < event.deadline and not event.observers.all(it => @has_reported(id, it.id)) { return }
 
   @events.put(id, Event { ..event, closed_at: now })
+  @findings.insert(id, findings.from_reports(event.shadow, @all_reports(id, event)))
+}
+
+fn State.all_reports(self, id: Str, event: Event) -> List<NamedReport> {
+  event.observers.filter_map(observer => {
+    NamedReport { observer: observer.name, report: try @reports.get((id, observer.id)) }
+  })
 }
 
 pub State is saved_state.Stored {
@@ -104,7 +114,7 @@ pub State is saved_state.Stored {
   // This runs after every change, whichever route or job made it. If a rule is broken, nothing is
   // saved.
   fn rules(before: State, after: State, edit tx: Tx) {
-    State { events, reports } = after
+    State { events, reports, findings: found } = after
 
     terms_are_fixed = events.all_changes(before.events, (_, was, now) => match (was, now) {
       (none, _) => true
@@ -139,6 +149,13 @@ pub State is saved_state.Stored {
 
     kept_fair = tx.keeps_rule("a report is sealed by its own observer, in time", sealed_fairly)
     proved require kept_fair
+
+    found_at_closing = found.all_changes(before.findings, (id, was, _) => {
+      was is none and events.get(id)?.closed_at is not none
+    })
+
+    kept_findings = tx.keeps_rule("findings are saved once, for a closed event", found_at_closing)
+    proved require kept_findings
 
     // A request may break this rule, and then gets 409 with the message.
     within_quota = events.all_new_values(

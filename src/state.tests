@@ -99,3 +99,13 @@ test "a closed event stays closed, even if the clock is set back" {
   expect not may_add_report(closed, "bo", early, "e", "bo")
   expect closed.seal("e", "bo", sample_report(), early) fails error.Error { status: 409, .. }
 }
+
+test "findings are saved once, for a closed event" {
+  var state = with_reports(["ann"])
+  other = Findings { reference_time: early }
+  expect not is_allowed(state, "", deadline, after => after.findings.put("e", other))
+
+  state.close_if_due("e", deadline)
+  expect not is_allowed(state, "", deadline, after => after.findings.put("e", other))
+  expect not is_allowed(state, "", deadline, after => after.findings.remove("e"))
+}

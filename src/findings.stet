@@ -1,0 +1,57 @@
+// What the service makes of an event's reports when it closes.
+import json { Json }
+import ./report { Blink, NamedReport, Position }
+import ./shadow { Chord, Point, Shadow, to_km }
+
+// Places are where they lay on the map at `reference_time`, which is none if nobody saw a blink.
+pub data Findings { reference_time: Moment? = none, chords: List<ChordOnMap> = [] }
+pub Findings is Json { writes_null = true }
+
+// This comes from the times as they were submitted.
+pub data ChordOnMap { observer: Text, length_km: F64, vanished: Point, reappeared: Point }
+
+pub fn from_reports(shadow: Shadow, reports: [NamedReport]) -> Findings {
+  from_clear_skies(shadow, reports.filter(named => named.report.sighting is not :clouded_out))
+}
+
+// A clouded-out report makes no difference, wherever it stands among the others.
+pub proof fn clouds_have_no_effect(
+  shadow: Shadow,
+  all: [NamedReport],
+  others: [NamedReport],
+  at: Size,
+) {
+  require at < all.size and all[at].report.sighting is :clouded_out
+  require identical(others, all[..at] + all[at + 1..])
+  claim if from_reports(shadow, others) returns found {
+    identical(from_reports(shadow, all), found)
+  }
+}
+
+type SeenBlink { observer: Text, position: Position, blink: Blink }
+
+fn from_clear_skies(shadow: Shadow, reports: [NamedReport]) -> Findings {
+  blinks = reports.filter_map(named => {
+    :blink(blink) = named.report.sighting else return none
+    SeenBlink { observer: named.observer, position: named.report.position, blink }
+  })
+
+  if blinks.is_empty() { return Findings {} }
+
+  // The median stays near the event, even if a few clocks are out by hours.
+  reference_time = blinks.map(seen => seen.blink.vanished_at).sorted()[blinks.size / 2]
+  chords = blinks.map(seen => shadow.chord(seen.position, seen.blink, reference_time))
+  Findings {
+    reference_time,
+    chords: List.filled_by(chords.size, i => on_map(shadow, blinks[i].observer, chords[i])),
+  }
+}
+
+fn on_map(shadow: Shadow, observer: Str, chord: Chord) -> ChordOnMap {
+  ChordOnMap {
+    observer,
+    length_km: to_km(chord.length),
+    vanished: shadow.point(chord.middle + chord.length / 2.0, F64(chord.track)),
+    reappeared: shadow.point(chord.middle - chord.length / 2.0, F64(chord.track)),
+  }
+}
