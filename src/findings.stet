@@ -1,10 +1,17 @@
 // What the service makes of an event's reports when it closes.
 import json { Json }
+import ./crossings
 import ./report { Blink, NamedReport, Position }
 import ./shadow { Chord, Point, Shadow, to_km }
 
 // Places are where they lay on the map at `reference_time`, which is none if nobody saw a blink.
-pub data Findings { reference_time: Moment? = none, chords: List<ChordOnMap> = [] }
+pub data Findings {
+  distinct_crossings: Size = 0,
+  minimum_size_km: F64 = 0.0,
+  reference_time: Moment? = none,
+  chords: List<ChordOnMap> = [],
+}
+
 pub Findings is Json { writes_null = true }
 
 // This comes from the times as they were submitted.
@@ -41,7 +48,10 @@ fn from_clear_skies(shadow: Shadow, reports: [NamedReport]) -> Findings {
   // The median stays near the event, even if a few clocks are out by hours.
   reference_time = blinks.map(seen => seen.blink.vanished_at).sorted()[blinks.size / 2]
   chords = blinks.map(seen => shadow.chord(seen.position, seen.blink, reference_time))
+  gap = crossings.resolution(chords)
   Findings {
+    distinct_crossings: crossings.count_distinct(chords.map(chord => chord.track), gap),
+    minimum_size_km: F64(crossings.minimum_size(chords)) / 1_000.0,
     reference_time,
     chords: List.filled_by(chords.size, i => on_map(shadow, blinks[i].observer, chords[i])),
   }

@@ -42,3 +42,26 @@ test "without a blink there are no chords" {
   expect from_reports(eastward, []) == Findings {}
   expect from_reports(eastward, [named("ann", 0.0, 0.0, each(:miss, :clouded_out))]).chords == []
 }
+
+test "the minimum size allows for the stated uncertainty" {
+  (uncertainty_ms, size_km) = each((10, 19.8), (500, 10.0), (5_000, 0.0))
+  found = from_reports(eastward, [named("ann", 0.0, 0.0, blink(0, 2_000, uncertainty_ms))])
+  expect found.minimum_size_km == size_km
+}
+
+test "a wrong clock doesn't change the minimum size" {
+  offset = each(0, 700, -3_600_000)
+  found = from_reports(eastward, [
+    named("ann", 0.0, 0.0, blink(0, 9_020)),
+    named("bo", 0.0, 60.0, blink(offset, offset + 7_020)),
+  ])
+  expect found.minimum_size_km == 100.0 and found.distinct_crossings == 2
+}
+
+test "observers on nearly the same track make one crossing, however far apart they stand" {
+  found = from_reports(eastward, [
+    named("ann", 0.0, 0.0, blink(0, 9_000)),
+    named("bo", 500.0, 0.8, blink(50_000, 59_000)),
+  ])
+  expect found.distinct_crossings == 1
+}

@@ -1,0 +1,98 @@
+// What the chords show without any fit: how many different places they cross, and a least size.
+import ./shadow { Chord, Track }
+
+// Two tracks are distinct if they're at least this far apart: a hundredth of the median chord, and
+// never under a meter. Any closer, and they measure the same place on the asteroid.
+pub fn resolution(chords: [Chord]) -> Int {
+  require not chords.is_empty()
+  claim result >= 1_000
+
+  median = chords.map(chord => chord.length).sorted()[chords.size / 2]
+  max(shadow.nearest(median / 100.0), 1_000)
+}
+
+// Returns the size of the largest set of tracks that are all at least `gap` apart.
+pub fn count_distinct(tracks: [Track], gap: Int) -> Size {
+  claim if result >= 3 {
+    any a in tracks {
+      any b in tracks {
+        any c in tracks { b - a >= gap and c - b >= gap }
+      }
+    }
+  }
+
+  var kept = List<Track>()
+  for track in tracks.sorted() {
+    invariant every it in kept { tracks.has(it) }
+    invariant every i in 1..kept.size { kept[i] - kept[i - 1] >= gap }
+
+    if kept.last() is some(last) and track - last < gap { continue }
+    kept.push(track)
+  }
+
+  kept.size
+}
+
+// Returns a distance in meters that the asteroid must at least span, whatever its shape.
+//
+// Two chords are the parallel sides of a trapezoid, and an offset clock shears it. Its longer
+// diagonal is shortest when there's no shear, so that's a safe size for any clocks. A chord that's
+// paired with itself gives its own length.
+pub fn minimum_size(chords: [Chord]) -> Int {
+  claim every a in chords {
+    every b in chords { result >= diagonal(a, b) }
+  }
+
+  claim result == 0 or any a in chords {
+    any b in chords { result == diagonal(a, b) }
+  }
+
+  var longest = 0
+  for a in chords {
+    for b in chords { longest = max(longest, diagonal(a, b)) }
+  }
+
+  longest
+}
+
+// In meters, rounded down.
+fn diagonal(a: Chord, b: Chord) -> Int {
+  across = (a.track - b.track).abs() / 1_000
+  along = (a.sure_length + b.sure_length) / 2_000
+  (across * across + along * along).isqrt()
+}
+
+// The minimum size is never too large. Slide each chord anywhere along its track, so that it begins
+// at its place in `starts`. If no two ends are then over `size` meters apart, it's at most `size`.
+pub proof fn never_overstated(chords: [Chord], starts: [Int], size: Size) {
+  require starts.size == chords.size
+  require every i in 0..chords.size {
+    every j in 0..chords.size {
+      squared(chords[i].track - chords[j].track)
+          + squared(starts[i] + chords[i].sure_length - starts[j])
+        <= squared(size * 1_000)
+    }
+  }
+
+  claim minimum_size(chords) <= size
+
+  prove every i in 0..chords.size {
+    every j in 0..chords.size { diagonal(chords[i], chords[j]) <= size }
+  } by { diagonal_fits(chords[i], chords[j], starts[i] - starts[j], size) }
+}
+
+proof fn diagonal_fits(a: Chord, b: Chord, shear: Int, size: Size) {
+  require squared(a.track - b.track) + squared(a.sure_length + shear) <= squared(size * 1_000)
+  require squared(b.track - a.track) + squared(b.sure_length - shear) <= squared(size * 1_000)
+  claim diagonal(a, b) <= size
+
+  spec across = (a.track - b.track).abs() / 1_000
+  spec along = (a.sure_length + b.sure_length) / 2_000
+  spec longer = max(a.sure_length + shear, b.sure_length - shear)
+  prove 0 <= along * 1_000 <= longer
+  prove squared(along * 1_000) <= squared(longer)
+  prove squared(across * 1_000) <= squared(a.track - b.track)
+  prove squared(across) + squared(along) <= squared(size)
+}
+
+spec fn squared(x: Int) -> Int { x * x }
