@@ -78,7 +78,9 @@ pub proof fn never_overstated(chords: [Chord], starts: [Int], size: Size) {
 
   prove every i in 0..chords.size {
     every j in 0..chords.size { diagonal(chords[i], chords[j]) <= size }
-  } by { diagonal_fits(chords[i], chords[j], starts[i] - starts[j], size) }
+  } by {
+    diagonal_fits(chords[i], chords[j], starts[i] - starts[j], size)
+  }
 }
 
 proof fn diagonal_fits(a: Chord, b: Chord, shear: Int, size: Size) {

@@ -1,0 +1,167 @@
+// Fits how the chords' lengths vary across the shadow. This is the half of the ellipse's fit that
+// doesn't depend on anyone's clock, and midline.stet is the other half.
+//
+// However an ellipse is tilted, its chord on track t has the length k √((t - left)(right - t)),
+// where `left` and `right` are the tracks that just graze it. For given edges the best k has a
+// formula, so the search is only over the two edges, and a miss is simply a limit on one of them.
+import math
+import ./shadow { Chord, Track }
+
+pub data Profile {
+  left: Int,
+  right: Int,
+  longest: F64,    // the length of the chord through the center
+  roughness: F64,  // how far the chords' ends stray from the ellipse, beyond their stated errors
+  is_loose: Bool,  // whether a much wider ellipse would fit about as well
+}
+
+// If the best edge is further than this many times the observed size beyond the chords, they don't
+// taper enough to say where the asteroid ends.
+const max_overhang = 10
+
+// Two standard errors, as a rise in chi-squared.
+const noticeably_worse = 4.0
+
+// Returns none if neither the chords nor a miss closes the outline. The chords have to lie on at
+// least three tracks. A miss that lies among them can't be honored, and sets no limit.
+pub fn fit(chords: [Chord], misses: [Track], least_roughness: F64) -> Profile? {
+  require chords.size >= 3
+  claim if result is some(found) {
+    every chord in chords { found.left <= chord.track <= found.right }
+  }
+
+  claim if result is some(found) {
+    every miss in misses {
+      if found.left < miss < found.right {
+        chords.any(chord => chord.track <= miss) and chords.any(chord => chord.track >= miss)
+      }
+    }
+  }
+
+  tracks = chords.map(chord => chord.track)
+  first = tracks.min() else panic("there are chords")
+  last = tracks.max() else panic("there are chords")
+  longest = chords.map(chord => chord.length).max() else panic("there are chords")
+  reach = max_overhang * max(last - first, shadow.nearest(longest))
+
+  // The search goes twice as far as an edge may lie, so that one that runs away is plain to see.
+  var lefts = Span { low: first - 2 * reach, high: first }
+  var rights = Span { low: last, high: last + 2 * reach }
+  for done, miss in misses {
+    invariant lefts.high == first and rights.low == last
+    invariant every it in misses[..done] { not (lefts.low < it < first or last < it < rights.high) }
+
+    if lefts.low < miss < first { lefts.low = miss }
+    if last < miss < rights.high { rights.high = miss }
+  }
+
+  // The first fit only measures the roughness. With that allowed for, the second isn't ruled by
+  // whoever happened to time one bump most precisely.
+  trial = best_curve(weigh(chords, least_roughness), lefts, rights)
+  samples = weigh(chords, trial.roughness(chords, least_roughness))
+  curve = best_curve(samples, lefts, rights)
+  if first - curve.left > reach or curve.right - last > reach { return none }
+
+  Profile {
+    left: curve.left,
+    right: curve.right,
+    longest: curve.length_at((curve.left + curve.right) / 2),
+    roughness: curve.roughness(chords, least_roughness),
+    is_loose: curve.could_be_wider(samples, lefts, rights),
+  }
+}
+
+// The tracks where an edge may lie.
+type Span { low: Int, high: Int } where low <= high
+
+fn Span.only(track: Int) -> Span { Span { low: track, high: track } }
+
+type Sample { track: Track, length: F64, weight: F64 }
+
+fn weigh(chords: [Chord], roughness: F64) -> List<Sample> {
+  chords.map(chord => Sample {
+    track: chord.track,
+    length: chord.length,
+    weight: 1.0 / (2.0 * chord.end_variance(roughness)),
+  })
+}
+
+type Curve { left: Int, right: Int, k: F64, chi_squared: F64 }
+
+fn shape(left: Int, right: Int, track: Int) -> F64 {
+  (F64(track - left) * F64(right - track)).sqrt()
+}
+
+fn Curve.length_at(self, track: Int) -> F64 { @k * shape(@left, @right, track) }
+
+// The weighted least-squares fit that has these edges.
+fn curve_between(samples: [Sample], left: Int, right: Int) -> Curve {
+  var shapes = 0.0, products = 0.0, lengths = 0.0
+  for sample in samples {
+    unscaled = shape(left, right, sample.track)
+    shapes += sample.weight * unscaled * unscaled
+    products += sample.weight * unscaled * sample.length
+    lengths += sample.weight * sample.length * sample.length
+  }
+
+  k = products / shapes
+  Curve { left, right, k, chi_squared: lengths - k * products }
+}
+
+fn best_curve(samples: [Sample], lefts: Span, rights: Span) -> Curve {
+  claim lefts.low <= result.left <= lefts.high and rights.low <= result.right <= rights.high
+
+  left = cheapest(lefts, track => best_curve_from(samples, track, rights).chi_squared)
+  best_curve_from(samples, left, rights)
+}
+
+fn best_curve_from(samples: [Sample], left: Int, rights: Span) -> Curve {
+  right = cheapest(rights, track => curve_between(samples, left, track).chi_squared)
+  curve_between(samples, left, right)
+}
+
+// Tries evenly spaced tracks, and closes in around the best of them until it has tried every one.
+fn cheapest(span: Span, cost: fn(Int) -> F64) -> Int {
+  claim span.low <= result <= span.high
+
+  var low = span.low, high = span.high, best = span.low
+  while low < high {
+    invariant span.low <= low <= best <= high <= span.high
+
+    step = (high - low).ceil_div(8)
+    var least = F64.infinity()
+    for i in 0..=8 {
+      track = min(low + i * step, high)
+      value = cost(track)
+      if value < least { (best, least) = (track, value) }
+    }
+
+    low = max(low, best - step + 1)
+    high = min(high, best + step - 1)
+  }
+
+  best
+}
+
+// Returns about the least roughness that explains the chords' misfit. Three chords leave nothing
+// over to measure it by.
+fn Curve.roughness(self, chords: [Chord], least: F64) -> F64 {
+  spare = chords.size - 3
+  var roughness = least
+  while spare > 0 and @misfit(weigh(chords, roughness)) > F64(spare) { roughness *= 1.1 }
+  roughness
+}
+
+fn Curve.misfit(self, samples: [Sample]) -> F64 {
+  math.sum_of(samples, sample => sample.weight * (sample.length - @length_at(sample.track)).powi(2))
+}
+
+// Tests whether either edge could move out by half of the width, with no miss in its way.
+fn Curve.could_be_wider(self, samples: [Sample], lefts: Span, rights: Span) -> Bool {
+  half = (@right - @left) / 2
+  limit = @chi_squared + noticeably_worse
+  (@left - half >= lefts.low
+      and best_curve(samples, Span.only(@left - half), rights).chi_squared < limit)
+    or (@right + half <= rights.high
+      and best_curve(samples, lefts, Span.only(@right + half)).chi_squared < limit)
+}

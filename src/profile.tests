@@ -1,0 +1,80 @@
+import random
+
+const km = 1_000_000
+
+fn chord(track_km: F64, length_km: F64, error_km: F64 = 0.1) -> Chord {
+  Chord {
+    track: shadow.nearest(track_km * 1e6),
+    middle: 0.0,
+    length: length_km * 1e6,
+    end_error: error_km * 1e6,
+    sure_length: 0,
+  }
+}
+
+// Exact chords of a circle of radius 50 km, which is centered on track 0.
+fn circle(tracks_km: [F64], error_km: F64 = 0.1) -> List<Chord> {
+  tracks_km.map(track => chord(track, 2.0 * (2_500.0 - track * track).sqrt(), error_km))
+}
+
+fn fitted(chords: [Chord], misses: [Track] = []) -> Profile {
+  fit(chords, misses, 1_000.0) else panic("there's no fit")
+}
+
+test "three exact chords give the whole circle, even from one side of it" {
+  found = fitted(circle(each([-30.0, 0.0, 40.0], [30.0, 40.0, 48.0], [-49.9, -20.0, -10.0])))
+  expect (found.left + 50 * km).abs() < 1_000 and (found.right - 50 * km).abs() < 1_000
+  expect found.longest.is_near(100e6, 1_000.0) and not found.is_loose
+}
+
+test "the nearest miss holds back an edge, and one that's far off or among the chords doesn't" {
+  chords = circle([-30.0, 0.0, 40.0])
+  expect fitted(chords, [47 * km, 45 * km, 49 * km]).right == 45 * km
+  expect fitted(chords, [-41 * km]).left == -41 * km
+  for miss in [-60, -30, 10, 40, 60] {
+    found = fitted(chords, [miss * km])
+    expect (found.left + 50 * km).abs() < 1_000 and (found.right - 50 * km).abs() < 1_000
+  }
+}
+
+test "chords that don't taper have no outline, until misses close both sides" {
+  chords = [chord(-10.0, 80.0), chord(0.0, each(80.0, 70.0)), chord(10.0, 80.0)]
+  expect fit(chords, [], 1_000.0) is none
+  closed = fitted(chords, [-40 * km, 40 * km])
+  expect closed.left == -40 * km and closed.right == 40 * km
+}
+
+test "close and imprecise chords give a loose fit, unless misses rule out a wider one" {
+  chords = circle([-10.0, 0.0, 10.0], 1.0)
+  expect fitted(chords).is_loose
+  expect not fitted(chords, [-55 * km, 55 * km]).is_loose
+}
+
+test "a bump shows as roughness" {
+  smooth = circle([-40.0, -20.0, 0.0, 20.0, 40.0])
+  expect fitted(smooth).roughness == 1_000.0
+  expect 1e6 < fitted(smooth + [chord(10.0, 90.0)]).roughness < 8e6
+}
+
+test "the search does as well as trying a whole grid of edges" (seed: u16) {
+  var rng = random.new(seed)
+  chords = circle(List.filled_by(3 + rng.below(6), _ => rng.float() * 98.0 - 49.0))
+    .map(exact => Chord { ..exact, length: exact.length * (0.9 + 0.2 * rng.float()) })
+  tracks = chords.map(it => it.track).sorted()
+  (first, last) = (tracks[0], tracks[tracks.size - 1])
+  samples = weigh(chords, 0.0)
+  found = best_curve(
+    samples,
+    Span { low: first - 2_000 * km, high: first },
+    Span { low: last, high: last + 2_000 * km },
+  )
+
+  // From 0 to 2,000 km, and finest near the chords.
+  overhangs = List.filled_by(41, i => 2_000 * km * i.pow(4) / 40.pow(4))
+  for left in overhangs {
+    for right in overhangs {
+      other = curve_between(samples, first - left, last + right)
+      expect found.misfit(samples) <= other.misfit(samples) + 0.01
+    }
+  }
+}
