@@ -1,0 +1,142 @@
+// Fits a line through the chords' middles, and finds the clocks that seem offset.
+//
+// The middles of an ellipse's parallel chords lie on one straight line, whose slope gives its tilt.
+// An offset clock slides its chord along its track, and so takes that middle off the line.
+import math
+import ./shadow { Chord }
+
+// A middle disagrees with a line if it's over four standard errors away. This is that, squared.
+const disagreement = 16.0
+
+// A line is a rival of the best one if its score is within two standard errors, squared.
+const rivalry = 4.0
+
+// A steeper line would make the asteroid over twenty times as long as it is wide.
+const max_slope = 10.0
+
+// A middle that can't be blamed on its clock rules out an ellipse, if it's further off the line
+// than this many times the resolution. That's a tenth of the median chord, which no bump explains.
+const max_stray = 10.0
+
+pub data Midline {
+  line: Line,
+  offset: List<Size>,  // the positions of the chords whose clocks seem offset
+  has_strays: Bool,    // whether other middles disagree too, with no telling whose clock is wrong
+}
+
+// The line passes through `middle` at `track`, which is where it's best known.
+pub data Line {
+  track: F64,
+  middle: F64,
+  slope: F64,
+  variance: F64 = 0.0,
+  slope_variance: F64 = 0.0,
+}
+
+pub fn Line.middle_at(self, track: F64) -> F64 { @middle + @slope * (track - @track) }
+
+// How far the chord lies ahead of where the line puts it.
+pub fn Line.shift(self, chord: Chord) -> F64 { chord.middle - @middle_at(F64(chord.track)) }
+
+// This allows for the line's own error too, which grows away from the chords that it rests on.
+fn Line.agrees(self, chord: Chord, roughness: F64) -> Bool {
+  lever = F64(chord.track) - @track
+  variance = middle_variance(chord, roughness) + @variance + @slope_variance * lever * lever
+  shift = @shift(chord)
+  shift * shift <= disagreement * variance
+}
+
+fn middle_variance(chord: Chord, roughness: F64) -> F64 { chord.end_variance(roughness) / 2.0 }
+
+// Returns none if the clocks disagree too much to give a line. Tracks that are `resolution` apart
+// are distinct, and at least two have to be.
+pub fn fit(chords: [Chord], resolution: Int, roughness: F64) -> Midline? {
+  // A clock is only blamed if most of the chords agree on a line, and it doesn't.
+  claim if result is some(found) {
+    every i in found.offset {
+      i < chords.size
+        and not found.line.agrees(chords[i], roughness)
+        and 2 * chords.count(chord => found.line.agrees(chord, roughness)) > chords.size
+    }
+  }
+
+  suspects = try find_suspects(chords, resolution, roughness)
+  line = least_squares(without(chords, suspects), roughness)
+  if 2 * chords.count(chord => line.agrees(chord, roughness)) <= chords.size {
+    return judge(chords, least_squares(chords, roughness), [], resolution, roughness)
+  }
+
+  offset = suspects.filter(i => not line.agrees(chords[i], roughness))
+  judge(chords, line, offset, resolution, roughness)
+}
+
+// Accepts the line unless it's too steep, or a chord that isn't blamed lies far from it.
+fn judge(
+  chords: [Chord],
+  line: Line,
+  take offset: List<Size>,
+  resolution: Int,
+  roughness: F64,
+) -> Midline? {
+  strays = without(chords, offset).filter(chord => not line.agrees(chord, roughness))
+  if line.slope.abs() > max_slope { return none }
+  if strays.any(chord => line.shift(chord).abs() > max_stray * F64(resolution)) { return none }
+  Midline { line, offset, has_strays: not strays.is_empty() }
+}
+
+// Draws a line through each pair of middles, since a least-squares line would be dragged toward the
+// very clocks that it's meant to find. Returns the positions of the chords that lie off the best
+// line and off all of its rivals, or none if every line is too steep.
+fn find_suspects(chords: [Chord], resolution: Int, roughness: F64) -> List<Size>? {
+  weights = chords.map(chord => 1.0 / middle_variance(chord, roughness))
+  var scored = List<(Line, F64)>()
+  for a in chords {
+    for b in chords {
+      if b.track - a.track < resolution { continue }
+      slope = (b.middle - a.middle) / F64(b.track - a.track)
+      if slope.abs() > max_slope { continue }
+
+      // A chord that's off the line costs the same however far off it is.
+      line = Line { track: F64(a.track), middle: a.middle, slope }
+      score = math.sum_of_pairs(chords, weights, (chord, weight) => {
+        min(weight * line.shift(chord).powi(2), disagreement)
+      })
+
+      scored.push((line, score))
+    }
+  }
+
+  best = try scored.map(((_, score)) => score).min()
+  scored.retain(((_, score)) => score <= best + rivalry)
+  var suspects = List<Size>()
+  for i, chord in chords {
+    if not scored.any(((line, _)) => line.agrees(chord, roughness)) { suspects.push(i) }
+  }
+
+  suspects
+}
+
+fn least_squares(chords: [Chord], roughness: F64) -> Line {
+  weights = chords.map(chord => 1.0 / middle_variance(chord, roughness))
+  total = math.sum(weights)
+  track = math.dot(weights, chords.map(chord => F64(chord.track))) / total
+  middle = math.dot(weights, chords.map(chord => chord.middle)) / total
+
+  var spread = 0.0, lean = 0.0
+  for i, chord in chords {
+    lever = F64(chord.track) - track
+    spread += weights[i] * lever * lever
+    lean += weights[i] * lever * (chord.middle - middle)
+  }
+
+  Line { track, middle, slope: lean / spread, variance: 1.0 / total, slope_variance: 1.0 / spread }
+}
+
+fn without(chords: [Chord], positions: [Size]) -> List<Chord> {
+  var kept = List<Chord>()
+  for i, chord in chords {
+    if not positions.has(i) { kept.push(chord) }
+  }
+
+  kept
+}

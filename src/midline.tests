@@ -1,0 +1,55 @@
+// Each pair is a track and a shift in km, off a line of slope 0.5. Each end is known to 100 m.
+fn fit_shifted(shifts: [(Int, F64)]) -> Midline? {
+  chords = shifts.map(((track, shift)) => Chord {
+    track: track * 1_000_000,
+    middle: (7.0 + 0.5 * F64(track) + shift) * 1e6,
+    length: 100e6,
+    end_error: 0.1e6,
+    sure_length: 0,
+  })
+
+  fit(chords, 1_000_000, 0.0)
+}
+
+fn blamed(shifts: [(Int, F64)]) -> List<Size>? { fit_shifted(shifts)?.offset }
+
+test "one offset clock among four or more is found, and doesn't bend the line" {
+  (count, shift) = (each(4, 5, 9), each(2.0, -10.0, 36_000.0))
+  wrong = each(0..count)
+  found = fit_shifted(List.filled_by(count, i => (10 * i, if i == wrong { shift } else { 0.0 })))
+    else panic("there's no line")
+  expect found.offset == [wrong] and not found.has_strays
+  expect found.line.slope.is_near(0.5, 1e-9) and found.line.middle_at(0.0).is_near(7e6, 1.0)
+}
+
+test "two clocks that are out by the same amount are both found" {
+  expect blamed([(0, 0.0), (10, 0.0), (20, 0.0), (30, 0.0), (40, 9.0), (50, 9.0)]) == [4, 5]
+}
+
+test "a shift within the stated errors isn't blamed" {
+  expect blamed([(0, 0.1), (10, -0.1), (20, 0.2), (30, -0.1), (40, 0.0)]) == []
+}
+
+test "a distant chord isn't blamed for the slope of a few close ones" {
+  expect blamed([(0, -0.07), (1, 0.0), (2, 0.07), (60, 0.0)]) == []
+}
+
+test "nobody is blamed when another clock would explain it as well" {
+  shifts: List<(Int, F64)> = each(
+    [(0, 0.0), (20, 5.0), (40, 0.0)],
+    [(0, 0.0), (0, 0.0), (20, 5.0), (40, 0.0)],
+    [(0, 0.0), (10, 5.0), (20, 5.0), (30, 0.0)],
+  )
+  found = fit_shifted(shifts) else panic("there's no line")
+  expect found.offset == [] and found.has_strays
+}
+
+test "of three clocks, one that's out by an hour is still found" {
+  expect blamed([(0, 0.0), (20, 36_000.0), (40, 0.0)]) == [1]
+}
+
+test "there's no line if the clocks disagree widely and nobody can be blamed" {
+  expect fit_shifted([(0, 0.0), (20, 40.0), (40, 0.0)]) is none
+  expect fit_shifted([(0, 0.0), (20, 36_000.0), (40, 72_000.0)]) is none
+  expect fit_shifted([(0, 0.0), (10, 0.0), (20, 36_000.0), (30, 36_000.0)]) is none
+}
