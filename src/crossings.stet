@@ -11,8 +11,16 @@ pub fn resolution(chords: [Chord]) -> Int {
   max(shadow.nearest(median / 100.0), 1_000)
 }
 
+pub fn count(chords: [Chord]) -> Size {
+  claim result <= chords.size
+
+  if chords.is_empty() { return 0 }
+  count_distinct(chords.map(chord => chord.track), resolution(chords))
+}
+
 // Returns the size of the largest set of tracks that are all at least `gap` apart.
-pub fn count_distinct(tracks: [Track], gap: Int) -> Size {
+fn count_distinct(tracks: [Track], gap: Int) -> Size {
+  claim result <= tracks.size
   claim if result >= 3 {
     any a in tracks {
       any b in tracks {

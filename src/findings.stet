@@ -1,21 +1,28 @@
 // What the service makes of an event's reports when it closes.
 import json { Json }
 import ./crossings
+import ./outline { Ellipse, NoOutline, Outline }
 import ./report { Blink, NamedReport, Position }
-import ./shadow { Chord, Point, Shadow, to_km }
+import ./shadow { Chord, Point, Shadow, Track, to_km }
 
 // Places are where they lay on the map at `reference_time`, which is none if nobody saw a blink.
 pub data Findings {
   distinct_crossings: Size = 0,
   minimum_size_km: F64 = 0.0,
+  ellipse: Ellipse? = none,
+  why_no_ellipse: NoOutline? = none,
   reference_time: Moment? = none,
   chords: List<ChordOnMap> = [],
+  misses: List<Miss> = [],
 }
 
 pub Findings is Json { writes_null = true }
 
 // This comes from the times as they were submitted.
 pub data ChordOnMap { observer: Text, length_km: F64, vanished: Point, reappeared: Point }
+
+pub type MissEffect = outside | limits_ellipse | contradicted
+pub data Miss { observer: Text, effect: MissEffect }
 
 pub fn from_reports(shadow: Shadow, reports: [NamedReport]) -> Findings {
   from_clear_skies(shadow, reports.filter(named => named.report.sighting is not :clouded_out))
@@ -38,23 +45,51 @@ pub proof fn clouds_have_no_effect(
 type SeenBlink { observer: Text, position: Position, blink: Blink }
 
 fn from_clear_skies(shadow: Shadow, reports: [NamedReport]) -> Findings {
+  claim if result.distinct_crossings < 3 { result.ellipse is none }
+
   blinks = reports.filter_map(named => {
     :blink(blink) = named.report.sighting else return none
     SeenBlink { observer: named.observer, position: named.report.position, blink }
   })
 
-  if blinks.is_empty() { return Findings {} }
-
   // The median stays near the event, even if a few clocks are out by hours.
-  reference_time = blinks.map(seen => seen.blink.vanished_at).sorted()[blinks.size / 2]
-  chords = blinks.map(seen => shadow.chord(seen.position, seen.blink, reference_time))
-  gap = crossings.resolution(chords)
+  reference_time = blinks.map(seen => seen.blink.vanished_at).sorted().get(blinks.size / 2)
+  chords = if reference_time is some(at) {
+    blinks.map(seen => shadow.chord(seen.position, seen.blink, at))
+  } else {
+    List<Chord>()
+  }
+
+  misses = reports.filter(named => named.report.sighting is :miss)
+  miss_tracks = misses.map(named => shadow.track(named.report.position))
+
+  var fitted: Outline? = none, why_no_ellipse: NoOutline? = none
+  { fitted = outline.fit(chords, miss_tracks) } catch reason { why_no_ellipse = reason }
+
   Findings {
-    distinct_crossings: crossings.count_distinct(chords.map(chord => chord.track), gap),
+    distinct_crossings: crossings.count(chords),
     minimum_size_km: F64(crossings.minimum_size(chords)) / 1_000.0,
+    ellipse: fitted.map(it => it.on_map(shadow)),
+    why_no_ellipse,
     reference_time,
     chords: List.filled_by(chords.size, i => on_map(shadow, blinks[i].observer, chords[i])),
+    misses: List.filled_by(misses.size, i => Miss {
+      observer: misses[i].observer,
+      effect: effect_of_miss(miss_tracks[i], chords, fitted),
+    }),
   }
+}
+
+fn effect_of_miss(track: Track, chords: [Chord], fitted: Outline?) -> MissEffect {
+  if chords.any(it => it.track <= track) and chords.any(it => it.track >= track) {
+    return :contradicted
+  }
+
+  if fitted is some(it) and (it.profile.left == track or it.profile.right == track) {
+    return :limits_ellipse
+  }
+
+  :outside
 }
 
 fn on_map(shadow: Shadow, observer: Str, chord: Chord) -> ChordOnMap {

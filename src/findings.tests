@@ -1,3 +1,4 @@
+import random
 import ./report { Report, Sighting }
 
 const eastward = Shadow { speed_km_s: 10.0, direction_deg: 90.0 }
@@ -39,7 +40,7 @@ test "someone further down the same track sees the same chord later" {
 }
 
 test "without a blink there are no chords" {
-  expect from_reports(eastward, []) == Findings {}
+  expect from_reports(eastward, []) == Findings { why_no_ellipse: :too_few_crossings }
   expect from_reports(eastward, [named("ann", 0.0, 0.0, each(:miss, :clouded_out))]).chords == []
 }
 
@@ -64,4 +65,172 @@ test "observers on nearly the same track make one crossing, however far apart th
     named("bo", 500.0, 0.8, blink(50_000, 59_000)),
   ])
   expect found.distinct_crossings == 1
+}
+
+// ## A made-up asteroid
+// This works forward, from an ellipse on the map to the times when it covers a place, and shares
+// none of the fit's geometry.
+
+// The center is at the map's origin at time 0.
+type Asteroid { major_km: F64, minor_km: F64, bearing_deg: F64 }
+
+// Returns the map's vector in the axes that make the asteroid a circle of radius 1.
+fn Asteroid.scaled(self, east_km: F64, north_km: F64) -> (F64, F64) {
+  (sin, cos) = (@bearing_deg.to_radians().sin(), @bearing_deg.to_radians().cos())
+  (
+    (east_km * sin + north_km * cos) / (@major_km / 2.0),
+    (east_km * cos - north_km * sin) / (@minor_km / 2.0),
+  )
+}
+
+// Returns the seconds at which the shadow reaches this place and leaves it.
+fn Asteroid.covers(self, shadow: Shadow, east_km: F64, north_km: F64) -> (F64, F64)? {
+  angle = shadow.direction_deg.to_radians()
+  (x, y) = @scaled(east_km, north_km)
+  (dx, dy) = @scaled(shadow.speed_km_s * angle.sin(), shadow.speed_km_s * angle.cos())
+  (a, b, c) = (dx * dx + dy * dy, x * dx + y * dy, x * x + y * y - 1.0)
+  if b * b <= a * c { return none }
+  root = (b * b - a * c).sqrt()
+  ((b - root) / a, (b + root) / a)
+}
+
+fn Asteroid.seen_from(
+  self,
+  shadow: Shadow,
+  east_km: F64,
+  north_km: F64,
+  clock_ms: Int = 0,
+) -> NamedReport {
+  sighting: Sighting = match @covers(shadow, east_km, north_km) {
+    some((start, end)) =>
+      blink(to_ms(start) + clock_ms, max(to_ms(end), to_ms(start) + 1) + clock_ms)
+    none => :miss
+  }
+
+  named("at {north_km}", east_km, north_km, sighting)
+}
+
+fn to_ms(seconds: F64) -> Int { shadow.nearest(seconds * 1_000.0) }
+
+fn between(edit rng: random.Rng, low: F64, high: F64) -> F64 { low + (high - low) * rng.float() }
+
+type Night { asteroid: Asteroid, shadow: Shadow, places: List<(F64, F64)> }
+
+// The observers are spread unevenly over most of the shadow's width, and all of them see a blink.
+fn random_night(edit rng: random.Rng, observers: Int) -> Night {
+  minor_km = between(edit rng, 30.0, 300.0)
+  asteroid = Asteroid {
+    major_km: minor_km * between(edit rng, 1.2, 2.5),
+    minor_km,
+    bearing_deg: between(edit rng, 0.0, 180.0),
+  }
+
+  shadow = Shadow {
+    speed_km_s: between(edit rng, 2.0, 20.0),
+    direction_deg: between(edit rng, 0.0, 360.0),
+  }
+
+  angle = shadow.direction_deg.to_radians()
+  var places = List<(F64, F64)>()
+  for i in 0..observers {
+    across = 0.9 * minor_km * ((F64(i) + between(edit rng, 0.3, 0.7)) / F64(observers) - 0.5)
+    along = between(edit rng, -300.0, 300.0)
+    places.push(
+      (along * angle.sin() + across * angle.cos(), along * angle.cos() - across * angle.sin())
+    )
+  }
+
+  Night { asteroid, shadow, places }
+}
+
+fn Night.expect_recovered(self, found: Findings) {
+  ellipse = found.ellipse else panic("there's no ellipse")
+  tolerance = 0.01 * @asteroid.major_km
+  expect ellipse.major_axis_km.is_near(@asteroid.major_km, tolerance)
+  expect ellipse.minor_axis_km.is_near(@asteroid.minor_km, tolerance)
+  expect (ellipse.major_axis_bearing_deg - @asteroid.bearing_deg).to_radians().sin().abs() < 0.02
+  expect 0.0 <= ellipse.major_axis_bearing_deg < 180.0
+  expect found.minimum_size_km <= @asteroid.major_km
+
+  at = found.reference_time else panic("there's no reference time")
+  moved_km = @shadow.speed_km_s * F64(at.ms()) / 1_000.0
+  angle = @shadow.direction_deg.to_radians()
+  expect ellipse.center.east_km.is_near(moved_km * angle.sin(), tolerance)
+  expect ellipse.center.north_km.is_near(moved_km * angle.cos(), tolerance)
+}
+
+test "the fit recovers any ellipse, whichever way the shadow moves" (seed: u16) {
+  var rng = random.new(seed)
+  observers = 3 + rng.below(6)
+  night = random_night(edit rng, observers)
+  reports = night.places.map(((east, north)) => night.asteroid.seen_from(night.shadow, east, north))
+  night.expect_recovered(from_reports(night.shadow, reports))
+}
+
+const ball = Asteroid { major_km: 100.0, minor_km: 100.0, bearing_deg: 0.0 }
+
+fn across_ball(norths_km: [F64]) -> List<NamedReport> {
+  norths_km.map(north => ball.seen_from(eastward, 0.0, north))
+}
+
+test "with fewer than three distinct crossings there's only a minimum size" {
+  found = from_reports(
+    eastward,
+    across_ball(each([0.0, 60.0, -60.0], [0.0, 30.0, 60.0], [0.0, 30.0, 30.5])),
+  )
+  expect found.ellipse is none and found.why_no_ellipse == :too_few_crossings
+  expect found.minimum_size_km == 99.8
+}
+
+test "chords that don't taper give only a minimum size" {
+  reports = [0.0, 10.0, 20.0].map(north => named("ann", 0.0, north, blink(0, 5_000)))
+  found = from_reports(eastward, reports)
+  expect found.ellipse is none and found.why_no_ellipse == :open_ended
+}
+
+test "a miss limits the ellipse, unless it lies outside anyway or among the blinks" {
+  (north_km, effect, limit_km) = each(
+    (45.0, MissEffect.limits_ellipse, 45.0),
+    (55.0, MissEffect.outside, 50.0),
+    (10.0, MissEffect.contradicted, 50.0),
+    (30.0, MissEffect.contradicted, 50.0),
+  )
+  found =
+    from_reports(eastward, across_ball([-30.0, 0.0, 30.0]) + [named("dee", 9.0, north_km, :miss)])
+  expect found.misses == [Miss { observer: "dee", effect }]
+
+  ellipse = found.ellipse else panic("there's no ellipse")
+  angle = ellipse.major_axis_bearing_deg.to_radians()
+  height = (ellipse.major_axis_km * angle.cos()).hypot(ellipse.minor_axis_km * angle.sin())
+  expect (ellipse.center.north_km + height / 2.0).is_near(limit_km, 0.01)
+}
+
+test "the published ellipse never covers someone beyond the blinks who saw a miss" (seed: u16) {
+  var rng = random.new(seed)
+  night = random_night(edit rng, 7)
+
+  // The two outermost observers say that they saw a miss, though the true ellipse covers them.
+  var reports =
+    night.places.map(((east, north)) => night.asteroid.seen_from(night.shadow, east, north))
+  for i in [0, 6] { reports[i].report.sighting = :miss }
+
+  // Shrinking it a little allows for the rounding of its numbers.
+  ellipse = from_reports(night.shadow, reports).ellipse else panic("there's no ellipse")
+  published = Asteroid {
+    major_km: ellipse.major_axis_km * 0.999,
+    minor_km: ellipse.minor_axis_km * 0.999,
+    bearing_deg: ellipse.major_axis_bearing_deg,
+  }
+
+  for i in [0, 6] {
+    (east, north) = night.places[i]
+    center = ellipse.center
+    expect published.covers(night.shadow, east - center.east_km, north - center.north_km) is none
+  }
+}
+
+test "a clouded-out observer changes nothing, even where a miss would" {
+  reports = across_ball([-30.0, 0.0, 30.0])
+  clouded = named("dee", 0.0, each(10.0, 45.0), :clouded_out)
+  expect from_reports(eastward, [clouded] + reports) == from_reports(eastward, reports)
 }
