@@ -3,7 +3,7 @@ import json { Json }
 import ./crossings
 import ./outline { Ellipse, NoOutline, Outline }
 import ./report { Blink, NamedReport, Position }
-import ./shadow { Chord, Point, Shadow, Track, to_km }
+import ./shadow { Chord, Point, Shadow, Track, nearest, to_km }
 
 // Places are where they lay on the map at `reference_time`, which is none if nobody saw a blink.
 pub data Findings {
@@ -14,6 +14,7 @@ pub data Findings {
   reference_time: Moment? = none,
   chords: List<ChordOnMap> = [],
   misses: List<Miss> = [],
+  corrections: List<Correction> = [],
 }
 
 pub Findings is Json { writes_null = true }
@@ -23,6 +24,15 @@ pub data ChordOnMap { observer: Text, length_km: F64, vanished: Point, reappeare
 
 pub type MissEffect = outside | limits_ellipse | contradicted
 pub data Miss { observer: Text, effect: MissEffect }
+
+// An observer whose clock seems to be `clock_offset_ms` ahead, and what their times would be
+// without that.
+pub data Correction {
+  observer: Text,
+  clock_offset_ms: Int,
+  corrected_vanished_at: Moment,
+  corrected_reappeared_at: Moment,
+}
 
 pub fn from_reports(shadow: Shadow, reports: [NamedReport]) -> Findings {
   from_clear_skies(shadow, reports.filter(named => named.report.sighting is not :clouded_out))
@@ -45,7 +55,9 @@ pub proof fn clouds_have_no_effect(
 type SeenBlink { observer: Text, position: Position, blink: Blink }
 
 fn from_clear_skies(shadow: Shadow, reports: [NamedReport]) -> Findings {
-  claim if result.distinct_crossings < 3 { result.ellipse is none }
+  claim if result.distinct_crossings < 3 {
+    result.ellipse is none and result.corrections.is_empty()
+  }
 
   blinks = reports.filter_map(named => {
     :blink(blink) = named.report.sighting else return none
@@ -66,6 +78,14 @@ fn from_clear_skies(shadow: Shadow, reports: [NamedReport]) -> Findings {
   var fitted: Outline? = none, why_no_ellipse: NoOutline? = none
   { fitted = outline.fit(chords, miss_tracks) } catch reason { why_no_ellipse = reason }
 
+  var corrections = List<Correction>()
+  if fitted?.midline is some(midline) {
+    // A clock that's ahead makes its times late, which puts its chord behind the others.
+    corrections = midline.offset.map(i => {
+      correct(blinks[i], nearest(-midline.line.shift(chords[i]) / shadow.mm_per_ms()))
+    })
+  }
+
   Findings {
     distinct_crossings: crossings.count(chords),
     minimum_size_km: F64(crossings.minimum_size(chords)) / 1_000.0,
@@ -77,6 +97,20 @@ fn from_clear_skies(shadow: Shadow, reports: [NamedReport]) -> Findings {
       observer: misses[i].observer,
       effect: effect_of_miss(miss_tracks[i], chords, fitted),
     }),
+    corrections,
+  }
+}
+
+fn correct(seen: SeenBlink, clock_offset_ms: Int) -> Correction {
+  claim result.corrected_vanished_at.ms() + result.clock_offset_ms == seen.blink.vanished_at.ms()
+  claim result.corrected_reappeared_at.ms() + result.clock_offset_ms
+    == seen.blink.reappeared_at.ms()
+
+  Correction {
+    observer: seen.observer,
+    clock_offset_ms,
+    corrected_vanished_at: Moment.from_ms(seen.blink.vanished_at.ms() - clock_offset_ms),
+    corrected_reappeared_at: Moment.from_ms(seen.blink.reappeared_at.ms() - clock_offset_ms),
   }
 }
 

@@ -164,7 +164,27 @@ test "the fit recovers any ellipse, whichever way the shadow moves" (seed: u16) 
   observers = 3 + rng.below(6)
   night = random_night(edit rng, observers)
   reports = night.places.map(((east, north)) => night.asteroid.seen_from(night.shadow, east, north))
-  night.expect_recovered(from_reports(night.shadow, reports))
+  found = from_reports(night.shadow, reports)
+  night.expect_recovered(found)
+  expect found.corrections == []
+}
+
+test "an offset clock is flagged with its offset, and doesn't distort the ellipse" (seed: u16) {
+  var rng = random.new(seed)
+  observers = 4 + rng.below(6)
+  night = random_night(edit rng, observers)
+  wrong = rng.below(observers)
+  crossing_ms = to_ms(night.asteroid.major_km / night.shadow.speed_km_s)
+  clock_ms = each(crossing_ms / 8, -crossing_ms, 3_600_000)
+  reports = List.filled_by(observers, i => {
+    (east, north) = night.places[i]
+    night.asteroid.seen_from(night.shadow, east, north, if i == wrong { clock_ms } else { 0 })
+  })
+
+  found = from_reports(night.shadow, reports)
+  night.expect_recovered(found)
+  expect found.corrections.map(it => it.observer) == [reports[wrong].observer]
+  expect (found.corrections[0].clock_offset_ms - clock_ms).abs() <= 3
 }
 
 const ball = Asteroid { major_km: 100.0, minor_km: 100.0, bearing_deg: 0.0 }
@@ -233,4 +253,32 @@ test "a clouded-out observer changes nothing, even where a miss would" {
   reports = across_ball([-30.0, 0.0, 30.0])
   clouded = named("dee", 0.0, each(10.0, 45.0), :clouded_out)
   expect from_reports(eastward, [clouded] + reports) == from_reports(eastward, reports)
+}
+
+// ## Odd input
+
+type OddSighting { east: Pick, north: Pick, time: Pick, duration: Pick, error: Pick }
+type Pick = Int where 0 <= it <= 4
+
+// Each value is picked from a few, which include the ends of its range. So ties are common too.
+fn OddSighting.report(self) -> NamedReport {
+  places = [0.0, 0.001, 0.002, -10_000.0, 10_000.0]
+  start = [0, 1, 5_000, -62_167_219_200_000, 253_402_297_199_999][@time]
+  duration = [0, 1, 900, 1_000, 3_600_000][@duration]
+  uncertainty = [1, 1, 10, 1_000, 3_600_000][@error]
+  sighting: Sighting = if duration == 0 {
+    :miss
+  } else {
+    blink(start, start + duration, uncertainty)
+  }
+
+  named("ann", places[@east], places[@north], sighting)
+}
+
+test "any reports give findings that JSON can carry" (seen: List<OddSighting>) {
+  shadow = Shadow { speed_km_s: each(0.001, 500.0), direction_deg: each(90.0, 45.0) }
+  found = from_reports(shadow, seen.first_items(12).map(it => it.report()))
+  expect (found.ellipse is none) == (found.why_no_ellipse is not none)
+  expect json.try_decode<Findings>(json.encode(found))?.ellipse == found.ellipse
+  if found.ellipse is some(ellipse) { expect 0.0 <= ellipse.minor_axis_km <= ellipse.major_axis_km }
 }

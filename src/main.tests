@@ -193,6 +193,42 @@ test "the last report closes the event, and opens every report to those who take
   })
 }
 
+// The asteroid is a ball 100 km across, whose center passes at 08:00:10.
+test "a whole night: an offset clock is corrected beside the times that were sealed"
+    with scenarios {
+  with_server(() => {
+    sent: List<(Text, Text)> = [
+      ("ann", blink(-40, "07.000", "13.000")),
+      ("bo", blink(-14, "05.200", "14.800")),
+      ("cy", blink(0, "06.250", "16.250")),
+      ("dee", blink(30, "06.000", "14.000")),
+      ("eli", miss(60)),
+      ("fay", clouded_out(45)),
+    ]
+    observers = sent.map(((name, _)) => sign_up(name))
+    event = create_event(observers[0], sent.map(((name, _)) => name))
+    for i, (_, body) in sent {
+      expect observers[i].post("{event}/report", body).status() == 201
+    }
+
+    result = observers[0].get("{event}/result")
+    expect result.int_at("findings.ellipse.major_axis_km") == 100
+    expect result.int_at("findings.ellipse.minor_axis_km") == 100
+    expect result.json_at("findings.misses") == `[{"observer":"eli","effect":"outside"}]`
+    expect result.json_at("findings.corrections")
+      == `[{"observer":"cy","clock_offset_ms":1250,`
+        + `"corrected_vanished_at":"2027-03-01T08:00:05.000Z",`
+        + `"corrected_reappeared_at":"2027-03-01T08:00:15.000Z"}]`
+    for i, (_, body) in sent { expect result.json_at("reports.{i}.report") == body }
+
+    kill()
+    start([])
+    wait(24h)
+    expect observers[2].get("{event}/result").body == result.body
+    expect observers[2].get("{event}/report").body == sent[2].1
+  })
+}
+
 test "the deadline closes the event, even if the server was down then" with scenarios {
   was_down = each(false, true)
   with_server(() => {
