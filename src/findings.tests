@@ -249,6 +249,13 @@ test "the published ellipse never covers someone beyond the blinks who saw a mis
   }
 }
 
+test "a shift that would flag a central chord's clock is taken for a bump on a grazing one" {
+  (north_km, is_flagged) = each((10.0, true), (49.0, false))
+  shifted = ball.seen_from(eastward, 0.0, north_km, 300)
+  found = from_reports(eastward, across_ball([-40.0, -20.0, 0.0, 20.0, 40.0]) + [shifted])
+  expect found.corrections.size == if is_flagged { 1 } else { 0 }
+}
+
 test "a clouded-out observer changes nothing, even where a miss would" {
   reports = across_ball([-30.0, 0.0, 30.0])
   clouded = named("dee", 0.0, each(10.0, 45.0), :clouded_out)

@@ -39,46 +39,40 @@ pub fn Line.middle_at(self, track: F64) -> F64 { @middle + @slope * (track - @tr
 pub fn Line.shift(self, chord: Chord) -> F64 { chord.middle - @middle_at(F64(chord.track)) }
 
 // This allows for the line's own error too, which grows away from the chords that it rests on.
-fn Line.agrees(self, chord: Chord, roughness: F64) -> Bool {
+fn Line.agrees(self, chord: Chord) -> Bool {
   lever = F64(chord.track) - @track
-  variance = middle_variance(chord, roughness) + @variance + @slope_variance * lever * lever
+  variance = middle_variance(chord) + @variance + @slope_variance * lever * lever
   shift = @shift(chord)
   shift * shift <= disagreement * variance
 }
 
-fn middle_variance(chord: Chord, roughness: F64) -> F64 { chord.end_variance(roughness) / 2.0 }
+fn middle_variance(chord: Chord) -> F64 { chord.end_error.powi(2) / 2.0 }
 
 // Returns none if the clocks disagree too much to give a line. Tracks that are `resolution` apart
-// are distinct, and at least two have to be.
-pub fn fit(chords: [Chord], resolution: Int, roughness: F64) -> Midline? {
+// are distinct, and at least two have to be. Each chord's `end_error` should allow for bumps.
+pub fn fit(chords: [Chord], resolution: Int) -> Midline? {
   // A clock is only blamed if most of the chords agree on a line, and it doesn't.
   claim if result is some(found) {
     every i in found.offset {
       i < chords.size
-        and not found.line.agrees(chords[i], roughness)
-        and 2 * chords.count(chord => found.line.agrees(chord, roughness)) > chords.size
+        and not found.line.agrees(chords[i])
+        and 2 * chords.count(chord => found.line.agrees(chord)) > chords.size
     }
   }
 
-  suspects = try find_suspects(chords, resolution, roughness)
-  line = least_squares(without(chords, suspects), roughness)
-  if 2 * chords.count(chord => line.agrees(chord, roughness)) <= chords.size {
-    return judge(chords, least_squares(chords, roughness), [], resolution, roughness)
+  suspects = try find_suspects(chords, resolution)
+  line = least_squares(without(chords, suspects))
+  if 2 * chords.count(chord => line.agrees(chord)) <= chords.size {
+    return judge(chords, least_squares(chords), [], resolution)
   }
 
-  offset = suspects.filter(i => not line.agrees(chords[i], roughness))
-  judge(chords, line, offset, resolution, roughness)
+  offset = suspects.filter(i => not line.agrees(chords[i]))
+  judge(chords, line, offset, resolution)
 }
 
 // Accepts the line unless it's too steep, or a chord that isn't blamed lies far from it.
-fn judge(
-  chords: [Chord],
-  line: Line,
-  take offset: List<Size>,
-  resolution: Int,
-  roughness: F64,
-) -> Midline? {
-  strays = without(chords, offset).filter(chord => not line.agrees(chord, roughness))
+fn judge(chords: [Chord], line: Line, take offset: List<Size>, resolution: Int) -> Midline? {
+  strays = without(chords, offset).filter(chord => not line.agrees(chord))
   if line.slope.abs() > max_slope { return none }
   if strays.any(chord => line.shift(chord).abs() > max_stray * F64(resolution)) { return none }
   Midline { line, offset, has_strays: not strays.is_empty() }
@@ -87,8 +81,8 @@ fn judge(
 // Draws a line through each pair of middles, since a least-squares line would be dragged toward the
 // very clocks that it's meant to find. Returns the positions of the chords that lie off the best
 // line and off all of its rivals, or none if every line is too steep.
-fn find_suspects(chords: [Chord], resolution: Int, roughness: F64) -> List<Size>? {
-  weights = chords.map(chord => 1.0 / middle_variance(chord, roughness))
+fn find_suspects(chords: [Chord], resolution: Int) -> List<Size>? {
+  weights = chords.map(chord => 1.0 / middle_variance(chord))
   var scored = List<(Line, F64)>()
   for a in chords {
     for b in chords {
@@ -110,14 +104,14 @@ fn find_suspects(chords: [Chord], resolution: Int, roughness: F64) -> List<Size>
   scored.retain(((_, score)) => score <= best + rivalry)
   var suspects = List<Size>()
   for i, chord in chords {
-    if not scored.any(((line, _)) => line.agrees(chord, roughness)) { suspects.push(i) }
+    if not scored.any(((line, _)) => line.agrees(chord)) { suspects.push(i) }
   }
 
   suspects
 }
 
-fn least_squares(chords: [Chord], roughness: F64) -> Line {
-  weights = chords.map(chord => 1.0 / middle_variance(chord, roughness))
+fn least_squares(chords: [Chord]) -> Line {
+  weights = chords.map(chord => 1.0 / middle_variance(chord))
   total = math.sum(weights)
   track = math.dot(weights, chords.map(chord => F64(chord.track))) / total
   middle = math.dot(weights, chords.map(chord => chord.middle)) / total

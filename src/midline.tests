@@ -8,7 +8,7 @@ fn fit_shifted(shifts: [(Int, F64)]) -> Midline? {
     sure_length: 0,
   })
 
-  fit(chords, 1_000_000, 0.0)
+  fit(chords, 1_000_000)
 }
 
 fn blamed(shifts: [(Int, F64)]) -> List<Size>? { fit_shifted(shifts)?.offset }

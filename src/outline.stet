@@ -21,7 +21,8 @@ pub fn fit(chords: [Chord], misses: [Track]) -> Outline {
   // Even when the lengths fit perfectly, allow for bumps of about 1% of the radius.
   resolution = crossings.resolution(chords)
   lengths = profile.fit(chords, misses, F64(resolution) / 2.0) else fail NoOutline.open_ended
-  middles = midline.fit(chords, resolution, lengths.roughness) else fail NoOutline.clocks_disagree
+  blurred = chords.map(it => Chord { ..it, end_error: it.end_error.hypot(lengths.bump_error(it)) })
+  middles = midline.fit(blurred, resolution) else fail NoOutline.clocks_disagree
   Outline { profile: lengths, midline: middles }
 }
 

@@ -15,6 +15,12 @@ pub data Profile {
   is_loose: Bool,  // whether a much wider ellipse would fit about as well
 }
 
+// How far a bump may be expected to move an end of this chord along its track. A short chord meets
+// the limb at a shallow angle, so the same bump moves it further, up to a limit at a bare graze.
+pub fn Profile.bump_error(self, chord: Chord) -> F64 {
+  @roughness * min(@longest / chord.length, 5.0)
+}
+
 // If the best edge is further than this many times the observed size beyond the chords, they don't
 // taper enough to say where the asteroid ends.
 const max_overhang = 10
@@ -82,7 +88,7 @@ fn weigh(chords: [Chord], roughness: F64) -> List<Sample> {
   chords.map(chord => Sample {
     track: chord.track,
     length: chord.length,
-    weight: 1.0 / (2.0 * chord.end_variance(roughness)),
+    weight: 1.0 / (2.0 * (chord.end_error.powi(2) + roughness.powi(2))),
   })
 }
 

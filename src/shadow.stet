@@ -29,9 +29,6 @@ pub data Chord {
   sure_length: Length,  // what's left once each end is moved inward by that error
 }
 
-// No asteroid is a perfect ellipse, so its roughness adds to the error of each end.
-pub fn Chord.end_variance(self, roughness: F64) -> F64 { @end_error.powi(2) + roughness.powi(2) }
-
 // Rounds to the meter, for a reply. Adding zero turns -0 into 0.
 pub fn to_km(mm: F64) -> F64 { (mm / mm_per_km).round_to(3) + 0.0 }
 
