@@ -1,5 +1,5 @@
-// A short check of the built server, on real sockets and files. It runs in an empty folder, with
-// the program's path in PROGRAM, a free port in PORT, and its address in URL.
+// Runs the largest event through the built server, on real sockets and files. It runs in an empty
+// folder, with the program's path in PROGRAM, a free port in PORT, and its address in URL.
 import exec
 import json { Json }
 import settings
@@ -7,7 +7,13 @@ import web
 
 data Login is Json { name: Text, password: Text }
 data Joined is Json { token: Text }
-data Event is Json { id: Text, observers: List<Text> }
+data Event is Json { id: Text }
+data Ellipse { major_axis_km: F64, minor_axis_km: F64 }
+data Correction { observer: Text, clock_offset_ms: Int }
+data Findings { ellipse: Ellipse, corrections: List<Correction> }
+data Result is Json { findings: Findings, reports: List<json.RawJson> }
+
+const max_observers = 200
 
 // Starts the server, and waits until it says that it's ready.
 fn start() -> exec.Child {
@@ -36,9 +42,47 @@ fn event_body(observers: List<Text>) -> Text {
     .finish()
 }
 
+// The asteroid is a ball 101 km across, and every tenth observer's clock is two seconds ahead.
+fn report_body(i: Int) -> Text {
+  north_km = F64(i - max_observers / 2) / 2.0
+  half_ms = ((50.5 * 50.5 - north_km * north_km).sqrt() * 100.0).round().to_int()
+    else panic("every observer is in the shadow")
+  middle_ms = 1_800_000_000_000 + if i % 10 == 0 { 2_000 } else { 0 }
+  sighting = json.object()
+    .put("kind", "blink")
+    .put("vanished_at", Moment.from_ms(middle_ms - half_ms))
+    .put("reappeared_at", Moment.from_ms(middle_ms + half_ms))
+    .put("uncertainty_ms", 10)
+  json
+    .object()
+    .object("position", json.object().put("east_km", 0).put("north_km", north_km))
+    .object("sighting", sighting)
+    .finish()
+}
+
 fn main() {
+  var server = start()
+  names = List.filled_by(max_observers, i => "observer{i}")
+  var observers = List<web.Client>()
+  for name in names { observers.push(join(name)) }
+
+  event = observers[0].post_json<Event>("/events", event_body(names))
+  for i, observer in observers {
+    _ = observer.post_json<json.RawJson>("/events/{event.id}/report", report_body(i))
+  }
+
+  // The result is really on the disk.
+  _ = exec.stop(server, :kill, 0s)
   server = start()
-  event = join("ann").post_json<Event>("/events", event_body(["ann"]))
-  if event.observers != ["ann"] { panic("the event has the wrong observers") }
+  Result { findings, reports } = observers[0].get_json<Result>("/events/{event.id}/result")
+  if reports.size != max_observers { panic("a report is lost") }
+
+  Ellipse { major_axis_km, minor_axis_km } = findings.ellipse
+  if not major_axis_km.is_near(101.0, 0.01) or not minor_axis_km.is_near(101.0, 0.01) {
+    panic("the ellipse is wrong")
+  }
+
+  offset = List.filled_by(20, i => Correction { observer: names[10 * i], clock_offset_ms: 2_000 })
+  if findings.corrections != offset { panic("the wrong clocks are flagged") }
   if exec.stop(server, :term, 10s) is not :exited(0) { panic("the server didn't stop cleanly") }
 }
