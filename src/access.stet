@@ -47,6 +47,20 @@ pub fn State.outcome(self, viewer_id: Str, id: Str) -> Outcome {
       and (row.organizer_id == viewer_id or row.observers.any(it => it.id == viewer_id))
   }
 
+  claim if succeeds {
+    @findings.row(id) is some(saved) and identical(result.findings, saved)
+  }
+
+  claim if succeeds and @events.row(id) is some(row) {
+    every shown in result.reports {
+      any observer in row.observers {
+        shown.observer == observer.name
+          and @reports.row((id, observer.id)) is some(sealed)
+          and identical(shown.report, sealed)
+      }
+    }
+  }
+
   event = @event(viewer_id, id)
   if event.closed_at is none {
     fail error.conflict("The reports are sealed until the event closes.", code: "still_open")
