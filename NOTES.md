@@ -22,3 +22,27 @@
 6. With fewer than three distinct crossings there is only a minimum size, and a wrong clock can't
    inflate it.
 7. My clock is flagged only if most of those who saw a blink agree with each other and not with me.
+
+## Other rules
+- An event can't be edited, closed early or deleted. To mend a mistake, create another.
+- An organizer may name any member as an observer, without asking. Accounts can't be deleted.
+- Those who take part can see who has reported before the event closes. To anyone else, the event
+  doesn't exist (404), even after it closes.
+- A report that arrives at the deadline itself is late.
+- Tracks are distinct if they're at least 1% of the median chord apart, and at least a meter.
+- The minimum size is taken after moving each end of a chord inward by its uncertainty. With no
+  blinks it's 0. Every blink is believed, so a mistyped length or position can inflate it.
+- The chords and the misses are listed even when there's no ellipse. Clocks are then not judged.
+- An ellipse whose edge would lie over ten times the observed size beyond the chords is `open_ended`.
+- A clock is flagged at four standard errors, which allow for the stated uncertainties and for the
+  asteroid's roughness. That's taken to be at least 0.5% of the median chord. A flagged observer's
+  chord length still counts toward the ellipse.
+- An offset that all clocks share can't be seen, and nor can one that only looks like a tilt. With
+  three blinks, only an offset that no tilt could explain can be pinned on one clock.
+- Times may have any UTC offset, and come back in UTC. Digits past the sixth decimal are ignored.
+  Leap seconds aren't counted, so 23:59:60 is read as the next 00:00:00. A blink's times aren't
+  compared with the server's clock.
+- Distances in the findings are rounded to the meter, and bearings to 0.01°.
+- Limits: 200 observers an event, 1,000 events an organizer, 200 characters a title, positions within
+  10,000 km on each axis, speeds of 0.001 to 500 km/s, and 1 ms to an hour for a blink's length and
+  for its uncertainty.
