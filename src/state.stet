@@ -102,7 +102,16 @@ pub fn State.close_if_due(edit self, id: Str, now: Moment) {
   @findings.insert(id, findings.from_reports(event.shadow, @all_reports(id, event)))
 }
 
+// Each report that has been sealed for the event, in the order that its observers are listed.
+spec fn State.sealed_reports(self, id: Str, event: Event) -> [NamedReport] {
+  event.observers.filter_map(observer => {
+    @reports.row((id, observer.id)).map(report => NamedReport { observer: observer.name, report })
+  })
+}
+
 fn State.all_reports(self, id: Str, event: Event) -> List<NamedReport> {
+  claim identical(result, @sealed_reports(id, event))
+
   event.observers.filter_map(observer => {
     NamedReport { observer: observer.name, report: try @reports.get((id, observer.id)) }
   })
@@ -150,12 +159,40 @@ pub State is saved_state.Stored {
     kept_fair = tx.keeps_rule("a report is sealed by its own observer, in time", sealed_fairly)
     proved require kept_fair
 
+    closed_when_complete = reports.all_changes(before.reports, ((id, _), _, _) => {
+      event = events.get(id) else return true
+      event.closed_at is not none or not event.observers.all(it => reports.has((id, it.id)))
+    })
+
+    kept_prompt = tx.keeps_rule("the last report closes the event", closed_when_complete)
+    proved require kept_prompt
+
+    closed_with_findings =
+      events.all_changes(before.events, (id, _, row) => { row?.closed_at is none or found.has(id) })
+
+    kept_result = tx.keeps_rule("closing an event saves its findings", closed_with_findings)
+    proved require kept_result
+
     found_at_closing = found.all_changes(before.findings, (id, was, _) => {
       was is none and events.get(id)?.closed_at is not none
     })
 
     kept_findings = tx.keeps_rule("findings are saved once, for a closed event", found_at_closing)
     proved require kept_findings
+
+    // The findings are those of the event's own shadow and all of its reports. This one is only
+    // proved, since a guard would have to run the fit again.
+    if not tx.skips_proof {
+      proved require every id: Text {
+        if before.findings.row(id) is none and found.row(id) is some(saved) {
+          events.row(id) is some(event)
+            and identical(
+              saved,
+              findings.from_reports(event.shadow, after.sealed_reports(id, event)),
+            )
+        }
+      }
+    }
 
     // A request may break this rule, and then gets 409 with the message.
     within_quota = events.all_new_values(

@@ -84,6 +84,7 @@ test "a report is sealed by its own observer, in time" {
 
 fn State.force_closed(edit self, closed_at: Moment?) {
   @events.put("e", Event { ..sample_event(), closed_at })
+  if not @findings.has("e") { @findings.insert("e", Findings {}) }
 }
 
 test "an event waits for everyone until its deadline" {
@@ -108,4 +109,19 @@ test "findings are saved once, for a closed event" {
   state.close_if_due("e", deadline)
   expect not is_allowed(state, "", deadline, after => after.findings.put("e", other))
   expect not is_allowed(state, "", deadline, after => after.findings.remove("e"))
+}
+
+test "the last report closes the event" {
+  before = with_reports(["ann"])
+  expect not may_add_report(before, "bo", early, "e", "bo")
+  expect is_allowed(before, "bo", early, state => {
+    state.reports.insert(("e", "bo"), sample_report())
+    state.force_closed(early)
+  })
+}
+
+test "closing an event saves its findings" {
+  closed = Event { ..sample_event(), closed_at: deadline }
+  expect not is_allowed(with_event(), "", deadline, state => state.events.put("e", closed))
+  expect not is_allowed(State {}, "org", deadline, state => state.events.insert("e", closed))
 }
