@@ -41,11 +41,13 @@ pub data Outcome { findings: Findings, reports: List<NamedReport> }
 
 // This is the only way to someone else's report.
 pub fn State.outcome(self, viewer_id: Str, id: Str) -> Outcome {
-  claim if succeeds {
-    @events.row(id) is some(row)
+  claim succeeds
+    == (@events.row(id) is some(row)
       and row.closed_at is not none
-      and (row.organizer_id == viewer_id or row.observers.any(it => it.id == viewer_id))
-  }
+      and (row.organizer_id == viewer_id or row.observers.any(it => it.id == viewer_id)))
+
+  // That claim leaves out a call that panics, so this rules out the panic below.
+  claim if @is_valid() { no_findings never called }
 
   claim if succeeds {
     @findings.row(id) is some(saved) and identical(result.findings, saved)
@@ -61,13 +63,27 @@ pub fn State.outcome(self, viewer_id: Str, id: Str) -> Outcome {
     }
   }
 
+  // No sealed report is left out or shown twice.
+  claim if succeeds and @events.row(id) is some(row) {
+    identical(result.reports, @sealed_reports(id, row))
+  }
+
+  claim if succeeds and @events.row(id) is some(row) {
+    every observer in row.observers {
+      if @reports.row((id, observer.id)) is some(sealed) {
+        any shown in result.reports {
+          shown.observer == observer.name and identical(shown.report, sealed)
+        }
+      }
+    }
+  }
+
   event = @event(viewer_id, id)
   if event.closed_at is none {
     fail error.conflict("The reports are sealed until the event closes.", code: "still_open")
   }
 
-  Outcome {
-    findings: @findings.get(id) else panic("closing saves the findings"),
-    reports: @all_reports(id, event),
-  }
+  Outcome { findings: @findings.get(id) else no_findings(), reports: @all_reports(id, event) }
 }
+
+fn no_findings() -> never { panic("closing saves the findings") }

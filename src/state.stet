@@ -52,6 +52,15 @@ pub type State {
 
 pub State is store.Tables
 
+// Every closed event has findings.
+spec fn State.is_valid(self) -> Bool {
+  every id: Text {
+    if @events.row(id)?.closed_at is not none { @findings.row(id) is not none }
+  }
+}
+
+pub proof fn new_state_is_valid() { claim State {}.is_valid() }
+
 pub const database = saved_state.Database<State>.new()
 
 pub fn State.deadlines(self) -> store.Times<Text> { @events.times(it => it.closes) }
@@ -180,9 +189,11 @@ pub State is saved_state.Stored {
     kept_findings = tx.keeps_rule("findings are saved once, for a closed event", found_at_closing)
     proved require kept_findings
 
-    // The findings are those of the event's own shadow and all of its reports. This one is only
-    // proved, since a guard would have to run the fit again.
+    // These two are only proved, since a guard would have to read every event or run the fit again.
     if not tx.skips_proof {
+      proved require if before.is_valid() { after.is_valid() }
+
+      // The findings that are saved are those of the event's own shadow and all of its reports.
       proved require every id: Text {
         if before.findings.row(id) is none and found.row(id) is some(saved) {
           events.row(id) is some(event)
