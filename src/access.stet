@@ -25,8 +25,10 @@ pub fn State.event_ids(self, viewer_id: Str, cursor: Str, limit: Int) -> store.P
 }
 
 // Those who take part may know who has reported, but not what.
-pub fn State.has_reported(self, id: Str, observer_id: Str) -> Bool {
-  @reports.has((id, observer_id))
+pub fn State.not_reported(self, id: Str, event: Event) -> List<Observer> {
+  claim result == event.observers.filter(it => @reports.row((id, it.id)) is none)
+
+  event.observers.filter(it => not @has_reported(id, it.id))
 }
 
 // Returns none if the viewer hasn't reported.

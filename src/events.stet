@@ -13,7 +13,7 @@ pub fn add_routes(edit router: http.Router<Text>) {
   router.read("GET /events/:id", show)
 }
 
-data EventReply {
+pub data EventReply {
   id: Text,
   title: Text,
   shadow: Shadow,
@@ -23,18 +23,17 @@ data EventReply {
   closed_at: Moment?,
 }
 
-EventReply is Json { writes_null = true }
+pub EventReply is Json { writes_null = true }
 
-fn event_reply(state: State, viewer_id: Str, id: Str) -> EventReply {
+pub fn event_reply(state: State, viewer_id: Str, id: Str) -> EventReply {
   event = state.event(viewer_id, id)
-  missing = event.observers.filter(observer => not state.has_reported(id, observer.id))
   EventReply {
     id,
     title: event.title,
     shadow: event.shadow,
     deadline: event.deadline,
     observers: event.observers.map(observer => observer.name),
-    not_reported: missing.map(observer => observer.name),
+    not_reported: state.not_reported(id, event).map(observer => observer.name),
     closed_at: event.closed_at,
   }
 }
@@ -88,16 +87,17 @@ fn show(caller: SignedIn<Text>, request: Request, id: Str) -> EventReply {
   database.read(request, state => event_reply(state, caller.id, id))
 }
 
-type PageSize = Int where 1 <= it <= 200
-data Wanted is http.Query { from: Text = "", limit: PageSize = 50 }
+pub type PageSize = Int where 1 <= it <= 200
+pub data Wanted is http.Query { from: Text = "", limit: PageSize = 50 }
 
-data EventsReply { events: List<EventReply>, next: Text? }
-EventsReply is Json { writes_null = true }
+pub data EventsReply { events: List<EventReply>, next: Text? }
+pub EventsReply is Json { writes_null = true }
 
 fn list(caller: SignedIn<Text>, request: Request, wanted: Wanted) -> EventsReply {
-  database.read(request, state => {
-    page = state.event_ids(caller.id, wanted.from, wanted.limit)
-    events = page.items.map(id => event_reply(state, caller.id, id))
-    EventsReply { events, next: page.next }
-  })
+  database.read(request, state => events_reply(state, caller.id, wanted))
+}
+
+pub fn events_reply(state: State, viewer_id: Str, wanted: Wanted) -> EventsReply {
+  page = state.event_ids(viewer_id, wanted.from, wanted.limit)
+  EventsReply { events: page.items.map(id => event_reply(state, viewer_id, id)), next: page.next }
 }

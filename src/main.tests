@@ -174,6 +174,46 @@ test "while the event is open, nobody else can tell what Ann reported" with scen
   })
 }
 
+// Cy's own report would open the others, so he only reads.
+test "nobody can tell what Ann reported, a report and two minutes from closing" with scenarios {
+  other = each(
+    miss(3),
+    blink(4, "05.000", "15.000"),
+    blink(3, "05.001", "15.000"),
+    blink(3, "05.000", "15.000").replace(`"uncertainty_ms":10`, `"uncertainty_ms":11`),
+  )
+  two_worlds.run(with_server, except: ["POST /events/:id/report"], scene: worlds => {
+    (org, ann, bo, cy) = (sign_up("org"), sign_up("ann"), sign_up("bo"), sign_up("cy"))
+    path = "{create_event(org, ["ann", "bo", "cy"])}/report"
+    _ = worlds.secretly_either(
+      owner: ann,
+      outsiders: [org, bo, cy, anonymous()],
+      () => ann.post(path, blink(3, "05.000", "15.000")),
+      () => ann.post(path, other),
+    )
+    expect bo.post(path, blink(3, "05.000", "15.000")).status() == 201
+    expect bo.post(path, miss(0)).status() == 409
+    expect org.post(path, miss(0)).status() == 403
+
+    // Closing another of Ann's events opens only that one's reports.
+    closed = create_event(org, ["ann"])
+    expect ann.post("{closed}/report", miss(8)).status() == 201
+    expect org.get("{closed}/result").status() == 200
+    wait(14h + 58m)
+  })
+}
+
+// The reply to a report repeats it, and is saved for a retry.
+test "Ann's idempotency key doesn't fetch her report for anyone else" with scenarios {
+  with_server(() => {
+    (org, ann, bo, _) = (sign_up("org"), sign_up("ann"), sign_up("bo"), sign_up("cy"))
+    path = "{create_event(org, ["ann", "bo", "cy"])}/report"
+    expect ann.with_header("idempotency-key", "k").post(path, miss(3)).body == miss(3)
+    expect org.with_header("idempotency-key", "k").post(path, miss(3)).status() == 403
+    expect bo.with_header("idempotency-key", "k").post(path, miss(9)).body == miss(9)
+  })
+}
+
 test "the last report closes the event, and opens every report to those who take part"
     with scenarios {
   with_server(() => {

@@ -4,7 +4,7 @@ import json { Json }
 import server/http { Created, Reply, Request, Response, SignedIn }
 import server/verbs { Verbs }
 import ./report { Position, Report, Sighting }
-import ./state { database }
+import ./state { database, State }
 
 pub fn add_routes(edit router: http.Router<Text>) {
   router.write("POST /events/:id/report", seal)
@@ -15,13 +15,25 @@ data NewReport is Json { position: Position, sighting: Sighting }
 
 fn seal(caller: SignedIn<Text>, request: Request, id: Str, new: NewReport) -> Response {
   report = Report { position: new.position, sighting: new.sighting }
-  database.write(request, caller, (state, tx) => {
-    state.seal(id, tx.user_id, report, tx.now)
-    state.close_if_due(id, tx.now)
-    Created(report).respond()
-  })
+  database.write(request, caller, (state, tx) => submit(edit state, tx.user_id, id, report, tx.now))
+}
+
+pub fn submit(
+  edit state: State,
+  observer_id: Str,
+  id: Str,
+  report: Report,
+  now: Moment,
+) -> Response {
+  state.seal(id, observer_id, report, now)
+  state.close_if_due(id, now)
+  Created(report).respond()
 }
 
 fn show_own(caller: SignedIn<Text>, request: Request, id: Str) -> Report {
-  database.read(request, state => error.found(state.own_report(caller.id, id)))
+  database.read(request, state => report_reply(state, caller.id, id))
+}
+
+pub fn report_reply(state: State, viewer_id: Str, id: Str) -> Report {
+  error.found(state.own_report(viewer_id, id))
 }

@@ -15,9 +15,14 @@ pub fn add_routes(edit router: http.Router<Text>) {
 
 fn close_at_deadline(edit state: State, edit tx: Tx, id: Str) { state.close_if_due(id, tx.now) }
 
-data ResultReply is Json { findings: Findings, reports: List<NamedReport> }
+pub data ResultReply { findings: Findings, reports: List<NamedReport> }
+pub ResultReply is Json
 
 fn show(caller: SignedIn<Text>, request: Request, id: Str) -> ResultReply {
-  outcome = database.read(request, state => state.outcome(caller.id, id))
+  database.read(request, state => result_reply(state, caller.id, id))
+}
+
+pub fn result_reply(state: State, viewer_id: Str, id: Str) -> ResultReply {
+  outcome = state.outcome(viewer_id, id)
   ResultReply { findings: outcome.findings, reports: outcome.reports }
 }

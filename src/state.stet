@@ -1,6 +1,6 @@
 // The stored data, and the rules that every change has to follow. This is the only module that can
 // reach the tables, and access.stet says who may see what's in them.
-part access
+part access, privacy
 
 import error
 import server/saved_state { Tx }
@@ -66,6 +66,8 @@ pub const database = saved_state.Database<State>.new()
 pub fn State.deadlines(self) -> store.Times<Text> { @events.times(it => it.closes) }
 
 pub fn State.add_event(edit self, id: Str, take event: Event) { @events.insert(id, event) }
+
+fn State.has_reported(self, id: Str, observer_id: Str) -> Bool { @reports.has((id, observer_id)) }
 
 pub fn State.seal(edit self, id: Str, observer_id: Str, take report: Report, now: Moment) {
   // The rules would all hold if every report were refused, so this says exactly when one is taken.

@@ -1,0 +1,101 @@
+// Proves that while an event is open, swapping one observer's report for any other makes no
+// difference to what anyone else is sent. Nothing calls this code. It's a part of state because no
+// other module can reach the table.
+// - It trusts each handler to pass the real caller, and to send just what's returned here.
+// - It says nothing of how long a reply takes, or of one that panics.
+// - A new route that reads the reports needs a claim of its own here.
+part of state
+
+import ./events
+import ./reports
+import ./results
+
+// Another report that the observer might have sealed for the event.
+pub data Swap { id: Text, observer_id: Text, other: Report }
+
+// Returns none if there's no report to swap, or if the caller may know it.
+fn State.swapped(self, caller_id: Str, swap: Swap) -> State? {
+  Swap { id, observer_id, other } = swap
+  if not @reports.has((id, observer_id)) { return none }
+  if caller_id == observer_id or @events.get(id)?.closed_at is not none { return none }
+  var state = copy self
+  state.reports.put((id, observer_id), other)
+  state
+}
+
+// A refusal can give a report away too, so each claim compares those as well.
+type Answer<T> = replied(T) | refused(error.Error)
+
+fn answer<T>(reply: fn() -> T fails error.Error) -> Answer<T> {
+  :replied(reply() catch refusal { return :refused(refusal) })
+}
+
+// GET /events
+pub fn list_hides(
+  state: State,
+  caller_id: Str,
+  swap: Swap,
+  wanted: events.Wanted,
+) -> ProofOnly<Bool> fails nothing {
+  claim result
+
+  swapped = state.swapped(caller_id, swap) else return proof_only(true)
+  before = answer(() => events.events_reply(state, caller_id, wanted))
+  after = answer(() => events.events_reply(swapped, caller_id, wanted))
+  proof_only(identical(before, after))
+}
+
+// GET /events/:id, and the reply to POST /events
+pub fn event_hides(state: State, caller_id: Str, swap: Swap, id: Str) -> ProofOnly<Bool>
+    fails nothing {
+  claim result
+
+  swapped = state.swapped(caller_id, swap) else return proof_only(true)
+  before = answer(() => events.event_reply(state, caller_id, id))
+  after = answer(() => events.event_reply(swapped, caller_id, id))
+  proof_only(identical(before, after))
+}
+
+// GET /events/:id/report
+pub fn report_hides(state: State, caller_id: Str, swap: Swap, id: Str) -> ProofOnly<Bool>
+    fails nothing {
+  claim result
+
+  swapped = state.swapped(caller_id, swap) else return proof_only(true)
+  before = answer(() => reports.report_reply(state, caller_id, id))
+  after = answer(() => reports.report_reply(swapped, caller_id, id))
+  proof_only(identical(before, after))
+}
+
+// GET /events/:id/result
+pub fn result_hides(state: State, caller_id: Str, swap: Swap, id: Str) -> ProofOnly<Bool>
+    fails nothing {
+  claim result
+
+  swapped = state.swapped(caller_id, swap) else return proof_only(true)
+  before = answer(() => results.result_reply(state, caller_id, id))
+  after = answer(() => results.result_reply(swapped, caller_id, id))
+  proof_only(identical(before, after))
+}
+
+// POST /events/:id/report
+pub fn submit_hides(
+  state: State,
+  caller_id: Str,
+  swap: Swap,
+  id: Str,
+  report: Report,
+  now: Moment,
+) -> ProofOnly<Bool> fails nothing {
+  claim result
+
+  var swapped = state.swapped(caller_id, swap) else return proof_only(true)
+  var original = copy state
+
+  // allow(lost-edit): only the replies are compared
+  before = answer(() => reports.submit(edit original, caller_id, id, report, now))
+
+  // allow(lost-edit): only the replies are compared
+  after = answer(() => reports.submit(edit swapped, caller_id, id, report, now))
+  proof_only(identical(before, after))
+}
