@@ -13,24 +13,38 @@ pub fn resolution(chords: [Chord]) -> Int {
 
 pub fn count(chords: [Chord]) -> Size {
   claim result <= chords.size
+  claim if not chords.is_empty() {
+    (result >= 3) == has_three_apart(chords.map(chord => chord.track), resolution(chords))
+  }
+
+  claim if result >= 3 { has_three_apart(chords.map(chord => chord.track), 1_000) }
 
   if chords.is_empty() { return 0 }
   count_distinct(chords.map(chord => chord.track), resolution(chords))
 }
 
-// Returns the size of the largest set of tracks that are all at least `gap` apart.
-fn count_distinct(tracks: [Track], gap: Int) -> Size {
-  claim result <= tracks.size
-  claim if result >= 3 {
-    any a in tracks {
-      any b in tracks {
-        any c in tracks { b - a >= gap and c - b >= gap }
-      }
+pub spec fn has_three_apart(tracks: [Track], gap: Int) -> Bool {
+  any a in tracks {
+    any b in tracks {
+      any c in tracks { b - a >= gap and c - b >= gap }
     }
   }
+}
 
+// Returns the size of the largest set of tracks that are all at least `gap` apart.
+fn count_distinct(tracks: [Track], gap: Int) -> Size {
+  require gap > 0
+  claim result <= tracks.size
+  claim (result >= 3) == has_three_apart(tracks, gap)
+
+  in_order = tracks.sorted()
   var kept = List<Track>()
-  for track in tracks.sorted() {
+  for done, track in in_order {
+    invariant every it in in_order[..done] {
+      any start in kept { start <= it < start + gap }
+    }
+
+    invariant every it in kept { in_order[..done].has(it) }
     invariant every it in kept { tracks.has(it) }
     invariant every i in 1..kept.size { kept[i] - kept[i - 1] >= gap }
 

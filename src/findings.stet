@@ -35,7 +35,8 @@ pub data Correction {
 }
 
 pub fn from_reports(shadow: Shadow, reports: [NamedReport]) -> Findings {
-  from_clear_skies(shadow, reports.filter(named => named.report.sighting is not :clouded_out))
+  misses = reports.filter(named => named.report.sighting is :miss)
+  from_clear_skies(shadow, blinks_in(reports), misses)
 }
 
 // A clouded-out report makes no difference, wherever it stands among the others.
@@ -54,25 +55,48 @@ pub proof fn clouds_have_no_effect(
 
 type SeenBlink { observer: Text, position: Position, blink: Blink }
 
-fn from_clear_skies(shadow: Shadow, reports: [NamedReport]) -> Findings {
+fn blinks_in(reports: [NamedReport]) -> List<SeenBlink> {
+  claim result.size == reports.count(named => named.report.sighting is :blink(_))
+  claim every seen in result {
+    any named in reports {
+      named.observer == seen.observer
+        and identical(named.report.position, seen.position)
+        and named.report.sighting == :blink(seen.blink)
+    }
+  }
+
+  reports.filter_map(named => {
+    :blink(blink) = named.report.sighting else return none
+    SeenBlink { observer: named.observer, position: named.report.position, blink }
+  })
+}
+
+// The median stays near the event, even if a few clocks are out by hours.
+fn median_time(blinks: [SeenBlink]) -> Moment? {
+  blinks.map(seen => seen.blink.vanished_at).sorted().get(blinks.size / 2)
+}
+
+fn chords_of(shadow: Shadow, blinks: [SeenBlink]) -> List<Chord> {
+  claim result.size == blinks.size
+  claim result.map(chord => chord.track) == blinks.map(seen => shadow.track(seen.position))
+
+  at = median_time(blinks) else return []
+  blinks.map(seen => shadow.chord(seen.position, seen.blink, at))
+}
+
+fn from_clear_skies(shadow: Shadow, blinks: [SeenBlink], misses: [NamedReport]) -> Findings {
+  claim result.distinct_crossings == crossings.count(chords_of(shadow, blinks))
+  claim (result.why_no_ellipse == :too_few_crossings) == (result.distinct_crossings < 3)
   claim if result.distinct_crossings < 3 {
     result.ellipse is none and result.corrections.is_empty()
   }
 
-  blinks = reports.filter_map(named => {
-    :blink(blink) = named.report.sighting else return none
-    SeenBlink { observer: named.observer, position: named.report.position, blink }
-  })
-
-  // The median stays near the event, even if a few clocks are out by hours.
-  reference_time = blinks.map(seen => seen.blink.vanished_at).sorted().get(blinks.size / 2)
-  chords = if reference_time is some(at) {
-    blinks.map(seen => shadow.chord(seen.position, seen.blink, at))
-  } else {
-    List<Chord>()
+  // Whatever is counted, an ellipse takes three blinks whose tracks are a meter or more apart.
+  claim if result.ellipse is not none {
+    crossings.has_three_apart(blinks.map(seen => shadow.track(seen.position)), 1_000)
   }
 
-  misses = reports.filter(named => named.report.sighting is :miss)
+  chords = chords_of(shadow, blinks)
   miss_tracks = misses.map(named => shadow.track(named.report.position))
 
   var fitted: Outline? = none, why_no_ellipse: NoOutline? = none
@@ -91,7 +115,7 @@ fn from_clear_skies(shadow: Shadow, reports: [NamedReport]) -> Findings {
     minimum_size_km: F64(crossings.minimum_size(chords)) / 1_000.0,
     ellipse: fitted.map(it => it.on_map(shadow)),
     why_no_ellipse,
-    reference_time,
+    reference_time: median_time(blinks),
     chords: List.filled_by(chords.size, i => on_map(shadow, blinks[i].observer, chords[i])),
     misses: List.filled_by(misses.size, i => Miss {
       observer: misses[i].observer,

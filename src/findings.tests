@@ -67,6 +67,15 @@ test "observers on nearly the same track make one crossing, however far apart th
   expect found.distinct_crossings == 1
 }
 
+test "tracks are distinct from exactly a hundredth of the median chord, or a meter" {
+  (duration_ms, gap_km) = each((9_000, 0.9), (5, 0.001))
+  (short_by_km, count) = each((0.0, 3), (0.000_001, 2))
+  norths_km = [0.0, gap_km, 2.0 * gap_km - short_by_km]
+  found =
+    from_reports(eastward, norths_km.map(north => named("ann", 0.0, north, blink(0, duration_ms))))
+  expect found.distinct_crossings == count
+}
+
 // ## A made-up asteroid
 // This works forward, from an ellipse on the map to the times when it covers a place, and shares
 // none of the fit's geometry.
