@@ -84,6 +84,23 @@ fn diagonal(a: Chord, b: Chord) -> Int {
   (across * across + along * along).isqrt()
 }
 
+pub spec fn differ_only_in_middles(a: [Chord], b: [Chord]) -> Bool {
+  a.size == b.size and every i in 0..a.size {
+    a[i].track == b[i].track
+      and identical(a[i].length, b[i].length)
+      and a[i].sure_length == b[i].sure_length
+  }
+}
+
+pub proof fn middles_are_ignored(a: [Chord], b: [Chord]) {
+  require differ_only_in_middles(a, b)
+  claim minimum_size(a) == minimum_size(b)
+  claim if count(a) returns first and count(b) returns second { first == second }
+
+  prove a.map(chord => chord.track) == b.map(chord => chord.track)
+  prove identical(a.map(chord => chord.length), b.map(chord => chord.length))
+}
+
 // The minimum size is never too large. Slide each chord anywhere along its track, so that it begins
 // at its place in `starts`. If no two ends are then over `size` meters apart, it's at most `size`.
 pub proof fn never_overstated(chords: [Chord], starts: [Int], size: Size) {

@@ -1,8 +1,10 @@
 // What the service makes of an event's reports when it closes.
+part invariance
+
 import json { Json }
 import ./crossings
 import ./outline { Ellipse, NoOutline, Outline }
-import ./report { Blink, NamedReport, Position }
+import ./report { Blink, NamedReport, Position, Report }
 import ./shadow { Chord, Point, Shadow, Track, nearest, to_km }
 
 // Places are where they lay on the map at `reference_time`, which is none if nobody saw a blink.
@@ -39,20 +41,6 @@ pub fn from_reports(shadow: Shadow, reports: [NamedReport]) -> Findings {
   from_clear_skies(shadow, blinks_in(reports), misses)
 }
 
-// A clouded-out report makes no difference, wherever it stands among the others.
-pub proof fn clouds_have_no_effect(
-  shadow: Shadow,
-  all: [NamedReport],
-  others: [NamedReport],
-  at: Size,
-) {
-  require at < all.size and all[at].report.sighting is :clouded_out
-  require identical(others, all[..at] + all[at + 1..])
-  claim if from_reports(shadow, others) returns found {
-    identical(from_reports(shadow, all), found)
-  }
-}
-
 type SeenBlink { observer: Text, position: Position, blink: Blink }
 
 fn blinks_in(reports: [NamedReport]) -> List<SeenBlink> {
@@ -80,8 +68,18 @@ fn chords_of(shadow: Shadow, blinks: [SeenBlink]) -> List<Chord> {
   claim result.size == blinks.size
   claim result.map(chord => chord.track) == blinks.map(seen => shadow.track(seen.position))
 
+  claim if median_time(blinks) is some(at) {
+    every i in 0..blinks.size {
+      identical(result[i], shadow.chord(blinks[i].position, blinks[i].blink, at))
+    }
+  }
+
   at = median_time(blinks) else return []
   blinks.map(seen => shadow.chord(seen.position, seen.blink, at))
+}
+
+fn tracks_of(shadow: Shadow, misses: [NamedReport]) -> List<Track> {
+  misses.map(named => shadow.track(named.report.position))
 }
 
 fn from_clear_skies(shadow: Shadow, blinks: [SeenBlink], misses: [NamedReport]) -> Findings {
@@ -91,13 +89,32 @@ fn from_clear_skies(shadow: Shadow, blinks: [SeenBlink], misses: [NamedReport]) 
     result.ellipse is none and result.corrections.is_empty()
   }
 
+  claim identical(
+    result.minimum_size_km,
+    F64(crossings.minimum_size(chords_of(shadow, blinks))) / 1_000.0,
+  )
+
   // Whatever is counted, an ellipse takes three blinks whose tracks are a meter or more apart.
   claim if result.ellipse is not none {
     crossings.has_three_apart(blinks.map(seen => shadow.track(seen.position)), 1_000)
   }
 
+  // The ellipse and the corrections are the fit's, and each correction goes to the observer whose
+  // chord it blamed.
+  spec fit = outline.fit(chords_of(shadow, blinks), tracks_of(shadow, misses))
+  claim if fit fails reason {
+    result.why_no_ellipse == reason and result.ellipse is none and result.corrections.is_empty()
+  }
+
+  claim if fit returns found {
+    identical(result.ellipse, some(found.on_map(shadow)))
+      and result.why_no_ellipse is none
+      and result.corrections.size == found.midline.offset.size
+      and every k, i in found.midline.offset { result.corrections[k].is_for(blinks[i]) }
+  }
+
   chords = chords_of(shadow, blinks)
-  miss_tracks = misses.map(named => shadow.track(named.report.position))
+  miss_tracks = tracks_of(shadow, misses)
 
   var fitted: Outline? = none, why_no_ellipse: NoOutline? = none
   { fitted = outline.fit(chords, miss_tracks) } catch reason { why_no_ellipse = reason }
@@ -125,10 +142,15 @@ fn from_clear_skies(shadow: Shadow, blinks: [SeenBlink], misses: [NamedReport]) 
   }
 }
 
+// It names the blink's observer, and its times are theirs less the offset that it shows.
+spec fn Correction.is_for(self, seen: SeenBlink) -> Bool {
+  @observer == seen.observer
+    and @corrected_vanished_at.ms() + @clock_offset_ms == seen.blink.vanished_at.ms()
+    and @corrected_reappeared_at.ms() + @clock_offset_ms == seen.blink.reappeared_at.ms()
+}
+
 fn correct(seen: SeenBlink, clock_offset_ms: Int) -> Correction {
-  claim result.corrected_vanished_at.ms() + result.clock_offset_ms == seen.blink.vanished_at.ms()
-  claim result.corrected_reappeared_at.ms() + result.clock_offset_ms
-    == seen.blink.reappeared_at.ms()
+  claim result.is_for(seen)
 
   Correction {
     observer: seen.observer,

@@ -196,6 +196,24 @@ test "an offset clock is flagged with its offset, and doesn't distort the ellips
   expect (found.corrections[0].clock_offset_ms - clock_ms).abs() <= 3
 }
 
+test "whatever the clocks say, the minimum size lies between the longest chord and the truth" (
+  seed: u16,
+) {
+  var rng = random.new(seed)
+  night = random_night(edit rng, 1 + rng.below(6))
+  var reports = List<NamedReport>()
+  for (east, north) in night.places {
+    clock_ms = rng.between(-1_000, 1_000) * [1, 100, 100_000][rng.below(3)]
+    reports.push(night.asteroid.seen_from(night.shadow, east, north, clock_ms))
+  }
+
+  // Each of a chord's ends is moved inward by 10 ms, and rounding loses a few meters.
+  found = from_reports(night.shadow, reports)
+  longest_km = found.chords.map(it => it.length_km).max() else panic("there are blinks")
+  sure_km = longest_km - 0.020 * night.shadow.speed_km_s - 0.002
+  expect sure_km <= found.minimum_size_km <= night.asteroid.major_km
+}
+
 const ball = Asteroid { major_km: 100.0, minor_km: 100.0, bearing_deg: 0.0 }
 
 fn across_ball(norths_km: [F64]) -> List<NamedReport> {
@@ -263,6 +281,21 @@ test "a shift that would flag a central chord's clock is taken for a bump on a g
   shifted = ball.seen_from(eastward, 0.0, north_km, 300)
   found = from_reports(eastward, across_ball([-40.0, -20.0, 0.0, 20.0, 40.0]) + [shifted])
   expect found.corrections.size == if is_flagged { 1 } else { 0 }
+}
+
+test "each correction goes to its own observer, wherever misses and clouds are listed" (seed: u16) {
+  var reports = across_ball([-60.0, -40.0, -20.0, 0.0, 20.0, 40.0, 70.0]) + [
+    named("clouded", 0.0, 5.0, :clouded_out),
+    named("fast", 0.0, 30.0, blink(-4_000 + 900, 4_000 + 900)),
+    named("slow", 0.0, -14.0, blink(-4_800 - 2_000, 4_800 - 2_000)),
+  ]
+  var rng = random.new(seed)
+  rng.shuffle(edit reports)
+
+  corrections = from_reports(eastward, reports).corrections.sorted_by(it => it.clock_offset_ms)
+  expect corrections.map(it => it.observer) == ["slow", "fast"]
+  expect corrections.map(it => it.clock_offset_ms) == [-2_000, 900]
+  expect corrections.map(it => it.corrected_vanished_at.ms()) == [-4_800, -4_000]
 }
 
 test "a clouded-out observer changes nothing, even where a miss would" {

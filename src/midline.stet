@@ -40,6 +40,8 @@ pub fn Line.shift(self, chord: Chord) -> F64 { chord.middle - @middle_at(F64(cho
 
 // This allows for the line's own error too, which grows away from the chords that it rests on.
 fn Line.agrees(self, chord: Chord) -> Bool {
+  claim result == is_within_four_errors(self, chord)
+
   lever = F64(chord.track) - @track
   variance = middle_variance(chord) + @variance + @slope_variance * lever * lever
   shift = @shift(chord)
@@ -48,17 +50,35 @@ fn Line.agrees(self, chord: Chord) -> Bool {
 
 fn middle_variance(chord: Chord) -> F64 { chord.end_error.powi(2) / 2.0 }
 
+// The rule in NOTES.md, for claims. It shares nothing with `agrees`, so that a change to that test
+// can't pass unnoticed.
+spec fn is_within_four_errors(line: Line, chord: Chord) -> Bool {
+  lever = F64(chord.track) - line.track
+  shift = chord.middle - (line.middle + line.slope * lever)
+  own_variance = chord.end_error.powi(2) / 2.0
+  shift * shift <= 16.0 * (own_variance + line.variance + line.slope_variance * lever * lever)
+}
+
+// A clock is only blamed if most of the chords agree on the line, and its own doesn't.
+pub spec fn Midline.blames_fairly(self, chords: [Chord]) -> Bool {
+  every i in @offset {
+    i < chords.size
+      and not is_within_four_errors(@line, chords[i])
+      and 2 * chords.count(chord => is_within_four_errors(@line, chord)) > chords.size
+  }
+}
+
+// There's a warning just when some chord is off the line and its clock isn't blamed.
+pub spec fn Midline.hides_nothing(self, chords: [Chord]) -> Bool {
+  @has_strays == any i in 0..chords.size {
+    not @offset.has(i) and not is_within_four_errors(@line, chords[i])
+  }
+}
+
 // Returns none if the clocks disagree too much to give a line. Tracks that are `resolution` apart
 // are distinct, and at least two have to be. Each chord's `end_error` should allow for bumps.
 pub fn fit(chords: [Chord], resolution: Int) -> Midline? {
-  // A clock is only blamed if most of the chords agree on a line, and it doesn't.
-  claim if result is some(found) {
-    every i in found.offset {
-      i < chords.size
-        and not found.line.agrees(chords[i])
-        and 2 * chords.count(chord => found.line.agrees(chord)) > chords.size
-    }
-  }
+  claim if result is some(found) { found.blames_fairly(chords) and found.hides_nothing(chords) }
 
   suspects = try find_suspects(chords, resolution)
   line = least_squares(without(chords, suspects))
@@ -127,6 +147,14 @@ fn least_squares(chords: [Chord]) -> Line {
 }
 
 fn without(chords: [Chord], positions: [Size]) -> List<Chord> {
+  claim every i in 0..chords.size {
+    positions.has(i) or any it in result { identical(it, chords[i]) }
+  }
+
+  claim every it in result {
+    any i in 0..chords.size { not positions.has(i) and identical(it, chords[i]) }
+  }
+
   var kept = List<Chord>()
   for i, chord in chords {
     if not positions.has(i) { kept.push(chord) }

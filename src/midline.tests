@@ -30,6 +30,22 @@ test "a shift within the stated errors isn't blamed" {
   expect blamed([(0, 0.1), (10, -0.1), (20, 0.2), (30, -0.1), (40, 0.0)]) == []
 }
 
+// The claims take the line's own error as given, so this checks it. A middle's variance is 0.005
+// km². The line of the other four adds a quarter of that, and 0.009 more at track 60.
+test "a clock is blamed from four standard errors, counting the line's own" {
+  (track, limit_km) = each((0, 0.3162), (60, 0.4940))
+  others: List<(Int, F64)> = [(-30, 0.0), (-10, 0.0), (10, 0.0), (30, 0.0)]
+  sign = each(1.0, -1.0)
+  expect blamed(others + [(track, sign * (limit_km - 0.001))]) == []
+  expect blamed(others + [(track, sign * (limit_km + 0.001))]) == [4]
+}
+
+test "half of the chords aren't enough to blame the rest" {
+  shifts: List<(Int, F64)> = [(0, 0.0), (10, 3.0), (20, 0.0), (30, -4.0), (40, 0.0), (50, 6.0)]
+  expect blamed(shifts) == []
+  expect blamed(shifts + [(60, 0.0)]) == [1, 3, 5]
+}
+
 test "a distant chord isn't blamed for the slope of a few close ones" {
   expect blamed([(0, -0.07), (1, 0.0), (2, 0.07), (60, 0.0)]) == []
 }

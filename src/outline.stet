@@ -15,15 +15,23 @@ const min_crossings = 3
 
 pub fn fit(chords: [Chord], misses: [Track]) -> Outline {
   claim (fails NoOutline.too_few_crossings) == (crossings.count(chords) < 3)
+  claim if succeeds {
+    result.midline.blames_fairly(with_bumps(chords, result.profile))
+      and result.midline.hides_nothing(with_bumps(chords, result.profile))
+  }
 
   if crossings.count(chords) < min_crossings { fail NoOutline.too_few_crossings }
 
   // Even when the lengths fit perfectly, allow for bumps of about 1% of the radius.
   resolution = crossings.resolution(chords)
   lengths = profile.fit(chords, misses, F64(resolution) / 2.0) else fail NoOutline.open_ended
-  blurred = chords.map(it => Chord { ..it, end_error: it.end_error.hypot(lengths.bump_error(it)) })
-  middles = midline.fit(blurred, resolution) else fail NoOutline.clocks_disagree
+  middles = midline.fit(with_bumps(chords, lengths), resolution) else fail NoOutline.clocks_disagree
   Outline { profile: lengths, midline: middles }
+}
+
+// Widens each chord's stated error by what the asteroid's roughness could add to it.
+pub fn with_bumps(chords: [Chord], lengths: Profile) -> List<Chord> {
+  chords.map(it => Chord { ..it, end_error: it.end_error.hypot(lengths.bump_error(it)) })
 }
 
 // The axes are full lengths, and the major one's bearing is clockwise from north, from 0 up to 180.
