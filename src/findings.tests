@@ -331,3 +331,72 @@ test "any reports give findings that JSON can carry" (seen: List<OddSighting>) {
   expect json.try_decode<Findings>(json.encode(found))?.ellipse == found.ellipse
   if found.ellipse is some(ellipse) { expect 0.0 <= ellipse.minor_axis_km <= ellipse.major_axis_km }
 }
+
+// ## Warnings
+
+fn ellipse_of(reports: [NamedReport]) -> Ellipse {
+  from_reports(eastward, reports).ellipse else panic("there's no ellipse")
+}
+
+// A blink on the ball's track at `north_km`, whose ends are moved later by these amounts.
+fn ball_blink(
+  north_km: F64,
+  early_end_ms: Int,
+  late_end_ms: Int,
+  uncertainty_ms: Int = 10,
+) -> NamedReport {
+  (start, end) = ball.covers(eastward, 0.0, north_km) else panic("the track is outside the ball")
+  sighting = blink(to_ms(start) + early_end_ms, to_ms(end) + late_end_ms, uncertainty_ms)
+  named("at {north_km}", 0.0, north_km, sighting)
+}
+
+test "a smooth, well-covered asteroid has no warnings, and the least roughness" {
+  ellipse = ellipse_of(across_ball([-40.0, -30.0, 0.0, 30.0, 40.0]))
+  expect not ellipse.is_loose and not ellipse.has_unexplained_offsets
+  expect ellipse.roughness_km == 0.4  // 0.5% of the median chord, which is 80 km
+}
+
+test "chords from the middle alone give a loose ellipse, until misses close in both sides" {
+  reports = across_ball([-10.0, 0.0, 10.0])
+  expect ellipse_of(reports).is_loose
+  expect not ellipse_of(reports + across_ball([-55.0, 55.0])).is_loose
+}
+
+test "an ellipse is loose if just one side is left open" {
+  side = each(1.0, -1.0)
+  reports = across_ball([49.9 * side, 48.0 * side, 45.0 * side])
+  expect ellipse_of(reports).is_loose
+  expect not ellipse_of(reports + across_ball([-55.0 * side])).is_loose
+}
+
+test "the published roughness is about the size of the bumps, and blames no clock" {
+  bump_km = each(1, 3)
+  reports = List.filled_by(12, i => {
+    outward_ms = 100 * if i % 2 == 0 { bump_km } else { -bump_km }
+    ball_blink(F64(7 * i) - 38.5, -outward_ms, outward_ms)
+  })
+
+  // Both ends move together, which changes a length √2 times as much as separate bumps would.
+  found = from_reports(eastward, reports)
+  roughness_km = found.ellipse?.roughness_km else panic("there's no ellipse")
+  expect 1.4 * F64(bump_km) <= roughness_km <= 1.8 * F64(bump_km)
+  expect found.corrections == []
+}
+
+test "of three clocks, a small offset gives a warning and a large one gives no ellipse" {
+  (clock_ms, has_warning, why) = each<(Int, Bool?, NoOutline?)>(
+    (0, false, none),
+    (500, true, none),
+    (4_000, none, :clocks_disagree),
+  )
+  found = from_reports(eastward, across_ball([-30.0, 30.0]) + [ball_blink(0.0, clock_ms, clock_ms)])
+  expect found.ellipse?.has_unexplained_offsets == has_warning and found.why_no_ellipse == why
+  expect found.corrections == [] and found.minimum_size_km == 99.84
+}
+
+test "two clocks against two give no ellipse, and blame nobody" {
+  late = [10.0, 30.0].map(north => ball_blink(north, 3_600_000, 3_600_000))
+  found = from_reports(eastward, across_ball([-30.0, -10.0]) + late[..])
+  expect found.ellipse is none and found.why_no_ellipse == :clocks_disagree
+  expect found.corrections == [] and found.chords.size == 4
+}

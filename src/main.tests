@@ -269,6 +269,46 @@ test "a whole night: an offset clock is corrected beside the times that were sea
   })
 }
 
+// Returns the result of an event whose observers send these reports.
+fn result_of(sent: [Text]) -> Reply {
+  names = List.filled_by(sent.size, i => "observer{i}")
+  observers = names.map(name => sign_up(name))
+  event = create_event(observers[0], names)
+  for i, body in sent {
+    expect observers[i].post("{event}/report", body).status() == 201
+  }
+
+  observers[0].get("{event}/result")
+}
+
+test "a result warns of chords that leave the width open, and a clock that can't be named"
+    with scenarios {
+  with_server(() => {
+    result = result_of([
+      blink(-10, "05.101", "14.899"),
+      blink(0, "05.500", "15.500"),
+      blink(10, "05.101", "14.899"),
+    ])
+    expect result.json_at("findings.ellipse.is_loose") == "true"
+    expect result.json_at("findings.ellipse.has_unexplained_offsets") == "true"
+    expect result.json_at("findings.ellipse.roughness_km") == "0.49"
+    expect result.json_at("findings.corrections") == "[]"
+  })
+}
+
+test "a result says so when the clocks disagree too much for an ellipse" with scenarios {
+  with_server(() => {
+    result = result_of([
+      blink(-30, "06.000", "14.000"),
+      blink(0, "09.000", "19.000"),
+      blink(30, "06.000", "14.000"),
+    ])
+    expect result.json_at("findings.ellipse") == "null"
+    expect result.text_at("findings.why_no_ellipse") == "clocks_disagree"
+    expect result.json_at("findings.minimum_size_km") == "99.84"
+  })
+}
+
 test "the deadline closes the event, even if the server was down then" with scenarios {
   was_down = each(false, true)
   with_server(() => {

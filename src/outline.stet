@@ -15,6 +15,7 @@ const min_crossings = 3
 
 pub fn fit(chords: [Chord], misses: [Track]) -> Outline {
   claim (fails NoOutline.too_few_crossings) == (crossings.count(chords) < 3)
+  claim if succeeds { result.profile.respects(chords, misses) }
   claim if succeeds {
     result.midline.blames_fairly(with_bumps(chords, result.profile))
       and result.midline.hides_nothing(with_bumps(chords, result.profile))
@@ -48,6 +49,9 @@ pub data Ellipse {
 pub Ellipse is Json
 
 pub fn Outline.on_map(self, shadow: Shadow) -> Ellipse {
+  claim result.is_loose == @profile.is_loose
+  claim result.has_unexplained_offsets == @midline.has_strays
+
   Profile { left, right, longest, roughness, is_loose } = @profile
   line = @midline.line
   (half_length, half_width) = (longest / 2.0, F64(right - left) / 2.0)

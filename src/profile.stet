@@ -28,21 +28,20 @@ const max_overhang = 10
 // Two standard errors, as a rise in chi-squared.
 const noticeably_worse = 4.0
 
+// The edges take in every chord, and pass no miss unless it lies among the chords.
+pub spec fn Profile.respects(self, chords: [Chord], misses: [Track]) -> Bool {
+  (every chord in chords { @left <= chord.track <= @right }) and every miss in misses {
+    if @left < miss < @right {
+      chords.any(chord => chord.track <= miss) and chords.any(chord => chord.track >= miss)
+    }
+  }
+}
+
 // Returns none if neither the chords nor a miss closes the outline. The chords have to lie on at
 // least three tracks. A miss that lies among them can't be honored, and sets no limit.
 pub fn fit(chords: [Chord], misses: [Track], least_roughness: F64) -> Profile? {
   require chords.size >= 3
-  claim if result is some(found) {
-    every chord in chords { found.left <= chord.track <= found.right }
-  }
-
-  claim if result is some(found) {
-    every miss in misses {
-      if found.left < miss < found.right {
-        chords.any(chord => chord.track <= miss) and chords.any(chord => chord.track >= miss)
-      }
-    }
-  }
+  claim if result is some(found) { found.respects(chords, misses) }
 
   tracks = chords.map(chord => chord.track)
   first = tracks.min() else panic("there are chords")
