@@ -37,6 +37,8 @@
 - A clock is flagged at four standard errors, which allow for the stated uncertainties and for the
   asteroid's roughness. That's taken to be at least 0.5% of the median chord. A flagged observer's
   chord length still counts toward the ellipse.
+- A chord's weight falls with the square of its uncertainty and the roughness together. The roughness
+  is measured mostly on the precise chords, so an imprecise observer's error doesn't raise it.
 - An offset that all clocks share can't be seen, and nor can one that only looks like a tilt. With
   three blinks, only an offset that no tilt could explain can be pinned on one clock.
 - Times may have any UTC offset, and come back in UTC. Digits past the sixth decimal are ignored.

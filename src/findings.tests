@@ -400,3 +400,105 @@ test "two clocks against two give no ellipse, and blame nobody" {
   expect found.ellipse is none and found.why_no_ellipse == :clocks_disagree
   expect found.corrections == [] and found.chords.size == 4
 }
+
+// ## Timing errors
+
+// An uncertainty of 500 ms is 5 km, so a chord that's 14 km out is two standard errors out.
+test "an imprecise observer's honest error doesn't outweigh the precise ones, or pass for bumps" {
+  (north_km, error_ms) = (each(10.0, 45.0), each(700, -700))
+  precise = across_ball(each([-40.0, 0.0, 30.0], [-40.0, -20.0, 0.0, 30.0]))
+  ellipse = ellipse_of(precise + [ball_blink(north_km, -error_ms, error_ms, 500)])
+  expect ellipse.major_axis_km.is_near(100.0, 1.0) and ellipse.minor_axis_km.is_near(100.0, 1.0)
+  expect ellipse.roughness_km <= 0.5  // the least, where the median chord is 100 km
+}
+
+test "the same error does show, if its observer claims to be precise" {
+  ellipse = ellipse_of(across_ball([-40.0, 0.0, 30.0]) + [ball_blink(10.0, -700, 700)])
+  expect ellipse.major_axis_km > 105.0 and ellipse.roughness_km > 5.0
+}
+
+// The middle of a blink has a standard error of 354 ms if each of its times has one of 500 ms.
+test "a shift is only flagged if it's beyond the observer's own uncertainty" {
+  (clock_ms, uncertainty_ms, is_flagged) =
+    each((1_350, 500, false), (1_500, 500, true), (1_350, 10, true))
+  shifted = ball_blink(10.0, clock_ms, clock_ms, uncertainty_ms)
+  found = from_reports(eastward, across_ball([-40.0, -20.0, 0.0, 30.0]) + [shifted])
+  expect found.corrections.size == if is_flagged { 1 } else { 0 }
+
+  // Flagged or not, it hardly moves the center, which is at the origin at time 0.
+  at = found.reference_time else panic("there's no reference time")
+  center = found.ellipse?.center else panic("there's no ellipse")
+  expect center.east_km.is_near(F64(at.ms()) / 100.0, 0.1)
+}
+
+// Each of an observer's times gets a random error, as large as they say. That's given as a share
+// of the time that the minor axis takes to pass. The observers are named by their positions.
+fn Night.timed(self, edit rng: random.Rng, errors: [F64]) -> List<NamedReport> {
+  var reports = List<NamedReport>()
+  for i, (east, north) in @places {
+    (start, end) = @asteroid.covers(@shadow, east, north) else panic("everyone sees a blink")
+    error = errors[i] * @asteroid.minor_km / @shadow.speed_km_s
+    vanished_ms = to_ms(start + error * rng.normal())
+    reappeared_ms = max(to_ms(end + error * rng.normal()), vanished_ms + 1)
+    reports.push(named("{i}", east, north, blink(vanished_ms, reappeared_ms, max(to_ms(error), 1))))
+  }
+
+  reports
+}
+
+// These count rare outcomes, so their seeds are fixed. Four standard errors should flag one honest
+// clock in 16,000, and each run of this has about 2,000.
+test "honest, noisy clocks go unflagged" {
+  choices: List<F64> = each([0.01], [0.03], [0.001, 0.01, 0.05])
+  var rng = random.new(1), accused = 0
+  for _ in 0..300 {
+    night = random_night(edit rng, 4 + rng.below(6))
+    var errors = List<F64>()
+    for _ in night.places { errors.push(choices[rng.below(choices.size)]) }
+    found = from_reports(night.shadow, night.timed(edit rng, errors))
+    accused += found.corrections.size
+    expect found.why_no_ellipse != :clocks_disagree
+    expect found.ellipse?.has_unexplained_offsets != true
+  }
+
+  expect accused <= 1
+}
+
+test "an offset clock is still found among noisy ones" {
+  var rng = random.new(2)
+  for _ in 0..100 {
+    night = random_night(edit rng, 7)
+    var reports = night.timed(edit rng, List.filled(7, 0.01))
+    wrong = rng.below(7)
+    :blink(seen) = reports[wrong].report.sighting else panic("everyone sees a blink")
+    clock_ms = 20 * seen.uncertainty_ms
+    reports[wrong].report.sighting = blink(
+      seen.vanished_at.ms() + clock_ms,
+      seen.reappeared_at.ms() + clock_ms,
+      seen.uncertainty_ms,
+    )
+
+    corrections = from_reports(night.shadow, reports).corrections
+    expect corrections.map(it => it.observer) == ["{wrong}"]
+    expect (corrections[0].clock_offset_ms - clock_ms).abs() <= 4 * seen.uncertainty_ms
+  }
+}
+
+test "imprecise observers don't spoil what the precise ones measured" {
+  var rng = random.new(3), with_them = 0.0, without_them = 0.0
+  for _ in 0..200 {
+    night = random_night(edit rng, 6)
+    reports = night.timed(edit rng, [0.005, 0.1, 0.005, 0.005, 0.1, 0.005])
+    with_them += night.axis_error(reports)
+    without_them += night.axis_error([0, 2, 3, 5].map(i => reports[i]))
+  }
+
+  expect with_them <= 1.1 * without_them
+  expect with_them / 200.0 < 0.03
+}
+
+// How far out the major axis is, as a share of the true one.
+fn Night.axis_error(self, reports: [NamedReport]) -> F64 {
+  ellipse = from_reports(@shadow, reports).ellipse else panic("there's no ellipse")
+  (ellipse.major_axis_km / @asteroid.major_km - 1.0).abs()
+}

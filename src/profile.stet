@@ -151,10 +151,24 @@ fn cheapest(span: Span, cost: fn(Int) -> F64) -> Int {
 // Returns about the least roughness that explains the chords' misfit. Three chords leave nothing
 // over to measure it by.
 fn Curve.roughness(self, chords: [Chord], least: F64) -> F64 {
-  spare = chords.size - 3
   var roughness = least
-  while spare > 0 and @misfit(weigh(chords, roughness)) > F64(spare) { roughness *= 1.1 }
+  while chords.size > 3 and @misfits_beyond_errors(weigh(chords, roughness)) { roughness *= 1.1 }
   roughness
+}
+
+// Compares chi-squared with the number of chords to spare. A chord that's less precise than the
+// best three counts for only a share of one, on both sides. Otherwise its own timing error would
+// pass for roughness, which would then cancel the weight of the precise chords.
+fn Curve.misfits_beyond_errors(self, samples: [Sample]) -> Bool {
+  third_weight = samples.map(sample => sample.weight).sorted()[samples.size - 3]
+  var misfit = 0.0, counted = 0.0
+  for sample in samples {
+    share = min(sample.weight / third_weight, 1.0)
+    misfit += share * @misfit([sample])
+    counted += share
+  }
+
+  misfit > max(counted - 3.0, 1.0)
 }
 
 fn Curve.misfit(self, samples: [Sample]) -> F64 {

@@ -50,6 +50,11 @@ test "close and imprecise chords give a loose fit, unless misses rule out a wide
   expect not fitted(chords, [-55 * km, 55 * km]).is_loose
 }
 
+test "of two chords on a track, the one with twice the error has a quarter of the weight" {
+  found = fitted(circle([-40.0, 40.0]) + [chord(0.0, 100.2, 1.0), chord(0.0, 99.2, 2.0)])
+  expect found.longest.is_near(100e6, 1_000.0)
+}
+
 test "a bump shows as roughness" {
   smooth = circle([-40.0, -20.0, 0.0, 20.0, 40.0])
   expect fitted(smooth).roughness == 1_000.0
