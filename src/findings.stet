@@ -113,6 +113,10 @@ fn from_clear_skies(shadow: Shadow, blinks: [SeenBlink], misses: [NamedReport]) 
       and every k, i in found.midline.offset { result.corrections[k].is_for(blinks[i]) }
   }
 
+  // Every blink and every miss is listed, under its own observer's name.
+  claim result.chords.map(it => it.observer) == blinks.map(it => it.observer)
+  claim result.misses.map(it => it.observer) == misses.map(it => it.observer)
+
   chords = chords_of(shadow, blinks)
   miss_tracks = tracks_of(shadow, misses)
 

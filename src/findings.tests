@@ -252,6 +252,21 @@ test "a miss limits the ellipse, unless it lies outside anyway or among the blin
   expect (ellipse.center.north_km + height / 2.0).is_near(limit_km, 0.01)
 }
 
+test "each of several misses gets its own effect" {
+  misses = [
+    named("far", 0.0, -70.0, :miss),
+    named("near", 0.0, 45.0, :miss),
+    named("behind near", 0.0, 47.0, :miss),
+    named("among", 0.0, 10.0, :miss),
+  ]
+  expect from_reports(eastward, misses + across_ball([-30.0, 0.0, 30.0])).misses == [
+    Miss { observer: "far", effect: :outside },
+    Miss { observer: "near", effect: :limits_ellipse },
+    Miss { observer: "behind near", effect: :outside },
+    Miss { observer: "among", effect: :contradicted },
+  ]
+}
+
 test "the published ellipse never covers someone beyond the blinks who saw a miss" (seed: u16) {
   var rng = random.new(seed)
   night = random_night(edit rng, 7)

@@ -60,6 +60,11 @@ test "nobody is blamed when another clock would explain it as well" {
   expect found.offset == [] and found.has_strays
 }
 
+// A line through the first and the third chords fits the second to within its errors.
+test "nobody is blamed when another clock would explain it nearly as well" {
+  expect blamed([(0, 0.0), (0, 0.1), (20, 0.0), (40, 5.0), (0, 0.0)]) == []
+}
+
 test "of three clocks, one that's out by an hour is still found" {
   expect blamed([(0, 0.0), (20, 36_000.0), (40, 0.0)]) == [1]
 }
@@ -68,4 +73,15 @@ test "there's no line if the clocks disagree widely and nobody can be blamed" {
   expect fit_shifted([(0, 0.0), (20, 40.0), (40, 0.0)]) is none
   expect fit_shifted([(0, 0.0), (20, 36_000.0), (40, 72_000.0)]) is none
   expect fit_shifted([(0, 0.0), (10, 0.0), (20, 36_000.0), (30, 36_000.0)]) is none
+}
+
+// The line takes up a third of the shift, so the middle chord is left 9.8 or 10.2 km off it.
+test "a stray rules out the line from ten times the resolution" {
+  expect fit_shifted([(0, 0.0), (20, 14.7), (40, 0.0)]) is not none
+  expect fit_shifted([(0, 0.0), (20, 15.3), (40, 0.0)]) is none
+}
+
+test "a slope of over ten is no tilt" {
+  expect blamed([(0, 0.0), (10, 94.0), (20, 188.0)]) == []
+  expect fit_shifted([(0, 0.0), (10, 96.0), (20, 192.0)]) is none
 }

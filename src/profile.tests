@@ -44,6 +44,24 @@ test "chords that don't taper have no outline, until misses close both sides" {
   expect closed.left == -40 * km and closed.right == 40 * km
 }
 
+// The observed size is the longest chord's 80 km, and the outer chords are 10 km from the center.
+test "an edge may lie up to ten times the observed size beyond the chords" {
+  (half_width_km, is_closed) = each((800.0, true), (820.0, false))
+  outer_km = 80.0 * (1.0 - (10.0 / half_width_km).powi(2)).sqrt()
+  chords = [chord(-10.0, outer_km), chord(0.0, 80.0), chord(10.0, outer_km)]
+  expect (fit(chords, [], 1_000.0) is not none) == is_closed
+}
+
+test "one very precise chord on a bump doesn't rule the fit" {
+  smooth = circle(List.filled_by(9, i => 10.0 * F64(i) - 40.0), 0.5)
+  expect fitted(smooth + [chord(0.0, 90.0, 0.001)]).longest.is_near(100e6, 3e6)
+}
+
+test "a bump moves a short chord's end further, up to five times as far" {
+  profile = Profile { left: 0, right: 1, longest: 100e6, roughness: 1.0, is_loose: false }
+  expect [100.0, 50.0, 1.0].map(length => profile.bump_error(chord(0.0, length))) == [1.0, 2.0, 5.0]
+}
+
 test "close and imprecise chords give a loose fit, unless misses rule out a wider one" {
   chords = circle([-10.0, 0.0, 10.0], 1.0)
   expect fitted(chords).is_loose
