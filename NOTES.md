@@ -46,5 +46,5 @@
   compared with the server's clock.
 - Distances in the findings are rounded to the meter, and bearings to 0.01°.
 - Limits: 200 observers an event, 1,000 events an organizer, 200 characters a title, positions within
-  10,000 km on each axis, speeds of 0.001 to 500 km/s, and 1 ms to an hour for a blink's length and
-  for its uncertainty.
+  10,000 km on each axis, speeds of 0.001 to 500 km/s, the years 0 to 9999 for a blink's times, and
+  1 ms to an hour for its length and for its uncertainty.

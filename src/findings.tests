@@ -347,6 +347,33 @@ test "any reports give findings that JSON can carry" (seen: List<OddSighting>) {
   if found.ellipse is some(ellipse) { expect 0.0 <= ellipse.minor_axis_km <= ellipse.major_axis_km }
 }
 
+// Few of those lists give an ellipse, so these put the observers on a small grid of any scale.
+test "on odd reports, most clocks are never flagged, nor one that's within its own error" (
+  seed: u16,
+) {
+  var rng = random.new(seed)
+  for _ in 0..20 {
+    shadow = Shadow { speed_km_s: [0.001, 10.0, 500.0][rng.below(3)], direction_deg: 45.0 }
+    step_km = [0.001, 25.0, 2_500.0][rng.below(3)]
+    longest_ms = [2, 1_000, 3_600_000][rng.below(3)]
+    uncertainty_ms = [1, 50, 3_600_000][rng.below(3)]
+    var reports = List<NamedReport>()
+    for i in 0..3 + rng.below(6) {
+      start =
+        [0, 0, 0, -62_167_219_200_000, 253_402_293_599_999][rng.below(5)] + rng.below(longest_ms)
+      seen = blink(start, start + 1 + rng.below(longest_ms), uncertainty_ms)
+      (east, north) = (F64(rng.between(-4, 4)) * step_km, F64(rng.between(-4, 4)) * step_km)
+      reports.push(named("{i}", east, north, if rng.chance(0.25) { :miss } else { seen }))
+    }
+
+    // Four standard errors of a blink's middle are 2.83 times the uncertainty of each end.
+    found = from_reports(shadow, reports)
+    expect json.try_decode<Findings>(json.encode(found))?.ellipse == found.ellipse
+    expect found.corrections.is_empty() or 2 * found.corrections.size < found.chords.size
+    expect found.corrections.all(it => F64(it.clock_offset_ms.abs()) >= 2.8 * F64(uncertainty_ms))
+  }
+}
+
 // ## Warnings
 
 fn ellipse_of(reports: [NamedReport]) -> Ellipse {

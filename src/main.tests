@@ -309,6 +309,38 @@ test "a result says so when the clocks disagree too much for an ellipse" with sc
   })
 }
 
+test "a time beyond the years 0 to 9999 is refused, since its correction could overflow"
+    with scenarios {
+  with_server(() => {
+    ann = sign_up("ann")
+    for (minute, status) in [
+      ("+020237-04-25T10:45", 400),
+      ("+010000-01-01T00:00", 400),
+      ("9999-12-31T23:59", 201),
+      ("0000-01-01T00:00", 201),
+      ("-000001-12-31T23:59", 400),
+    ] {
+      body = blink(0, "00.000", "02.000").replace("2027-03-01T08:00", minute)
+      reply = ann.post("{create_event(ann, ["ann"])}/report", body)
+      expect reply.status() == status
+      if status == 400 { expect reply.text_at("field") == "sighting" }
+    }
+  })
+}
+
+test "an event closes even if a correction spans all of those years" with scenarios {
+  with_server(() => {
+    late = [-40, -14, 30].map(north => {
+      blink(north, "57.999", "59.999").replace("2027-03-01T08:00", "9999-12-31T23:59")
+    })
+
+    early = blink(0, "00.000", "10.000").replace("2027-03-01T08:00", "0000-01-01T00:00")
+    result = result_of([early, miss(60), miss(-60)] + late[..])
+    expect result.text_at("findings.corrections.0.corrected_reappeared_at")
+      == "+010000-01-01T00:00:03.999Z"
+  })
+}
+
 test "the deadline closes the event, even if the server was down then" with scenarios {
   was_down = each(false, true)
   with_server(() => {
