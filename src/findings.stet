@@ -37,6 +37,16 @@ pub data Correction {
 }
 
 pub fn from_reports(shadow: Shadow, reports: [NamedReport]) -> Findings {
+  // So the claims on `from_clear_skies` are about all of the blinks and the misses.
+  claim identical(
+    result,
+    from_clear_skies(
+      shadow,
+      blinks_in(reports),
+      reports.filter(named => named.report.sighting is :miss),
+    ),
+  )
+
   misses = reports.filter(named => named.report.sighting is :miss)
   from_clear_skies(shadow, blinks_in(reports), misses)
 }
@@ -50,6 +60,12 @@ fn blinks_in(reports: [NamedReport]) -> List<SeenBlink> {
       named.observer == seen.observer
         and identical(named.report.position, seen.position)
         and named.report.sighting == :blink(seen.blink)
+    }
+  }
+
+  claim every named in reports {
+    if named.report.sighting is :blink(blink) {
+      any seen in result { seen.observer == named.observer and seen.blink == blink }
     }
   }
 
