@@ -45,7 +45,6 @@ fn count_distinct(tracks: [Track], gap: Int) -> Size {
     }
 
     invariant every it in kept { in_order[..done].has(it) }
-    invariant every it in kept { tracks.has(it) }
     invariant every i in 1..kept.size { kept[i] - kept[i - 1] >= gap }
 
     if kept.last() is some(last) and track - last < gap { continue }

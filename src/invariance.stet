@@ -14,6 +14,14 @@ pub proof fn clouds_have_no_effect(
   claim if from_reports(shadow, others) returns found {
     identical(from_reports(shadow, all), found)
   }
+
+  // The report is neither a blink nor a miss, and the findings read nothing else.
+  prove identical(all, all[..at] + [all[at]] + all[at + 1..])
+  prove identical(blinks_in(all), blinks_in(others))
+  prove identical(
+    all.filter(named => named.report.sighting is :miss),
+    others.filter(named => named.report.sighting is :miss),
+  )
 }
 
 // Whether two reports are the same, except that both times of a blink may have moved alike.

@@ -53,7 +53,6 @@ pub fn fit(chords: [Chord], misses: [Track], least_roughness: F64) -> Profile? {
   var lefts = Span { low: first - 2 * reach, high: first }
   var rights = Span { low: last, high: last + 2 * reach }
   for done, miss in misses {
-    invariant lefts.high == first and rights.low == last
     invariant every it in misses[..done] { not (lefts.low < it < first or last < it < rights.high) }
 
     if lefts.low < miss < first { lefts.low = miss }
