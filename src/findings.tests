@@ -411,6 +411,20 @@ test "an ellipse is loose if just one side is left open" {
   expect not ellipse_of(reports + across_ball([-55.0 * side])).is_loose
 }
 
+// These times are within about one standard error of the ball's.
+test "an ellipse that has only grown until distant misses stopped it is loose" {
+  chords = [-10.0, 0.0, 10.0].map(north => named("ann", 0.0, north, blink(-5_000, 5_000, 100)))
+  ellipse = ellipse_of(chords + across_ball([-400.0, 400.0]))
+  expect ellipse.major_axis_km == 800.0 and ellipse.is_loose
+}
+
+// Errors of one standard error, on tracks a kilometer apart, tilt the ball into a cigar.
+test "an ellipse whose chords are too close to give its tilt is loose" {
+  chords = [-1, 0, 1].map(north => ball_blink(F64(north), 100 * north, 100 * north, 100))
+  ellipse = ellipse_of(chords + across_ball([-51.0, 51.0]))
+  expect ellipse.major_axis_km > 160.0 and ellipse.is_loose
+}
+
 test "the published roughness is about the size of the bumps, and blames no clock" {
   bump_km = each(1, 3)
   reports = List.filled_by(12, i => {
