@@ -553,6 +553,45 @@ test "imprecise observers don't spoil what the precise ones measured" {
   expect with_them / 200.0 < 0.03
 }
 
+// Three to five observers stand in a band that may be a small part of the shadow, and time it with
+// honest errors. Someone on each side sees a miss, and may be far away.
+fn bunched_night(edit rng: random.Rng) -> (Night, List<NamedReport>) {
+  var night = random_night(edit rng, 3 + rng.below(3))
+  squeeze = [0.03, 0.1, 0.3, 1.0][rng.below(4)]
+  night.places = night.places.map(((east, north)) => (east * squeeze, north * squeeze))
+
+  var errors = List<F64>()
+  for _ in night.places { errors.push([0.001, 0.01, 0.03][rng.below(3)]) }
+  var reports = night.timed(edit rng, errors)
+
+  angle = night.shadow.direction_deg.to_radians()
+  for side in [-1.0, 1.0] {
+    across = side * night.asteroid.major_km * between(edit rng, 0.5, 3.0)
+    reports.push(named("miss", across * angle.cos(), -across * angle.sin(), :miss))
+  }
+
+  (night, reports)
+}
+
+// The warning is at two standard errors, so a few may slip by. Warning of them all won't do either.
+test "wherever the observers stand, an ellipse that isn't loose is within twice the true size" {
+  var rng = random.new(4), trusted = 0, wrong = 0
+  for _ in 0..1_000 {
+    (night, reports) = bunched_night(edit rng)
+    ellipse = from_reports(night.shadow, reports).ellipse else continue
+    if ellipse.is_loose { continue }
+    trusted += 1
+    ratios = [
+      ellipse.major_axis_km / night.asteroid.major_km,
+      ellipse.minor_axis_km / night.asteroid.minor_km,
+    ]
+    if not ratios.all(it => 0.5 < it < 2.0) { wrong += 1 }
+  }
+
+  expect trusted >= 200
+  expect 40 * wrong <= trusted
+}
+
 // How far out the major axis is, as a share of the true one.
 fn Night.axis_error(self, reports: [NamedReport]) -> F64 {
   ellipse = from_reports(@shadow, reports).ellipse else panic("there's no ellipse")
