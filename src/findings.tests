@@ -404,11 +404,13 @@ test "chords from the middle alone give a loose ellipse, until misses close in b
   expect not ellipse_of(reports + across_ball([-55.0, 55.0])).is_loose
 }
 
-test "an ellipse is loose if just one side is left open" {
+// At half of the width, chi-squared is 10.7 for the first chords, and only 2.4 for the second.
+test "an ellipse is loose if just one side is left open, or if it could be half as wide" {
   side = each(1.0, -1.0)
-  reports = across_ball([49.9 * side, 48.0 * side, 45.0 * side])
+  (norths_km, could_be_half) = each(([49.9, 45.0, 40.0], false), ([49.9, 48.0, 45.0], true))
+  reports = across_ball(norths_km.map(north => north * side))
   expect ellipse_of(reports).is_loose
-  expect not ellipse_of(reports + across_ball([-55.0 * side])).is_loose
+  expect ellipse_of(reports + across_ball([-55.0 * side])).is_loose == could_be_half
 }
 
 // These times are within about one standard error of the ball's.

@@ -35,6 +35,13 @@ pub fn with_bumps(chords: [Chord], lengths: Profile) -> List<Chord> {
   chords.map(it => Chord { ..it, end_error: it.end_error.hypot(lengths.bump_error(it)) })
 }
 
+// Tests whether two standard errors of the midline's slope would slide the ellipse's edges along
+// their tracks by over half of the central chord.
+fn Outline.has_loose_tilt(self) -> Bool {
+  half_width = F64(@profile.right - @profile.left) / 2.0
+  2.0 * @midline.line.slope_variance.sqrt() * half_width > @profile.longest / 2.0
+}
+
 // The axes are full lengths, and the major one's bearing is clockwise from north, from 0 up to 180.
 pub data Ellipse {
   center: Point,
@@ -49,10 +56,10 @@ pub data Ellipse {
 pub Ellipse is Json
 
 pub fn Outline.on_map(self, shadow: Shadow) -> Ellipse {
-  claim result.is_loose == @profile.is_loose
+  claim result.is_loose == (@profile.is_loose or @has_loose_tilt())
   claim result.has_unexplained_offsets == @midline.has_strays
 
-  Profile { left, right, longest, roughness, is_loose } = @profile
+  Profile { left, right, longest, roughness, .. } = @profile
   line = @midline.line
   (half_length, half_width) = (longest / 2.0, F64(right - left) / 2.0)
   center_track = F64(left) + half_width
@@ -73,7 +80,7 @@ pub fn Outline.on_map(self, shadow: Shadow) -> Ellipse {
     minor_axis_km: to_km(2.0 * minor),
     major_axis_bearing_deg: F64(hundredths.floor_mod(18_000)) / 100.0,
     roughness_km: to_km(roughness),
-    is_loose,
+    is_loose: @profile.is_loose or @has_loose_tilt(),
     has_unexplained_offsets: @midline.has_strays,
   }
 }

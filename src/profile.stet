@@ -12,7 +12,7 @@ pub data Profile {
   right: Int,
   longest: F64,    // the length of the chord through the center
   roughness: F64,  // how far the chords' ends stray from the ellipse, beyond their stated errors
-  is_loose: Bool,  // whether a much wider ellipse would fit about as well
+  is_loose: Bool,  // whether a much wider or narrower ellipse would fit about as well
 }
 
 // How far a bump may be expected to move an end of this chord along its track. A short chord meets
@@ -71,7 +71,8 @@ pub fn fit(chords: [Chord], misses: [Track], least_roughness: F64) -> Profile? {
     right: curve.right,
     longest: curve.length_at((curve.left + curve.right) / 2),
     roughness: curve.roughness(chords, least_roughness),
-    is_loose: curve.could_be_wider(samples, lefts, rights),
+    is_loose: curve.could_be_wider(samples, lefts, rights)
+      or curve.could_be_narrower(samples, lefts, rights),
   }
 }
 
@@ -182,4 +183,16 @@ fn Curve.could_be_wider(self, samples: [Sample], lefts: Span, rights: Span) -> B
       and best_curve(samples, Span.only(@left - half), rights).chi_squared < limit)
     or (@right + half <= rights.high
       and best_curve(samples, lefts, Span.only(@right + half)).chi_squared < limit)
+}
+
+// Tests whether a curve of half the width could fit too. A miss only says where an edge can't be,
+// so one that stops an edge doesn't measure it.
+fn Curve.could_be_narrower(self, samples: [Sample], lefts: Span, rights: Span) -> Bool {
+  width = (@right - @left) / 2
+  low = max(lefts.low, rights.low - width)
+  high = min(lefts.high, rights.high - width)
+  if low > high { return false }  // The chords' tracks span more than that.
+
+  left = cheapest(Span { low, high }, it => curve_between(samples, it, it + width).chi_squared)
+  curve_between(samples, left, left + width).chi_squared < @chi_squared + noticeably_worse
 }
