@@ -441,6 +441,12 @@ test "the published roughness is about the size of the bumps, and blames no cloc
   expect found.corrections == []
 }
 
+// The miss squeezes the ellipse until its chord at 30 km is 27 km long, and not 80.
+test "three chords that a miss keeps the ellipse from fitting don't pass for smooth" {
+  ellipse = ellipse_of(across_ball([-30.0, 0.0, 30.0]) + [named("dee", 0.0, 31.0, :miss)])
+  expect ellipse.roughness_km > 20.0
+}
+
 test "of three clocks, a small offset gives a warning and a large one gives no ellipse" {
   (clock_ms, has_warning, why) = each<(Int, Bool?, NoOutline?)>(
     (0, false, none),
