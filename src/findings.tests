@@ -447,6 +447,41 @@ test "three chords that a miss keeps the ellipse from fitting don't pass for smo
   expect ellipse.roughness_km > 20.0
 }
 
+test "the published roughness never understates how far the chords are from the ellipse" (
+  seed: u16,
+) {
+  var rng = random.new(seed), reports = List<NamedReport>()
+  count = 3 + rng.below(4)
+  for i in 0..count {
+    half_ms = rng.between(2_000, 5_000)
+    reports.push(named("{i}", 0.0, 15.0 * F64(i), blink(-half_ms, half_ms)))
+  }
+
+  reports.push(named("south", 0.0, -between(edit rng, 1.0, 60.0), :miss))
+  reports.push(named("north", 0.0, 15.0 * F64(count - 1) + between(edit rng, 1.0, 60.0), :miss))
+
+  found = from_reports(eastward, reports)
+  ellipse = found.ellipse else panic("the misses close both sides")
+  published = Asteroid {
+    major_km: ellipse.major_axis_km,
+    minor_km: ellipse.minor_axis_km,
+    bearing_deg: ellipse.major_axis_bearing_deg,
+  }
+
+  // A chord's misfit is shared by its two ends, whose times are each known to 0.1 km.
+  var squares = 0.0
+  for chord in found.chords {
+    (start, end) = published.covers(
+      eastward,
+      0.0,
+      chord.vanished.north_km - ellipse.center.north_km,
+    ) else panic("the ellipse takes in every track")
+    squares += (chord.length_km - (end - start) * eastward.speed_km_s).powi(2) / 2.0
+  }
+
+  expect (squares / F64(count)).sqrt() <= ellipse.roughness_km.hypot(0.1)
+}
+
 test "of three clocks, a small offset gives a warning and a large one gives no ellipse" {
   (clock_ms, has_warning, why) = each<(Int, Bool?, NoOutline?)>(
     (0, false, none),
