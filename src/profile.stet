@@ -148,11 +148,11 @@ fn cheapest(span: Span, cost: fn(Int) -> F64) -> Int {
   best
 }
 
-// Returns about the least roughness that explains the chords' misfit. Three chords leave nothing
-// over to measure it by.
+// Returns about the least roughness that explains the chords' misfit. Even three chords may not
+// fit, as when a miss holds back an edge.
 fn Curve.roughness(self, chords: [Chord], least: F64) -> F64 {
   var roughness = least
-  while chords.size > 3 and @misfits_beyond_errors(weigh(chords, roughness)) { roughness *= 1.1 }
+  while @misfits_beyond_errors(weigh(chords, roughness)) { roughness *= 1.1 }
   roughness
 }
 
