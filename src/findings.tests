@@ -267,6 +267,18 @@ test "each of several misses gets its own effect" {
   ]
 }
 
+// Without the miss, the ellipse reaches past it.
+test "a miss that stops a weakly known edge is said to limit the ellipse" {
+  found = from_reports(eastward, [
+    named("ann", 0.0, -9.04, blink(-4_934, 4_938)),
+    named("bo", 0.0, -22.03, blink(-4_464, 4_487)),
+    named("cy", 0.0, -10.35, blink(-4_888, 4_902)),
+    named("dee", 0.0, 165.0, :miss),
+    named("eli", 0.0, -148.0, :miss),
+  ])
+  expect found.misses.map(it => it.effect) == [:limits_ellipse, :outside]
+}
+
 test "the published ellipse never covers someone beyond the blinks who saw a miss" (seed: u16) {
   var rng = random.new(seed)
   night = random_night(edit rng, 7)
