@@ -279,6 +279,39 @@ test "a miss that stops a weakly known edge is said to limit the ellipse" {
   expect found.misses.map(it => it.effect) == [:limits_ellipse, :outside]
 }
 
+// The seed is fixed, since the published numbers can't decide a miss that's meters from the edge.
+test "a miss limits the ellipse just when the ellipse would reach past it otherwise" {
+  var rng = random.new(5), limiting = 0
+  for _ in 0..2_000 {
+    (first_km, side) = (between(edit rng, -40.0, 36.0), [-1.0, 1.0][rng.below(2)])
+    var others: List<NamedReport> = [named("far side", 0.0, -60.0 * side, :miss)]
+    for i in 0..3 {
+      others.push(ball_blink(first_km + 2.0 * F64(i), rng.between(-20, 20), rng.between(-20, 20)))
+    }
+
+    north_km = side * between(edit rng, 50.0, 200.0)
+    found = from_reports(eastward, [named("ann", 0.0, north_km, :miss)] + others[..])
+    would_reach = match from_reports(eastward, others).ellipse {
+      some(free) =>
+        shape_of(free).covers(eastward, 0.0, north_km - free.center.north_km) is not none
+      none => true
+    }
+
+    expect found.misses[0].effect == if would_reach { :limits_ellipse } else { :outside }
+    if would_reach { limiting += 1 }
+  }
+
+  expect limiting >= 200
+}
+
+fn shape_of(ellipse: Ellipse) -> Asteroid {
+  Asteroid {
+    major_km: ellipse.major_axis_km,
+    minor_km: ellipse.minor_axis_km,
+    bearing_deg: ellipse.major_axis_bearing_deg,
+  }
+}
+
 test "the published ellipse never covers someone beyond the blinks who saw a miss" (seed: u16) {
   var rng = random.new(seed)
   night = random_night(edit rng, 7)
@@ -474,11 +507,7 @@ test "the published roughness never understates how far the chords are from the 
 
   found = from_reports(eastward, reports)
   ellipse = found.ellipse else panic("the misses close both sides")
-  published = Asteroid {
-    major_km: ellipse.major_axis_km,
-    minor_km: ellipse.minor_axis_km,
-    bearing_deg: ellipse.major_axis_bearing_deg,
-  }
+  published = shape_of(ellipse)
 
   // A chord's misfit is shared by its two ends, whose times are each known to 0.1 km.
   var squares = 0.0
