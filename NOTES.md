@@ -46,6 +46,7 @@
 - Times may have any UTC offset, and come back in UTC. Digits past the sixth decimal are ignored.
   Leap seconds aren't counted, so 23:59:60 is read as the next 00:00:00. A blink's times aren't
   compared with the server's clock.
+- A miss `limits_ellipse` if the ellipse's edge comes within a meter of its track.
 - Distances in the findings are rounded to the meter, and bearings to 0.01°.
 - Limits: 200 observers an event, 1,000 events an organizer, 200 characters a title, positions within
   10,000 km on each axis, speeds of 0.001 to 500 km/s, the years 0 to 9999 for a blink's times, and

@@ -185,11 +185,7 @@ fn effect_of_miss(track: Track, chords: [Chord], fitted: Outline?) -> MissEffect
     return :contradicted
   }
 
-  if fitted is some(it) and (it.profile.left == track or it.profile.right == track) {
-    return :limits_ellipse
-  }
-
-  :outside
+  if fitted is some(it) and it.profile.touches(track) { :limits_ellipse } else { :outside }
 }
 
 fn on_map(shadow: Shadow, observer: Str, chord: Chord) -> ChordOnMap {

@@ -21,6 +21,12 @@ pub fn Profile.bump_error(self, chord: Chord) -> F64 {
   @roughness * min(@longest / chord.length, 5.0)
 }
 
+// Tests whether an edge is within a meter of the track. Where the chords say little about an edge,
+// rounding can end the search a hair short of the miss that stops it.
+pub fn Profile.touches(self, track: Track) -> Bool {
+  (@left - track).abs() <= 1_000 or (@right - track).abs() <= 1_000
+}
+
 // If the best edge is further than this many times the observed size beyond the chords, they don't
 // taper enough to say where the asteroid ends.
 const max_overhang = 10
