@@ -1,46 +1,28 @@
 # Notes
 
 ## Open questions
-- **Who are "all", and what if one never reports?** The organizer names the observers and a
-  deadline when creating the event. It closes with the last report, or else at the deadline.
-- **Is the map the ground or the sky?** The spec gives no height for the star, so the outline is
-  that of the shadow on a flat map. It is the asteroid's own only if the star is overhead, or the
-  observers give positions that are already projected onto the plane that faces the star.
-- **What if a miss lies between two blinks?** No one ellipse can honor both. The ellipse is fitted
-  to the blinks, and the miss is marked as contradicted. So one false blink outweighs any number of
-  misses: 70 km off a 100 km ball and beyond three misses, it gave a loose ellipse of 210 km.
-- **Should a blink that fits no other be set aside?** Every blink is believed. Among seven, one
-  that ended a minute late gave that ball a minimum size of 698 km, and hid another's offset clock.
-  The ellipse was marked loose and rough, but the minimum size has no warning.
-- **How sure must the minimum size be?** It allows one standard error at each end of a chord, so
-  honest errors put it above the truth in up to 1 simulated event in 100. It can even exceed the
-  major axis. A wider allowance would be safer, and would give smaller sizes.
-- **How readily should a clock be flagged?** On simulated lumpy asteroids, an honest clock was
-  flagged in up to one event in eight. Allowing more for bumps would miss more real offsets.
-- **Should clocks be judged when there's no ellipse?** They aren't, even if three observers on one
-  track agree and a fourth is a minute out.
-- **May anyone join, and name anyone as an observer?** Today they may. One account can put 1,000
-  events in the lists of 200 members, and nobody can remove them. They take about 30 MB of memory.
-- **Does "kept to the millisecond" mean that finer times are rounded?** They are refused, since a
-  sealed report can't be mended afterward.
-- **Do leap seconds matter?** They aren't counted, so a blink that spans one comes out a second short.
-- **Does any stored open event hold a blink timed outside the years 0 to 9999?** The first version
-  took those. Such an event may never close, though other events still do. Nothing repairs it.
+None. The owner has settled the earlier ones, which are under "Stated limits" below.
 
 ## What must always hold
 1. Until the event closes, nobody else learns what I reported, not even the organizer.
 2. Once I have sealed my report, nobody can change or remove it. My times come back to the
    millisecond, and a correction is shown beside them, never in their place.
 3. An event stays open until everyone has reported or its deadline has come. After that it takes no
-   report, and its result never changes.
+   report, and its result never changes. A revision is published beside it.
 4. The outline never reaches past someone who clearly saw no blink, outside those who saw one.
 5. A clouded-out report makes no difference to the findings.
 6. With fewer than three distinct crossings there is only a minimum size, and a wrong clock can't
    inflate it.
 7. My clock is flagged only if most of those who saw a blink agree with each other and not with me.
+8. A revision's findings are exactly what a new event with the same shadow and order of observers
+   would give, if just the reports that the revision used were sealed there. So in a revision or a
+   trial, rules 4 to 7 are about those reports: a miss that's set aside doesn't limit its outline.
+9. Nobody but me can put other times or another position under my name. The organizer can only use
+   my report, use one of my amendments, or visibly set it aside.
+10. No amendment or revision ever changes or disappears.
 
 ## Other rules
-- An event can't be edited, closed early or deleted. To mend a mistake, create another.
+- An event can't be edited, closed early or deleted. To mend a mistake in it, create another.
 - An organizer may name any member as an observer, without asking. Accounts can't be deleted.
 - Those who take part can see who has reported before the event closes. To anyone else, the event
   doesn't exist (404), even after it closes.
@@ -65,6 +47,35 @@
   compared with the server's clock.
 - A miss `limits_ellipse` if the ellipse's edge comes within a meter of its track.
 - Distances in the findings are rounded to the meter, and bearings to 0.01°.
+- An amendment starts from the sealed report and keeps its kind, and alone changes no findings. A
+  clouded-out report can't be amended, though it can be set aside.
+- A revision or a trial starts from the sealed reports, and takes each observer once at most. A name
+  in `set_aside` may be in any case, as when an event is created.
+- Amendments and revisions are each numbered from 1 within their event. A refusal takes no number.
+- An amendment, a revision or a trial is refused for the first of these that applies: the caller takes
+  no part (404), the event is open (409), they aren't entitled (403), the contents are bad (400), or
+  the quota is used up (409).
+- In an amendment, a `report` or a `clock_offset_ms` that's null counts as left out.
 - Limits: 200 observers an event, 1,000 events an organizer, 200 characters a title, positions within
   10,000 km on each axis, speeds of 0.001 to 500 km/s, the years 0 to 9999 for a blink's times, and
-  1 ms to an hour for its length and for its uncertainty.
+  1 ms to an hour for its length and for its uncertainty. An observer has 5 amendments in an event,
+  and an event 20 revisions. A reason has 1 to 500 characters, and a clock offset is at most a day.
+
+### Stated limits
+- "All" are the observers that the organizer names when creating the event. If one never reports,
+  it closes at the deadline.
+- The outline is that of the shadow on a flat map. It is the asteroid's own only if the star is
+  overhead, or the observers give positions that are already projected onto the plane that faces it.
+- A miss between two blinks is marked as contradicted, and the ellipse is fitted to the blinks. So
+  one false blink outweighs any number of misses.
+- The first result believes every blink, and its minimum size has no warning. One blink that ends a
+  minute late can make a 100 km asteroid 700 km. Revisions are the remedy.
+- The minimum size allows one standard error at each end of a chord, so honest errors put it above
+  the truth in up to 1 simulated event in 100. It can even exceed the major axis.
+- On simulated lumpy asteroids, an honest clock is flagged in up to one event in eight.
+- Clocks aren't judged when there's no ellipse, even if three observers on one track agree and a
+  fourth is a minute out.
+- Anyone may join, and name anyone as an observer. One account can put 1,000 events in the lists of
+  200 members, and nobody can remove them. They take about 30 MB of memory.
+- A time that's finer than a millisecond is refused, and not rounded.
+- Leap seconds aren't counted, so a blink that spans one comes out a second short.
