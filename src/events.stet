@@ -1,9 +1,9 @@
 // The routes for events.
-import error
 import json { Json }
 import server/http { Created, Reply, Request, Response, SignedIn }
 import server/members { Members }
 import server/verbs { Verbs }
+import ./refusals { bad_field }
 import ./shadow { Shadow }
 import ./state { database, Event, Observer, State, Title }
 
@@ -77,10 +77,6 @@ fn find_observers(accounts: Members, names: [Text]) -> List<Observer> {
   }
 
   observers
-}
-
-fn bad_field(field: Str, take reason: error.Sentence) -> error.Error {
-  error.with_field(error.bad_request(reason), field)
 }
 
 fn show(caller: SignedIn<Text>, request: Request, id: Str) -> EventReply {

@@ -25,3 +25,21 @@ pub Report is Json
 
 pub data NamedReport { observer: Text, report: Report }
 pub NamedReport is Json
+
+// The years 0 to 9999. A Moment holds more, but a correction near the end of its range would
+// overflow, and that would keep the event from ever closing.
+const earliest = Moment.from_ms(-62_167_219_200_000)
+const latest = Moment.from_ms(253_402_300_799_999)
+
+pub fn Sighting.is_in_range(self) -> Bool {
+  :blink(blink) = self else return true
+  earliest <= blink.vanished_at and blink.reappeared_at <= latest
+}
+
+pub type NewSighting = Sighting where it.is_in_range(), "must have times in the years 0 to 9999"
+
+// A report as it's sent, to be sealed or as an amendment.
+pub data NewReport { position: Position, sighting: NewSighting }
+pub NewReport is Json
+
+pub fn NewReport.report(self) -> Report { Report { position: @position, sighting: @sighting } }

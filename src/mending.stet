@@ -1,0 +1,45 @@
+// The ways in which an observer may mend a sealed report.
+import ./refusals { bad_field }
+import ./report { Blink, NewReport, Report, Sighting }
+
+// How far ahead the observer's clock was.
+pub type ClockOffset = Int
+  where -86_400_000 <= it <= 86_400_000 and it != 0, "must be -86400000 to 86400000, and not 0"
+
+pub type Mend = replacement(NewReport) | clock_offset(ClockOffset)
+
+pub fn Mend.clock_offset_ms(self) -> ClockOffset? {
+  if self is :clock_offset(offset_ms) { offset_ms } else { none }
+}
+
+// Returns the amended report, or fails with 400.
+pub fn Mend.applied_to(self, sealed: Report) -> Report {
+  match self {
+    :replacement(new) => replaced(sealed, new.report())
+    :clock_offset(offset_ms) => without_offset(sealed, offset_ms)
+  }
+}
+
+fn replaced(sealed: Report, take other: Report) -> Report {
+  match (sealed.sighting, other.sighting) {
+    (:blink(_), :blink(_)) | (:miss, :miss) => other
+    (:clouded_out, _) => fail bad_field("report", "A clouded-out report can't be amended.")
+    else => fail bad_field("report.sighting.kind", "It must be the sealed report's kind.")
+  }
+}
+
+fn without_offset(sealed: Report, offset_ms: ClockOffset) -> Report {
+  :blink(blink) =
+    sealed.sighting else fail bad_field("clock_offset_ms", "Only a blink has times to correct.")
+  sighting = Sighting.blink(Blink {
+    ..blink,
+    vanished_at: Moment.from_ms(blink.vanished_at.ms() - offset_ms),
+    reappeared_at: Moment.from_ms(blink.reappeared_at.ms() - offset_ms),
+  })
+
+  if not sighting.is_in_range() {
+    fail bad_field("clock_offset_ms", "The times must stay in the years 0 to 9999.")
+  }
+
+  Report { ..sealed, sighting }
+}
