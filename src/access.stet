@@ -38,10 +38,19 @@ pub fn State.own_report(self, viewer_id: Str, id: Str) -> Report? {
   @reports.get((id, viewer_id))
 }
 
+// Every way to someone else's report starts here.
+pub fn State.closed_event(self, viewer_id: Str, id: Str) -> Event {
+  event = @event(viewer_id, id)
+  if event.closed_at is none {
+    fail error.conflict("The reports are sealed until the event closes.", code: "still_open")
+  }
+
+  event
+}
+
 // The reports are as they were sealed. Any correction is in the findings.
 pub data Outcome { findings: Findings, reports: List<NamedReport> }
 
-// This is the only way to someone else's report.
 pub fn State.outcome(self, viewer_id: Str, id: Str) -> Outcome {
   claim succeeds
     == (@events.row(id) is some(row)
@@ -80,12 +89,37 @@ pub fn State.outcome(self, viewer_id: Str, id: Str) -> Outcome {
     }
   }
 
-  event = @event(viewer_id, id)
-  if event.closed_at is none {
-    fail error.conflict("The reports are sealed until the event closes.", code: "still_open")
-  }
-
+  event = @closed_event(viewer_id, id)
   Outcome { findings: @findings.get(id) else no_findings(), reports: @all_reports(id, event) }
 }
 
 fn no_findings() -> never { panic("closing saves the findings") }
+
+// Returns the caller as an observer, and the report that they sealed. It fails if they have none to
+// amend.
+pub fn State.amender(self, caller_id: Str, id: Str) -> (Observer, Report) {
+  event = @closed_event(caller_id, id)
+  if event.observers.first_where(it => it.id == caller_id) is some(observer)
+      and @reports.get((id, caller_id)) is some(sealed) {
+    return (observer, sealed)
+  }
+
+  fail error.forbidden("You have no sealed report to amend.", code: "no_sealed_report")
+}
+
+fn Amendment.shown(self, number: Int) -> ShownAmendment {
+  ShownAmendment {
+    number,
+    observer: @observer.name,
+    reason: @reason,
+    made_at: @made_at,
+    clock_offset_ms: @clock_offset_ms,
+    report: @report,
+  }
+}
+
+// Oldest first.
+pub fn State.all_amendments(self, viewer_id: Str, id: Str) -> List<ShownAmendment> {
+  _ = @closed_event(viewer_id, id)
+  @amendments.all().under(id).to_list().map((((_, number), amendment)) => amendment.shown(number))
+}

@@ -11,6 +11,7 @@ import server/http
 import server/members
 import server/saved_state
 import ./accounts
+import ./amendments
 import ./events
 import ./reports
 import ./results
@@ -21,6 +22,7 @@ fn add_routes(edit router: http.Router<Text>) {
   events.add_routes(edit router)
   reports.add_routes(edit router)
   results.add_routes(edit router)
+  amendments.add_routes(edit router)
   router.health("/healthz", () => true)
 }
 

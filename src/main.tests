@@ -160,10 +160,20 @@ test "of two reports that an observer sends at once, just one is sealed" with sc
   })
 }
 
+// Calls the routes that are for closed events. Their replies could depend on what Ann sealed.
+fn try_too_early(clients: [TestClient], event: Str) {
+  for client in clients {
+    for (route, body) in [("amendments", offsetting(1)), ("amendments", replacing(miss(0)))] {
+      expect client.post("{event}/{route}", body).text_at("error") == "still_open"
+    }
+  }
+}
+
 test "while the event is open, nobody else can tell what Ann reported" with scenarios {
   two_worlds.run(with_server, worlds => {
     (org, ann, bo, _) = (sign_up("org"), sign_up("ann"), sign_up("bo"), sign_up("cy"))
-    path = "{create_event(org, ["ann", "bo", "cy"])}/report"
+    event = create_event(org, ["ann", "bo", "cy"])
+    path = "{event}/report"
     _ = worlds.secretly_either(
       owner: ann,
       outsiders: [org, bo, anonymous()],
@@ -171,6 +181,7 @@ test "while the event is open, nobody else can tell what Ann reported" with scen
       () => ann.post(path, clouded_out(70)),
     )
     expect bo.post(path, blink(9, "06.000", "14.000")).status() == 201
+    try_too_early([org, bo], event)
   })
 }
 
@@ -184,7 +195,8 @@ test "nobody can tell what Ann reported, a report and two minutes from closing" 
   )
   two_worlds.run(with_server, except: ["POST /events/:id/report"], scene: worlds => {
     (org, ann, bo, cy) = (sign_up("org"), sign_up("ann"), sign_up("bo"), sign_up("cy"))
-    path = "{create_event(org, ["ann", "bo", "cy"])}/report"
+    event = create_event(org, ["ann", "bo", "cy"])
+    path = "{event}/report"
     _ = worlds.secretly_either(
       owner: ann,
       outsiders: [org, bo, cy, anonymous()],
@@ -194,6 +206,7 @@ test "nobody can tell what Ann reported, a report and two minutes from closing" 
     expect bo.post(path, blink(3, "05.000", "15.000")).status() == 201
     expect bo.post(path, miss(0)).status() == 409
     expect org.post(path, miss(0)).status() == 403
+    try_too_early([org, bo, cy], event)
 
     // Closing another of Ann's events opens only that one's reports.
     closed = create_event(org, ["ann"])
@@ -388,11 +401,201 @@ test "whatever fails as all report at once, no report is lost and the event clos
   })
 }
 
+// An event that Org organizes without observing. Zed takes no part.
+data Night { event: Text, people: Map<Text, TestClient> }
+
+// Seals each report that isn't none.
+fn hold_night(sent: [(Text, Text?)]) -> Night {
+  names = sent.map(((name, _)) => name)
+  var people = Map<Text, TestClient>()
+  for name in names + ["org", "zed"] { people[name] = sign_up(name) }
+  night = Night { event: create_event(people["org"], names), people }
+  for (name, report) in sent {
+    if report is some(body) { expect night.post(name, "report", body).status() == 201 }
+  }
+
+  night
+}
+
+fn Night.post(self, name: Str, route: Str, body: Str) -> Reply {
+  @people[name].post("{@event}/{route}", body)
+}
+
+fn Night.get(self, name: Str, route: Str) -> Reply { @people[name].get("{@event}/{route}") }
+
+// Like `blink`, but it ends in the next minute.
+fn slipped_blink(north_km: Int, vanished: Str, reappeared: Str) -> Text {
+  blink(north_km, vanished, "XX").replace("00:XX", "01:{reappeared}")
+}
+
+// In these three, the asteroid is a ball 100 km across. Here Cyd mistyped a time by a minute.
+fn night_with_slip(fay_reports: Bool = true) -> Night {
+  hold_night([
+    ("ann", blink(-40, "07.000", "13.000")),
+    ("bob", blink(-14, "05.200", "14.800")),
+    ("cyd", slipped_blink(0, "05.000", "15.000")),
+    ("dee", blink(30, "06.000", "14.000")),
+    ("eli", miss(60)),
+    ("fay", if fay_reports { clouded_out(10) } else { none }),
+  ])
+}
+
+// Ann's clock is a second ahead, and three chords can't show whose it is.
+fn night_with_offset() -> Night {
+  hold_night([
+    ("ann", blink(-40, "08.000", "14.000")),
+    ("cyd", blink(0, "05.000", "15.000")),
+    ("dee", blink(30, "06.000", "14.000")),
+  ])
+}
+
+// Eli's miss is inside the shadow, and Gus never reports.
+fn night_with_false_miss() -> Night {
+  night = hold_night([
+    ("ann", blink(-40, "07.000", "13.000")),
+    ("bob", blink(-14, "05.200", "14.800")),
+    ("cyd", blink(0, "05.000", "15.000")),
+    ("dee", blink(30, "06.000", "14.000")),
+    ("eli", miss(35)),
+    ("gus", none),
+  ])
+  wait(15h + 1s)
+  night
+}
+
+fn replacing(report: Str) -> Text { `{"reason":"A slip","report":` + report + "}" }
+fn offsetting(ms: Int) -> Text { `{"reason":"My clock","clock_offset_ms":` + "{ms}}" }
+
+test "an amendment starts from the sealed report, and is shown beside it" with scenarios {
+  with_server(() => {
+    night = night_with_slip()
+    (result, own) = (night.get("org", "result"), night.get("cyd", "report"))
+    expect night.get("org", "amendments").body == `{"amendments":[]}`
+
+    wait(1h)
+    first = night.post("cyd", "amendments", replacing(blink(0, "05.000", "15.000")))
+    expect first.status() == 201 and first.is_time_near("made_at", 0s)
+    expect first.body
+      == `{"number":1,"observer":"cyd","reason":"A slip","made_at":`
+        + first.json_at("made_at")
+        + `,"clock_offset_ms":null,"report":`
+        + blink(0, "05.000", "15.000")
+        + "}"
+
+    second = night.post("cyd", "amendments", offsetting(-250))
+    expect second.int_at("number") == 2 and second.int_at("clock_offset_ms") == -250
+    expect second.json_at("report") == slipped_blink(0, "05.250", "15.250")
+
+    kill()
+    start([])
+    for name in ["org", "cyd", "fay"] {
+      expect night.get(name, "amendments").json_at("amendments") == "[{first.body},{second.body}]"
+    }
+
+    expect night.get("org", "result").body == result.body
+    expect night.get("cyd", "report").body == own.body
+  })
+}
+
+test "a bad amendment is refused, names its field, and takes no number" with scenarios {
+  with_server(() => {
+    night = night_with_slip()
+    good = blink(0, "05.000", "15.000")
+    for (name, body, field) in [
+      ("fay", replacing(good), "report"),
+      ("fay", replacing(clouded_out(11)), "report"),
+      ("eli", replacing(good), "report.sighting.kind"),
+      ("eli", offsetting(1), "clock_offset_ms"),
+      ("ann", offsetting(0), "clock_offset_ms"),
+      ("ann", offsetting(86_400_001), "clock_offset_ms"),
+      ("ann", offsetting(-86_400_001), "clock_offset_ms"),
+      ("ann", offsetting(1).replace("1", "1.5"), "clock_offset_ms"),
+      ("ann", replacing(good.replace("2027", "+010000")), "report.sighting"),
+      ("ann", replacing(blink(10_001, "05.000", "15.000")), "report.position.north_km"),
+      ("ann", offsetting(1).replace("My clock", ""), "reason"),
+      ("ann", offsetting(1).replace("My clock", "é".repeat(501)), "reason"),
+      ("ann", `{"clock_offset_ms":1}`, "reason"),
+    ] {
+      reply = night.post(name, "amendments", body)
+      expect reply.status() == 400 and reply.text_at("field") == field
+    }
+
+    both = replacing(good).replace(`"report"`, `"clock_offset_ms":1,"report"`)
+    for body in [both, `{"reason":"Neither"}`] {
+      expect night.post("ann", "amendments", body).status() == 400
+    }
+
+    for i, body in [
+      offsetting(86_400_000),
+      offsetting(-86_400_000),
+      offsetting(1).replace("My clock", "é".repeat(500)),
+      both.replace(`"clock_offset_ms":1`, `"clock_offset_ms":null`),
+    ] {
+      expect night.post("ann", "amendments", body).int_at("number") == i + 1
+    }
+  })
+}
+
+test "only an observer who sealed a report can amend, whatever they send" with scenarios {
+  with_server(() => {
+    night = night_with_false_miss()
+    for body in [replacing(miss(60)), "\{}"] {
+      expect night.post("org", "amendments", body).status() == 403
+      expect night.post("gus", "amendments", body).status() == 403
+      expect night.post("zed", "amendments", body).status() == 404
+    }
+
+    expect night.get("gus", "amendments").int_at("amendments.size") == 0
+    expect night.get("zed", "amendments").status() == 404
+  })
+}
+
+test "an observer has five amendments in each event" with scenarios {
+  with_server(() => {
+    night = night_with_offset()
+    for i in 1..=5 {
+      expect night.post("ann", "amendments", offsetting(i)).int_at("number") == i
+    }
+
+    expect night.post("ann", "amendments", offsetting(6)).status() == 409
+    expect night.post("cyd", "amendments", offsetting(1)).int_at("number") == 6
+
+    other = Night { ..night, event: create_event(night.people["org"], ["ann"]) }
+    expect other.post("ann", "report", miss(1)).status() == 201
+    expect other.post("ann", "amendments", replacing(miss(2))).int_at("number") == 1
+    expect other.get("ann", "amendments").int_at("amendments.size") == 1
+  })
+}
+
+test "while the event is open, nothing can be amended or revised" with scenarios {
+  with_server(() => {
+    night = night_with_slip(fay_reports: false)
+    for (name, status, code) in [
+      ("org", 409, "still_open"),
+      ("cyd", 409, "still_open"),
+      ("fay", 409, "still_open"),
+      ("zed", 404, "not_found"),
+    ] {
+      for reply in [
+        night.post(name, "amendments", offsetting(1)),
+        night.post(name, "amendments", offsetting(0)),
+        night.get(name, "amendments"),
+      ] {
+        expect reply.status() == status and reply.text_at("error") == code
+      }
+    }
+  })
+}
+
 // A customer here is one member with events of their own.
 fn set_up_customer(name: Str) -> Customer {
   (owner, spare) = (sign_up(name), log_in(name))
   event = create_event(owner, [name])
   expect owner.post("{event}/report", blink(0, "05.000", "15.000")).status() == 201
+  for body in [offsetting(1), replacing(blink(1, "05.000", "15.000")).replace("A slip", name)] {
+    expect owner.post("{event}/amendments", body).status() == 201
+  }
+
   _ = create_event(owner, [name])
   Customer { people: [owner], leavers: [(spare, spare.new_request("POST", "/logout", ""))] }
 }

@@ -1,4 +1,5 @@
 // The ways in which an observer may mend a sealed report.
+import json { Json }
 import ./refusals { bad_field }
 import ./report { Blink, NewReport, Report, Sighting }
 
@@ -43,3 +44,15 @@ fn without_offset(sealed: Report, offset_ms: ClockOffset) -> Report {
 
   Report { ..sealed, sighting }
 }
+
+// An amendment as everyone who takes part sees it.
+pub data ShownAmendment {
+  number: Int,
+  observer: Text,
+  reason: Text,
+  made_at: Moment,
+  clock_offset_ms: Int?,
+  report: Report,
+}
+
+pub ShownAmendment is Json { writes_null = true }

@@ -6,12 +6,15 @@ import error
 import server/saved_state { Tx }
 import server/store
 import ./findings { Findings }
+import ./mending { ClockOffset, Mend, ShownAmendment }
 import ./report { NamedReport, Report }
 import ./shadow { Shadow }
 
 const max_events_per_organizer = 1_000
+const max_amendments_per_observer = 5
 
 pub type Title = Text where 1 <= it.char_count() <= 200, "must have 1 to 200 characters"
+pub type Reason = Text where 1 <= it.char_count() <= 500, "must have 1 to 500 characters"
 
 // `id` is the id of their account.
 pub data Observer { id: Text, name: Text }
@@ -44,10 +47,29 @@ pub EventIndexes is store.Indexes<Text, Event> {
   }
 }
 
+// What an observer says that they should have sealed. `report` already has any offset taken off.
+data Amendment {
+  observer: Observer,
+  reason: Reason,
+  made_at: Moment,
+  clock_offset_ms: ClockOffset?,
+  report: Report,
+}
+
+data AmendmentIndexes { author: store.Index<(Text, Text)> }  // by event and observer
+
+AmendmentIndexes is store.Indexes<(Text, Int), Amendment> {
+  fn add_keys(edit self, key: (Text, Int), amendment: Amendment) {
+    @author.add((key.0, amendment.observer.id))
+  }
+}
+
 pub type State {
   events: store.Table<Text, Event, store.InMemory, EventIndexes> = store.Table(),
   reports: store.Table<(Text, Text), Report> = store.Table(),  // by event and observer
   findings: store.Table<Text, Findings> = store.Table(),       // by event, once it has closed
+  // By event and number.
+  amendments: store.Table<(Text, Int), Amendment, store.InMemory, AmendmentIndexes> = store.Table(),
 }
 
 pub State is store.Tables
@@ -128,13 +150,34 @@ fn State.all_reports(self, id: Str, event: Event) -> List<NamedReport> {
   })
 }
 
+pub fn State.amend(
+  edit self,
+  id: Str,
+  observer_id: Str,
+  reason: Reason,
+  mend: Mend,
+  now: Moment,
+) -> ShownAmendment {
+  (observer, sealed) = @amender(observer_id, id)
+  report = mend.applied_to(sealed)
+  if @amendments.count_by(it => it.author, (id, observer_id)) >= max_amendments_per_observer {
+    fail error.conflict("You have no amendments left in this event.", code: "too_many_amendments")
+  }
+
+  number = @amendments.count_under(id) + 1
+  clock_offset_ms = mend.clock_offset_ms()
+  amendment = Amendment { observer, reason, made_at: now, clock_offset_ms, report }
+  @amendments.insert((id, number), amendment)
+  amendment.shown(number)
+}
+
 pub State is saved_state.Stored {
   keeps_members = true
 
   // This runs after every change, whichever route or job made it. If a rule is broken, nothing is
   // saved.
   fn rules(before: State, after: State, edit tx: Tx) {
-    State { events, reports, findings: found } = after
+    State { events, reports, findings: found, amendments } = after
 
     terms_are_fixed = events.all_changes(before.events, (_, was, now) => match (was, now) {
       (none, _) => true
@@ -190,6 +233,23 @@ pub State is saved_state.Stored {
 
     kept_findings = tx.keeps_rule("findings are saved once, for a closed event", found_at_closing)
     proved require kept_findings
+
+    amendments_stay = amendments.all_old_rows(before.amendments, _ => false)
+    kept_amendments = tx.keeps_rule("an amendment is never changed or removed", amendments_stay)
+    proved require kept_amendments
+
+    amended_fairly = amendments.all_changes(before.amendments, ((id, _), _, row) => {
+      amendment = row else return true
+      amendment.observer.id == tx.user_id
+        and before.events.get(id) is some(event)
+        and event.closed_at is not none
+        and event.observers.has(amendment.observer)
+        and before.reports.has((id, tx.user_id))
+    })
+
+    kept_own =
+      tx.keeps_rule("a report is amended by its own observer, after closing", amended_fairly)
+    proved require kept_own
 
     // These two are only proved, since a guard would have to read every event or run the fit again.
     if not tx.skips_proof {

@@ -125,3 +125,42 @@ test "closing an event saves its findings" {
   expect not is_allowed(with_event(), "", deadline, state => state.events.put("e", closed))
   expect not is_allowed(State {}, "org", deadline, state => state.events.insert("e", closed))
 }
+
+// Ann has reported and Bo hasn't, and the deadline has closed the event.
+fn with_closed_event() -> State {
+  var state = with_reports(["ann"])
+  state.close_if_due("e", deadline)
+  state
+}
+
+fn sample_amendment(observer_id: Str, name: Str) -> Amendment {
+  Amendment {
+    observer: Observer { id: observer_id, name },
+    reason: "A slip",
+    made_at: deadline,
+    clock_offset_ms: none,
+    report: sample_report(1.0),
+  }
+}
+
+fn may_add_amendment(before: State, user_id: Str, amendment: Amendment) -> Bool {
+  is_allowed(before, user_id, deadline, state => state.amendments.insert(("e", 1), amendment))
+}
+
+test "a report is amended by its own observer, after closing" {
+  (closed, anns) = (with_closed_event(), sample_amendment("ann", "ann"))
+  expect may_add_amendment(closed, "ann", anns)
+  expect not may_add_amendment(closed, "org", anns)
+  expect not may_add_amendment(with_reports(["ann"]), "ann", anns)
+  expect not may_add_amendment(closed, "ann", sample_amendment("ann", "bo"))
+  expect not may_add_amendment(closed, "bo", sample_amendment("bo", "bo"))
+}
+
+test "not even its observer can change or remove an amendment" {
+  var before = with_closed_event()
+  key: (Text, Int) = ("e", 1)
+  before.amendments.insert(key, sample_amendment("ann", "ann"))
+  other = Amendment { ..sample_amendment("ann", "ann"), reason: "Another" }
+  expect not is_allowed(before, "ann", deadline, state => state.amendments.put(key, other))
+  expect not is_allowed(before, "ann", deadline, state => state.amendments.remove(key))
+}
