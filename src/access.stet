@@ -123,3 +123,10 @@ pub fn State.all_amendments(self, viewer_id: Str, id: Str) -> List<ShownAmendmen
   _ = @closed_event(viewer_id, id)
   @amendments.all().under(id).to_list().map((((_, number), amendment)) => amendment.shown(number))
 }
+
+// The findings that a revision with this selection would have.
+pub fn State.trial(self, viewer_id: Str, id: Str, selection: Selection) -> Findings {
+  event = @closed_event(viewer_id, id)
+  @check_selection(id, event, selection)
+  @refit(id, event, selection)
+}

@@ -15,6 +15,7 @@ import ./amendments
 import ./events
 import ./reports
 import ./results
+import ./revisions
 import ./state { database }
 
 fn add_routes(edit router: http.Router<Text>) {
@@ -23,6 +24,7 @@ fn add_routes(edit router: http.Router<Text>) {
   reports.add_routes(edit router)
   results.add_routes(edit router)
   amendments.add_routes(edit router)
+  revisions.add_routes(edit router)
   router.health("/healthz", () => true)
 }
 

@@ -4,7 +4,9 @@ import json
 import tasks
 import server/access_test { Customer }
 import server/request_search
-import server/scenarios { Reply, TestClient, anonymous, as_user, kill, start, wait }
+import server/scenarios {
+  Reply, TestClient, anonymous, as_user, checkpoint, kill, start, stored_rows, wait,
+}
 import server/two_worlds
 
 fn with_server(scenario: fn()) { scenarios.run(main, scenario) }
@@ -163,7 +165,12 @@ test "of two reports that an observer sends at once, just one is sealed" with sc
 // Calls the routes that are for closed events. Their replies could depend on what Ann sealed.
 fn try_too_early(clients: [TestClient], event: Str) {
   for client in clients {
-    for (route, body) in [("amendments", offsetting(1)), ("amendments", replacing(miss(0)))] {
+    for (route, body) in [
+      ("amendments", offsetting(1)),
+      ("amendments", replacing(miss(0))),
+      ("trials", selecting([], [])),
+      ("trials", selecting(["ann"], [])),
+    ] {
       expect client.post("{event}/{route}", body).text_at("error") == "still_open"
     }
   }
@@ -580,9 +587,86 @@ test "while the event is open, nothing can be amended or revised" with scenarios
         night.post(name, "amendments", offsetting(1)),
         night.post(name, "amendments", offsetting(0)),
         night.get(name, "amendments"),
+        night.post(name, "trials", selecting(["cyd"], [])),
+        night.post(name, "trials", "[]"),
       ] {
         expect reply.status() == status and reply.text_at("error") == code
       }
+    }
+  })
+}
+
+fn selecting(set_aside: List<Text>, amendments: List<Int>) -> Text {
+  json.object().put("set_aside", set_aside).put("amendments", amendments).finish()
+}
+
+fn has_axes(reply: Reply, major_km: F64, minor_km: F64) -> Bool {
+  reply.json_at("findings.ellipse.major_axis_km").to_float() is some(major)
+    and reply.json_at("findings.ellipse.minor_axis_km").to_float() is some(minor)
+    and (major - major_km).abs() <= 0.01
+    and (minor - minor_km).abs() <= 0.01
+}
+
+fn has_size(reply: Reply, crossings: Int, minimum_km: Str) -> Bool {
+  reply.int_at("findings.distinct_crossings") == crossings
+    and reply.json_at("findings.minimum_size_km") == minimum_km
+}
+
+test "trials find the bad report, and store nothing" with scenarios {
+  with_server(() => {
+    night = night_with_slip()
+    result = night.get("ann", "result")
+    expect has_size(result, 4, "699.8")
+
+    rows = stored_rows()
+    without_cyd = night.post("ann", "trials", `{"set_aside":["cyd"]}`)
+    expect without_cyd.status() == 200
+    expect has_size(without_cyd, 3, "98.853") and has_axes(without_cyd, 100.0, 100.0)
+    expect night.post("org", "trials", selecting(["CYD"], [])).body == without_cyd.body
+
+    without_two = night.post("ann", "trials", selecting(["cyd", "bob"], []))
+    expect has_size(without_two, 2, "98.853")
+    expect without_two.text_at("findings.why_no_ellipse") == "too_few_crossings"
+
+    for body in [selecting([], []), "\{}", selecting(["fay"], [])] {
+      expect night.post("ann", "trials", body).json_at("findings") == result.json_at("findings")
+    }
+
+    expect night.post("zed", "trials", "\{}").status() == 404
+    expect not rows.is_empty() and stored_rows() == rows
+  })
+}
+
+test "a trial only uses the amendments that it names" with scenarios {
+  with_server(() => {
+    night = night_with_slip()
+    expect night.post("cyd", "amendments", replacing(blink(0, "05.000", "15.000"))).status() == 201
+    expect has_size(night.post("dee", "trials", selecting([], [1])), 4, "99.8")
+    expect has_size(night.post("dee", "trials", selecting([], [])), 4, "699.8")
+  })
+}
+
+test "a bad selection is refused, and the reply names the item" with scenarios {
+  with_server(() => {
+    night = night_with_slip()
+    for ms in [1, 2] {
+      expect night.post("cyd", "amendments", offsetting(ms)).status() == 201
+    }
+
+    for (body, field) in [
+      (selecting([], [1, 2]), "amendments[1]"),
+      (selecting([], [1, 1]), "amendments[1]"),
+      (selecting([], [3]), "amendments[0]"),
+      (selecting([], [1, 0]), "amendments[1]"),
+      (selecting(["cyd"], [1]), "amendments[0]"),
+      (selecting(["zed"], []), "set_aside[0]"),
+      (selecting(["org"], []), "set_aside[0]"),
+      (selecting(["ann", "nobody"], []), "set_aside[1]"),
+      (selecting(["ann", "ann"], []), "set_aside[1]"),
+      (selecting(["ann", "bob", "Ann"], []), "set_aside[2]"),
+    ] {
+      reply = night.post("ann", "trials", body)
+      expect reply.status() == 400 and reply.text_at("field") == field
     }
   })
 }
@@ -596,6 +680,7 @@ fn set_up_customer(name: Str) -> Customer {
     expect owner.post("{event}/amendments", body).status() == 201
   }
 
+  expect owner.post("{event}/trials", selecting([], [1])).status() == 200
   _ = create_event(owner, [name])
   Customer { people: [owner], leavers: [(spare, spare.new_request("POST", "/logout", ""))] }
 }

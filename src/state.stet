@@ -7,7 +7,9 @@ import server/saved_state { Tx }
 import server/store
 import ./findings { Findings }
 import ./mending { ClockOffset, Mend, ShownAmendment }
+import ./refusals { bad_field }
 import ./report { NamedReport, Report }
+import ./selecting { ListedReport, Selection }
 import ./shadow { Shadow }
 
 const max_events_per_organizer = 1_000
@@ -169,6 +171,30 @@ pub fn State.amend(
   amendment = Amendment { observer, reason, made_at: now, clock_offset_ms, report }
   @amendments.insert((id, number), amendment)
   amendment.shown(number)
+}
+
+// Fails with 400 unless the event can be fitted with this selection.
+fn State.check_selection(self, id: Str, event: Event, selection: Selection) {
+  if selection.amendments.find_where(number => not @amendments.has((id, number))) is some(index) {
+    fail bad_field("amendments[{index}]", "No amendment has that number.")
+  }
+
+  selecting.check_observers(@all_reports(id, event), selection.set_aside, @chosen(id, selection))
+}
+
+fn State.chosen(self, id: Str, selection: Selection) -> List<ShownAmendment> {
+  selection.amendments.map(number => {
+    amendment = @amendments.get((id, number)) else panic("a selection's numbers have been checked")
+    amendment.shown(number)
+  })
+}
+
+fn State.listed_reports(self, id: Str, event: Event, selection: Selection) -> List<ListedReport> {
+  selecting.list_uses(@all_reports(id, event), selection.set_aside, @chosen(id, selection))
+}
+
+fn State.refit(self, id: Str, event: Event, selection: Selection) -> Findings {
+  findings.from_reports(event.shadow, selecting.used_reports(@listed_reports(id, event, selection)))
 }
 
 pub State is saved_state.Stored {

@@ -1,0 +1,61 @@
+// Which reports a revision or a trial uses. Observers are known here by their names, which are
+// unique within an event.
+import json { Json }
+import ./mending { ShownAmendment }
+import ./refusals { bad_field }
+import ./report { NamedReport, Report }
+
+// The observers who are set aside, and the numbers of the amendments that are put in.
+pub data Selection { set_aside: List<Text> = [], amendments: List<Int> = [] }
+pub Selection is Json
+
+pub type Use = as_sealed | amended | set_aside
+
+// `report` is always the one that was sealed.
+pub data ListedReport { observer: Text, report: Report, use: Use, amendment: ShownAmendment? }
+pub ListedReport is Json { writes_null = true }
+
+// Fails with 400 if a name has no sealed report, or if an observer comes up twice.
+pub fn check_observers(sealed: [NamedReport], set_aside: [Text], chosen: [ShownAmendment]) {
+  for index, name in set_aside {
+    field = "set_aside[{index}]"
+    if not sealed.any(it => it.observer == name) {
+      fail bad_field(field, "Nobody of that name sealed a report.")
+    }
+
+    if set_aside[..index].has(name) { fail bad_field(field, "That observer comes up twice.") }
+  }
+
+  for index, amendment in chosen {
+    name = amendment.observer
+    if set_aside.has(name) or chosen[..index].any(it => it.observer == name) {
+      fail bad_field("amendments[{index}]", "That amendment's observer comes up twice.")
+    }
+  }
+}
+
+pub fn list_uses(
+  sealed: [NamedReport],
+  set_aside: [Text],
+  chosen: [ShownAmendment],
+) -> List<ListedReport> {
+  sealed.map(named => {
+    NamedReport { observer, report } = named
+    if set_aside.has(observer) {
+      ListedReport { observer, report, use: :set_aside, amendment: none }
+    } else if chosen.first_where(it => it.observer == observer) is some(amendment) {
+      ListedReport { observer, report, use: :amended, amendment }
+    } else {
+      ListedReport { observer, report, use: :as_sealed, amendment: none }
+    }
+  })
+}
+
+// The reports that go into the fit. They're read off the list that's published, so that it can't
+// tell another story.
+pub fn used_reports(listed: [ListedReport]) -> List<NamedReport> {
+  listed.filter_map(it => {
+    if it.use is :set_aside { return none }
+    NamedReport { observer: it.observer, report: it.amendment?.report else it.report }
+  })
+}
