@@ -130,3 +130,36 @@ pub fn State.trial(self, viewer_id: Str, id: Str, selection: Selection) -> Findi
   @check_selection(id, event, selection)
   @refit(id, event, selection)
 }
+
+pub fn State.event_to_revise(self, caller_id: Str, id: Str) -> Event {
+  event = @closed_event(caller_id, id)
+  if event.organizer_id != caller_id {
+    fail error.forbidden("Only the organizer can publish a revision.", code: "not_the_organizer")
+  }
+
+  event
+}
+
+pub fn State.revision_count(self, id: Str) -> Int { @revisions.count_under(id) }
+
+pub data ShownRevision {
+  number: Int,
+  reason: Text,
+  made_at: Moment,
+  findings: Findings,
+  reports: List<ListedReport>,
+}
+
+pub ShownRevision is Json
+
+pub fn State.revision(self, viewer_id: Str, id: Str, number: Int) -> ShownRevision {
+  event = @closed_event(viewer_id, id)
+  revision = error.found(@revisions.get((id, number)))
+  ShownRevision {
+    number,
+    reason: revision.reason,
+    made_at: revision.made_at,
+    findings: revision.findings,
+    reports: @listed_reports(id, event, revision.selection),
+  }
+}

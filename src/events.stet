@@ -21,6 +21,7 @@ pub data EventReply {
   observers: List<Text>,
   not_reported: List<Text>,
   closed_at: Moment?,
+  revisions: Int,
 }
 
 pub EventReply is Json { writes_null = true }
@@ -35,6 +36,7 @@ pub fn event_reply(state: State, viewer_id: Str, id: Str) -> EventReply {
     observers: event.observers.map(observer => observer.name),
     not_reported: state.not_reported(id, event).map(observer => observer.name),
     closed_at: event.closed_at,
+    revisions: state.revision_count(id),
   }
 }
 

@@ -170,6 +170,7 @@ fn try_too_early(clients: [TestClient], event: Str) {
       ("amendments", replacing(miss(0))),
       ("trials", selecting([], [])),
       ("trials", selecting(["ann"], [])),
+      ("revisions", revising([], [])),
     ] {
       expect client.post("{event}/{route}", body).text_at("error") == "still_open"
     }
@@ -589,6 +590,9 @@ test "while the event is open, nothing can be amended or revised" with scenarios
         night.get(name, "amendments"),
         night.post(name, "trials", selecting(["cyd"], [])),
         night.post(name, "trials", "[]"),
+        night.post(name, "revisions", revising(["cyd"], [])),
+        night.post(name, "revisions", "[]"),
+        night.get(name, "revisions/1"),
       ] {
         expect reply.status() == status and reply.text_at("error") == code
       }
@@ -598,6 +602,12 @@ test "while the event is open, nothing can be amended or revised" with scenarios
 
 fn selecting(set_aside: List<Text>, amendments: List<Int>) -> Text {
   json.object().put("set_aside", set_aside).put("amendments", amendments).finish()
+}
+
+fn with_reason(selection: Str) -> Text { `{"reason":"Bad data",` + selection[1..] }
+
+fn revising(set_aside: List<Text>, amendments: List<Int>) -> Text {
+  with_reason(selecting(set_aside, amendments))
 }
 
 fn has_axes(reply: Reply, major_km: F64, minor_km: F64) -> Bool {
@@ -646,7 +656,7 @@ test "a trial only uses the amendments that it names" with scenarios {
   })
 }
 
-test "a bad selection is refused, and the reply names the item" with scenarios {
+test "a bad trial or revision is refused, names its field, and takes no number" with scenarios {
   with_server(() => {
     night = night_with_slip()
     for ms in [1, 2] {
@@ -665,9 +675,131 @@ test "a bad selection is refused, and the reply names the item" with scenarios {
       (selecting(["ann", "ann"], []), "set_aside[1]"),
       (selecting(["ann", "bob", "Ann"], []), "set_aside[2]"),
     ] {
-      reply = night.post("ann", "trials", body)
-      expect reply.status() == 400 and reply.text_at("field") == field
+      for reply in [
+        night.post("ann", "trials", body),
+        night.post("org", "revisions", with_reason(body)),
+      ] {
+        expect reply.status() == 400 and reply.text_at("field") == field
+      }
     }
+
+    for body in ["\{}", `{"reason":""}`, revising([], []).replace("Bad data", "é".repeat(501))] {
+      expect night.post("org", "revisions", body).text_at("field") == "reason"
+    }
+
+    expect night.post("org", "revisions", `{"reason":"No change"}`).int_at("number") == 1
+  })
+}
+
+fn uses_in(revision: Reply) -> List<Text> {
+  List.filled_by(revision.int_at("reports.size"), i => revision.text_at("reports.{i}.use"))
+}
+
+test "revisions are published beside the originals, and outlast a restart" with scenarios {
+  with_server(() => {
+    night = night_with_slip()
+    (result, own) = (night.get("org", "result"), night.get("cyd", "report"))
+    trial = night.post("ann", "trials", selecting(["cyd"], []))
+    amendment = night.post("cyd", "amendments", replacing(blink(0, "05.000", "15.000")))
+    expect night.people["ann"].get(night.event).int_at("revisions") == 0
+
+    wait(1h)
+    first = night.post("org", "revisions", revising([], [1]))
+    expect first.status() == 201 and first.int_at("number") == 1
+    expect first.text_at("reason") == "Bad data" and first.is_time_near("made_at", 0s)
+    expect has_size(first, 4, "99.8") and has_axes(first, 100.0, 100.0)
+    expect first.json_at("findings.corrections") == "[]"
+    expect first.json_at("findings.chords.2.length_km") == "100"
+    expect uses_in(first)
+      == ["as_sealed", "as_sealed", "amended", "as_sealed", "as_sealed", "as_sealed"]
+    for i in 0..6 {
+      expect first.json_at("reports.{i}.amendment") == if i == 2 { amendment.body } else { "null" }
+    }
+
+    expect night.post("cyd", "amendments", offsetting(-250)).status() == 201
+    second = night.post("org", "revisions", revising(["CYD"], []))
+    expect second.int_at("number") == 2 and second.json_at("findings") == trial.json_at("findings")
+    expect not second.json_at("findings.chords").contains("cyd")
+    expect uses_in(second)
+      == ["as_sealed", "as_sealed", "set_aside", "as_sealed", "as_sealed", "as_sealed"]
+    expect second.json_at("reports.2.amendment") == "null"
+    for i in 0..6 {
+      for path in ["reports.{i}.observer", "reports.{i}.report"] {
+        expect [first, second].all(it => it.json_at(path) == result.json_at(path))
+      }
+    }
+
+    kill()
+    start([])
+    expect night.get("fay", "revisions/1").body == first.body
+    expect night.get("fay", "revisions/2").body == second.body
+    for number in ["3", "0", "-1", "latest"] {
+      expect night.get("fay", "revisions/{number}").status() == 404
+    }
+
+    expect night.people["ann"].get(night.event).int_at("revisions") == 2
+    expect night.people["ann"].get("/events").int_at("events.0.revisions") == 2
+    expect night.get("org", "result").body == result.body
+    expect night.get("cyd", "report").body == own.body
+  })
+}
+
+test "a revision can explain an offset clock, and an event has twenty" with scenarios {
+  with_server(() => {
+    night = night_with_offset()
+    result = night.get("org", "result")
+    expect has_axes(result, 106.95, 93.5) and has_size(result, 3, "99.8")
+    expect result.json_at("findings.ellipse.has_unexplained_offsets") == "true"
+
+    expect night.post("ann", "amendments", offsetting(400)).status() == 201
+    amendment = night.post("ann", "amendments", offsetting(1_000))
+    expect amendment.json_at("report") == blink(-40, "07.000", "13.000")
+    revision = night.post("org", "revisions", revising([], [2]))
+    expect has_axes(revision, 100.0, 100.0) and has_size(revision, 3, "99.8")
+    expect revision.json_at("findings.ellipse.has_unexplained_offsets") == "false"
+    expect revision.json_at("findings.corrections") == "[]"
+
+    for i in 2..=20 {
+      expect night.post("org", "revisions", revising([], [])).int_at("number") == i
+    }
+
+    expect night.post("org", "revisions", revising([], [])).status() == 409
+    expect night.post("org", "trials", selecting([], [1])).status() == 200
+    other = create_event(night.people["org"], ["ann"])
+    expect night.people["org"].get(other).int_at("revisions") == 0
+  })
+}
+
+test "a miss can be set aside or moved, and so can every report" with scenarios {
+  with_server(() => {
+    night = night_with_false_miss()
+    expect night.get("org", "result").text_at("findings.misses.0.effect") == "limits_ellipse"
+    expect night.post("org", "revisions", revising(["gus"], [])).status() == 400
+
+    without = night.post("org", "revisions", revising(["eli"], []))
+    expect has_axes(without, 100.0, 100.0) and without.json_at("findings.misses") == "[]"
+    expect night.get("gus", "revisions/1").body == without.body
+
+    expect night.post("eli", "amendments", replacing(miss(60))).status() == 201
+    moved = night.post("org", "revisions", revising([], [1]))
+    expect has_axes(moved, 100.0, 100.0)
+    expect moved.json_at("findings.misses") == `[{"observer":"eli","effect":"outside"}]`
+
+    empty = night.post("org", "revisions", revising(["ann", "bob", "cyd", "dee", "eli"], []))
+    expect has_size(empty, 0, "0") and uses_in(empty) == List.filled(5, "set_aside")
+  })
+}
+
+test "only the organizer can revise, whatever is sent" with scenarios {
+  with_server(() => {
+    night = night_with_slip()
+    for body in [revising([], []), "\{}"] {
+      expect night.post("ann", "revisions", body).status() == 403
+      expect night.post("zed", "revisions", body).status() == 404
+    }
+
+    expect night.post("org", "revisions", revising([], [])).int_at("number") == 1
+    expect night.get("zed", "revisions/1").status() == 404
   })
 }
 
@@ -681,6 +813,7 @@ fn set_up_customer(name: Str) -> Customer {
   }
 
   expect owner.post("{event}/trials", selecting([], [1])).status() == 200
+  expect owner.post("{event}/revisions", revising([], [2])).status() == 201
   _ = create_event(owner, [name])
   Customer { people: [owner], leavers: [(spare, spare.new_request("POST", "/logout", ""))] }
 }

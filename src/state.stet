@@ -3,6 +3,7 @@
 part access, privacy
 
 import error
+import json { Json }
 import server/saved_state { Tx }
 import server/store
 import ./findings { Findings }
@@ -14,6 +15,7 @@ import ./shadow { Shadow }
 
 const max_events_per_organizer = 1_000
 const max_amendments_per_observer = 5
+const max_revisions_per_event = 20
 
 pub type Title = Text where 1 <= it.char_count() <= 200, "must have 1 to 200 characters"
 pub type Reason = Text where 1 <= it.char_count() <= 500, "must have 1 to 500 characters"
@@ -66,12 +68,17 @@ AmendmentIndexes is store.Indexes<(Text, Int), Amendment> {
   }
 }
 
+// The findings are saved, as the first ones are. The reports and the amendments that it's shown
+// with aren't saved again, since they never change.
+data Revision { reason: Reason, made_at: Moment, selection: Selection, findings: Findings }
+
 pub type State {
   events: store.Table<Text, Event, store.InMemory, EventIndexes> = store.Table(),
   reports: store.Table<(Text, Text), Report> = store.Table(),  // by event and observer
   findings: store.Table<Text, Findings> = store.Table(),       // by event, once it has closed
-  // By event and number.
+  // These two are by event and number.
   amendments: store.Table<(Text, Int), Amendment, store.InMemory, AmendmentIndexes> = store.Table(),
+  revisions: store.Table<(Text, Int), Revision> = store.Table(),
 }
 
 pub State is store.Tables
@@ -173,6 +180,27 @@ pub fn State.amend(
   amendment.shown(number)
 }
 
+// Returns the new revision's number.
+pub fn State.revise(
+  edit self,
+  id: Str,
+  caller_id: Str,
+  reason: Reason,
+  selection: Selection,
+  now: Moment,
+) -> Int {
+  event = @event_to_revise(caller_id, id)
+  @check_selection(id, event, selection)
+  number = @revision_count(id) + 1
+  if number > max_revisions_per_event {
+    fail error.conflict("This event has no revisions left.", code: "too_many_revisions")
+  }
+
+  revision = Revision { reason, made_at: now, selection, findings: @refit(id, event, selection) }
+  @revisions.insert((id, number), revision)
+  number
+}
+
 // Fails with 400 unless the event can be fitted with this selection.
 fn State.check_selection(self, id: Str, event: Event, selection: Selection) {
   if selection.amendments.find_where(number => not @amendments.has((id, number))) is some(index) {
@@ -203,7 +231,7 @@ pub State is saved_state.Stored {
   // This runs after every change, whichever route or job made it. If a rule is broken, nothing is
   // saved.
   fn rules(before: State, after: State, edit tx: Tx) {
-    State { events, reports, findings: found, amendments } = after
+    State { events, reports, findings: found, amendments, revisions } = after
 
     terms_are_fixed = events.all_changes(before.events, (_, was, now) => match (was, now) {
       (none, _) => true
@@ -276,6 +304,25 @@ pub State is saved_state.Stored {
     kept_own =
       tx.keeps_rule("a report is amended by its own observer, after closing", amended_fairly)
     proved require kept_own
+
+    revisions_stay = revisions.all_old_rows(before.revisions, _ => false)
+    kept_revisions = tx.keeps_rule("a revision is never changed or removed", revisions_stay)
+    proved require kept_revisions
+
+    // A number that was still free could be taken later, which would change the revision.
+    revised_fairly = revisions.all_changes(before.revisions, ((id, _), _, row) => {
+      revision = row else return true
+      before.events.get(id) is some(event)
+        and event.organizer_id == tx.user_id
+        and event.closed_at is not none
+        and revision.selection.amendments.all(number => before.amendments.has((id, number)))
+    })
+
+    kept_organizer = tx.keeps_rule(
+      "a closed event is revised by its organizer, with amendments that were made",
+      revised_fairly,
+    )
+    proved require kept_organizer
 
     // These two are only proved, since a guard would have to read every event or run the fit again.
     if not tx.skips_proof {

@@ -164,3 +164,34 @@ test "not even its observer can change or remove an amendment" {
   expect not is_allowed(before, "ann", deadline, state => state.amendments.put(key, other))
   expect not is_allowed(before, "ann", deadline, state => state.amendments.remove(key))
 }
+
+fn sample_revision(amendments: List<Int> = []) -> Revision {
+  Revision {
+    reason: "Bad data",
+    made_at: deadline,
+    selection: Selection { amendments },
+    findings: Findings {},
+  }
+}
+
+fn may_add_revision(before: State, user_id: Str, revision: Revision) -> Bool {
+  is_allowed(before, user_id, deadline, state => state.revisions.insert(("e", 1), revision))
+}
+
+test "a closed event is revised by its organizer, with amendments that were made" {
+  var closed = with_closed_event()
+  closed.amendments.insert(("e", 1), sample_amendment("ann", "ann"))
+  expect may_add_revision(closed, "org", sample_revision([1]))
+  expect not may_add_revision(closed, "org", sample_revision([2]))
+  expect not may_add_revision(closed, "ann", sample_revision())
+  expect not may_add_revision(with_reports(["ann"]), "org", sample_revision())
+}
+
+test "not even the organizer can change or remove a revision" {
+  var before = with_closed_event()
+  key: (Text, Int) = ("e", 1)
+  before.revisions.insert(key, sample_revision())
+  other = Revision { ..sample_revision(), reason: "Another" }
+  expect not is_allowed(before, "org", deadline, state => state.revisions.put(key, other))
+  expect not is_allowed(before, "org", deadline, state => state.revisions.remove(key))
+}
