@@ -5,7 +5,7 @@ import tasks
 import server/access_test { Customer }
 import server/request_search
 import server/scenarios {
-  Reply, TestClient, anonymous, as_user, checkpoint, kill, start, stored_rows, wait,
+  Reply, TestClient, anonymous, as_user, checkpoint, kill, move_clock, start, stored_rows, wait,
 }
 import server/two_worlds
 
@@ -803,19 +803,148 @@ test "only the organizer can revise, whatever is sent" with scenarios {
   })
 }
 
-// A customer here is one member with events of their own.
+type Choice = keep | set_aside | use_replacement | use_offset
+
+// A blink between two whole seconds.
+fn whole_blink(north_km: Int, vanished: Int, reappeared: Int) -> Text {
+  blink(north_km, "{vanished.zero_pad(2)}.000", "{reappeared.zero_pad(2)}.000")
+}
+
+test "a revision finds what a new event would, with just the reports that it used" (
+  choices: [Choice; 5],
+  is_reversed: Bool,
+) with scenarios {
+  with_server(() => {
+    // Each has a name, a sealed report, a replacement, and for a blink, the times a second earlier.
+    observers: List<(Text, Text, Text, Text?)> = [
+      ("eli", miss(45), miss(70), none),
+      ("dee", whole_blink(30, 6, 14), whole_blink(33, 6, 13), whole_blink(30, 5, 13)),
+      ("ann", whole_blink(-40, 8, 14), whole_blink(-40, 7, 13), whole_blink(-40, 7, 13)),
+      ("cyd", whole_blink(0, 5, 45), whole_blink(0, 5, 15), whole_blink(0, 4, 44)),
+      ("bob", whole_blink(-9, 5, 15), whole_blink(-30, 6, 14), whole_blink(-9, 4, 14)),
+    ]
+    night = hold_night(observers.map(((name, sealed, _, _)) => (name, some(sealed))))
+    names = observers.map(it => it.0)
+    fresh = Night { ..night, event: create_event(night.people["org"], names) }
+
+    var set_aside = List<Text>(), numbers = List<Int>()
+    for i, (name, sealed, replacement, shifted) in observers {
+      replaced = night.post(name, "amendments", replacing(replacement)).int_at("number")
+      offset = night.post(name, "amendments", offsetting(1_000))
+      used = match (choices[i], shifted) {
+        (:set_aside, _) => {
+          set_aside.push(name)
+          continue
+        }
+        (:use_replacement, _) => {
+          numbers.push(replaced)
+          replacement
+        }
+        (:use_offset, some(earlier)) => {
+          numbers.push(offset.int_at("number"))
+          earlier
+        }
+        else => sealed
+      }
+
+      expect fresh.post(name, "report", used).status() == 201
+    }
+
+    if is_reversed {
+      set_aside.reverse()
+      numbers.reverse()
+    }
+
+    move_clock(15h)
+    wait(3s)
+    for reply in [
+      night.post("org", "revisions", revising(set_aside, numbers)),
+      night.post("bob", "trials", selecting(set_aside, numbers)),
+    ] {
+      expect reply.json_at("findings") == fresh.get("org", "result").json_at("findings")
+    }
+  })
+}
+
+test "when several race for the last amendment or revision, just one gets it" with scenarios {
+  with_server(() => {
+    night = night_with_offset()
+    for i in 1..5 {
+      expect night.post("ann", "amendments", offsetting(i)).status() == 201
+    }
+
+    for _ in 1..20 {
+      expect night.post("org", "revisions", revising([], [])).status() == 201
+    }
+
+    calls: List<(Text, Text, Text)> = [
+      ("ann", "amendments", offsetting(5)),
+      ("org", "revisions", revising([], [1])),
+    ]
+    statuses = simulate(only: [], () => tasks.map_index(4, i => {
+      (name, route, body) = calls[i / 2]
+      night.post(name, route, body).status()
+    }))
+
+    expect statuses[..2].sorted() == [201, 409] and statuses[2..].sorted() == [201, 409]
+  })
+}
+
+test "whatever fails as several amend and revise at once, a retry does each just once"
+    with scenarios {
+  with_server(() => {
+    night = night_with_offset()
+    expect night.post("dee", "amendments", offsetting(1)).status() == 201
+    calls = [
+      ("ann", "amendments", offsetting(1_000)),
+      ("cyd", "amendments", offsetting(-5)),
+      ("org", "revisions", revising(["ann"], [])),
+      ("org", "revisions", revising([], [1])),
+    ]
+    replies = simulate(() => tasks.map_index(4, i => night.post_with_key("{i}", calls[i])))
+    retries = List.filled_by(4, i => night.post_with_key("{i}", calls[i]))
+
+    amendments = night.get("dee", "amendments")
+    for i, retry in retries {
+      expect retry.status() == 201
+      if replies[i].end is :status(201) { expect retry.body == replies[i].body }
+      number = retry.int_at("number")
+      expect retry.body
+        == if i < 2 {
+          amendments.json_at("amendments.{number - 1}")
+        } else {
+          night.get("dee", "revisions/{number}").body
+        }
+    }
+
+    expect amendments.int_at("amendments.size") == 3
+    expect night.people["dee"].get(night.event).int_at("revisions") == 2
+  })
+}
+
+fn Night.post_with_key(self, key: Str, call: (Str, Str, Text)) -> Reply {
+  (name, route, body) = call
+  @people[name].with_header("idempotency-key", key).post("{@event}/{route}", body)
+}
+
+// A customer here is one member with events of their own, and a helper who observes one of them.
 fn set_up_customer(name: Str) -> Customer {
-  (owner, spare) = (sign_up(name), log_in(name))
-  event = create_event(owner, [name])
+  (owner, spare, helper) = (sign_up(name), log_in(name), sign_up("{name}_helper"))
+  event = create_event(owner, [name, "{name}_helper"])
   expect owner.post("{event}/report", blink(0, "05.000", "15.000")).status() == 201
+  expect helper.post("{event}/report", miss(60)).status() == 201
   for body in [offsetting(1), replacing(blink(1, "05.000", "15.000")).replace("A slip", name)] {
     expect owner.post("{event}/amendments", body).status() == 201
   }
 
-  expect owner.post("{event}/trials", selecting([], [1])).status() == 200
-  expect owner.post("{event}/revisions", revising([], [2])).status() == 201
+  expect helper.post("{event}/amendments", replacing(miss(70))).status() == 201
+  for body in [selecting([], [2, 3]), selecting([name, "{name}_helper"], [])] {
+    expect owner.post("{event}/trials", body).status() == 200
+    expect owner.post("{event}/revisions", with_reason(body)).status() == 201
+  }
+
   _ = create_event(owner, [name])
-  Customer { people: [owner], leavers: [(spare, spare.new_request("POST", "/logout", ""))] }
+  Customer { people: [owner, helper], leavers: [(spare, spare.new_request("POST", "/logout", ""))] }
 }
 
 test "each route keeps customers apart" with scenarios {
