@@ -13,7 +13,14 @@ data Correction { observer: Text, clock_offset_ms: Int }
 data Findings { ellipse: Ellipse, corrections: List<Correction> }
 data Result is Json { findings: Findings, reports: List<json.RawJson> }
 
+data Amendments is Json { amendments: List<json.RawJson> }
+
 const max_observers = 200
+const max_amendments = 5
+const max_revisions = 20
+
+// No character takes more bytes in JSON than this one.
+const longest_reason = "\u{1}".repeat(500)
 
 // Starts the server, and waits until it says that it's ready.
 fn start() -> exec.Child {
@@ -60,6 +67,29 @@ fn report_body(i: Int) -> Text {
     .finish()
 }
 
+fn has_true_ellipse(findings: Findings) -> Bool {
+  Ellipse { major_axis_km, minor_axis_km } = findings.ellipse
+  major_axis_km.is_near(101.0, 0.01) and minor_axis_km.is_near(101.0, 0.01)
+}
+
+// Makes every amendment and revision that's allowed. Each observer's last amendment puts their
+// clock a second behind, so the revisions' clocks all agree.
+fn amend_and_revise(observers: [web.Client], event: Event) {
+  for i, observer in observers {
+    for left in reverse 0..max_amendments {
+      offset_ms = 1_000 + left + if i % 10 == 0 { 2_000 } else { 0 }
+      body = json.object().put("reason", longest_reason).put("clock_offset_ms", offset_ms).finish()
+      _ = observer.post_json<json.RawJson>("/events/{event.id}/amendments", body)
+    }
+  }
+
+  numbers = List.filled_by(max_observers, i => (i + 1) * max_amendments)
+  body = json.object().put("reason", longest_reason).put("amendments", numbers).finish()
+  for _ in 0..max_revisions {
+    _ = observers[0].post_json<json.RawJson>("/events/{event.id}/revisions", body)
+  }
+}
+
 fn main() {
   var server = start()
   names = List.filled_by(max_observers, i => "observer{i}")
@@ -71,18 +101,25 @@ fn main() {
     _ = observer.post_json<json.RawJson>("/events/{event.id}/report", report_body(i))
   }
 
-  // The result is really on the disk.
+  amend_and_revise(observers, event)
+
+  // All of that is really on the disk.
   _ = exec.stop(server, :kill, 0s)
   server = start()
   Result { findings, reports } = observers[0].get_json<Result>("/events/{event.id}/result")
   if reports.size != max_observers { panic("a report is lost") }
 
-  Ellipse { major_axis_km, minor_axis_km } = findings.ellipse
-  if not major_axis_km.is_near(101.0, 0.01) or not minor_axis_km.is_near(101.0, 0.01) {
-    panic("the ellipse is wrong")
-  }
+  if not has_true_ellipse(findings) { panic("the ellipse is wrong") }
 
   offset = List.filled_by(20, i => Correction { observer: names[10 * i], clock_offset_ms: 2_000 })
   if findings.corrections != offset { panic("the wrong clocks are flagged") }
+
+  listed = observers[1].get_json<Amendments>("/events/{event.id}/amendments")
+  if listed.amendments.size != max_observers * max_amendments { panic("an amendment is lost") }
+
+  revised = observers[1].get_json<Result>("/events/{event.id}/revisions/{max_revisions}")
+  if revised.reports.size != max_observers { panic("the revision leaves out a report") }
+  if not has_true_ellipse(revised.findings) { panic("the revised ellipse is wrong") }
+  if not revised.findings.corrections.is_empty() { panic("an amended clock is still flagged") }
   if exec.stop(server, :term, 10s) is not :exited(0) { panic("the server didn't stop cleanly") }
 }
