@@ -15,8 +15,9 @@ pub type Use = as_sealed | amended | set_aside
 pub data ListedReport { observer: Text, report: Report, use: Use, amendment: ShownAmendment? }
 pub ListedReport is Json { writes_null = true }
 
-// Fails with 400 if a name has no sealed report, or if an observer comes up twice.
-pub fn check_observers(sealed: [NamedReport], set_aside: [Text], chosen: [ShownAmendment]) {
+// Fails with 400 for a name with no sealed report, an unknown number, or an observer who comes up
+// twice. `authors` has the observer of each amendment that was asked for, if there is one.
+pub fn check_observers(sealed: [NamedReport], set_aside: [Text], authors: [Text?]) {
   for index, name in set_aside {
     field = "set_aside[{index}]"
     if not sealed.any(it => it.observer == name) {
@@ -26,10 +27,11 @@ pub fn check_observers(sealed: [NamedReport], set_aside: [Text], chosen: [ShownA
     if set_aside[..index].has(name) { fail bad_field(field, "That observer comes up twice.") }
   }
 
-  for index, amendment in chosen {
-    name = amendment.observer
-    if set_aside.has(name) or chosen[..index].any(it => it.observer == name) {
-      fail bad_field("amendments[{index}]", "That amendment's observer comes up twice.")
+  for index, author in authors {
+    field = "amendments[{index}]"
+    name = author else fail bad_field(field, "No amendment has that number.")
+    if set_aside.has(name) or authors[..index].has(author) {
+      fail bad_field(field, "That amendment's observer comes up twice.")
     }
   }
 }

@@ -8,7 +8,6 @@ import server/saved_state { Tx }
 import server/store
 import ./findings { Findings }
 import ./mending { ClockOffset, Mend, ShownAmendment }
-import ./refusals { bad_field }
 import ./report { NamedReport, Report }
 import ./selecting { ListedReport, Selection }
 import ./shadow { Shadow }
@@ -203,11 +202,8 @@ pub fn State.revise(
 
 // Fails with 400 unless the event can be fitted with this selection.
 fn State.check_selection(self, id: Str, event: Event, selection: Selection) {
-  if selection.amendments.find_where(number => not @amendments.has((id, number))) is some(index) {
-    fail bad_field("amendments[{index}]", "No amendment has that number.")
-  }
-
-  selecting.check_observers(@all_reports(id, event), selection.set_aside, @chosen(id, selection))
+  authors = selection.amendments.map(number => @amendments.get((id, number))?.observer.name)
+  selecting.check_observers(@all_reports(id, event), selection.set_aside, authors)
 }
 
 fn State.chosen(self, id: Str, selection: Selection) -> List<ShownAmendment> {
