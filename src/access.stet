@@ -38,8 +38,18 @@ pub fn State.own_report(self, viewer_id: Str, id: Str) -> Report? {
   @reports.get((id, viewer_id))
 }
 
+// The event has closed, and the viewer takes part in it.
+spec fn State.may_read_all(self, viewer_id: Str, id: Str) -> Bool {
+  @events.row(id) is some(row)
+    and row.closed_at is not none
+    and (row.organizer_id == viewer_id or row.observers.any(it => it.id == viewer_id))
+}
+
 // Every way to someone else's report starts here.
 pub fn State.closed_event(self, viewer_id: Str, id: Str) -> Event {
+  claim succeeds == @may_read_all(viewer_id, id)
+  claim if succeeds { @events.row(id) is some(row) and identical(result, row) }
+
   event = @event(viewer_id, id)
   if event.closed_at is none {
     fail error.conflict("The reports are sealed until the event closes.", code: "still_open")
@@ -120,12 +130,19 @@ fn Amendment.shown(self, number: Int) -> ShownAmendment {
 
 // Oldest first.
 pub fn State.all_amendments(self, viewer_id: Str, id: Str) -> List<ShownAmendment> {
+  claim succeeds == @may_read_all(viewer_id, id)
+
   _ = @closed_event(viewer_id, id)
   @amendments.all().under(id).to_list().map((((_, number), amendment)) => amendment.shown(number))
 }
 
 // The findings that a revision with this selection would have.
 pub fn State.trial(self, viewer_id: Str, id: Str, selection: Selection) -> Findings {
+  claim succeeds
+    == (@may_read_all(viewer_id, id)
+      and @events.row(id) is some(row)
+      and @check_selection(id, row, selection) succeeds)
+
   event = @closed_event(viewer_id, id)
   @check_selection(id, event, selection)
   @refit(id, event, selection)
@@ -140,7 +157,13 @@ pub fn State.event_to_revise(self, caller_id: Str, id: Str) -> Event {
   event
 }
 
-pub fn State.revision_count(self, id: Str) -> Int { @revisions.count_under(id) }
+pub spec fn State.revisions_saved(self, id: Str) -> Int { @revisions.count_in(:under(id)) }
+
+pub fn State.revision_count(self, id: Str) -> Int {
+  claim result == @revisions_saved(id)
+
+  @revisions.count_under(id)
+}
 
 pub data ShownRevision {
   number: Int,
@@ -153,6 +176,33 @@ pub data ShownRevision {
 pub ShownRevision is Json
 
 pub fn State.revision(self, viewer_id: Str, id: Str, number: Int) -> ShownRevision {
+  claim succeeds == (@may_read_all(viewer_id, id) and @revisions.row((id, number)) is not none)
+  claim if succeeds
+      and @events.row(id) is some(row)
+      and @revisions.row((id, number)) is some(saved) {
+    identical(result.findings, saved.findings)
+      and identical(result.reports, @listed_reports(id, row, saved.selection))
+  }
+
+  // Whatever the organizer chose, what's shown under my name is my sealed report, and perhaps an
+  // amendment of mine to this event.
+  claim if succeeds and @events.row(id) is some(row) {
+    identical(
+      result.reports.map(it => NamedReport { observer: it.observer, report: it.report }),
+      @sealed_reports(id, row),
+    )
+  }
+
+  claim if succeeds {
+    every listed in result.reports {
+      if listed.amendment is some(shown) {
+        @amendments.row((id, shown.number)) is some(made)
+          and made.observer.name == listed.observer
+          and identical(shown.report, made.report)
+      }
+    }
+  }
+
   event = @closed_event(viewer_id, id)
   revision = error.found(@revisions.get((id, number)))
   ShownRevision {

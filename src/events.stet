@@ -1,4 +1,5 @@
 // The routes for events.
+import error
 import json { Json }
 import server/http { Created, Reply, Request, Response, SignedIn }
 import server/members { Members }
@@ -26,7 +27,22 @@ pub data EventReply {
 
 pub EventReply is Json { writes_null = true }
 
+pub spec fn EventReply.shows(self, state: State, id: Str, event: Event) -> Bool {
+  @id == id
+    and @title == event.title
+    and identical(@shadow, event.shadow)
+    and @deadline == event.deadline
+    and @observers == event.observers.map(observer => observer.name)
+    and @not_reported == state.not_reported(id, event).map(observer => observer.name)
+    and @closed_at == event.closed_at
+    and @revisions == state.revisions_saved(id)
+}
+
 pub fn event_reply(state: State, viewer_id: Str, id: Str) -> EventReply {
+  claim succeeds == (state.event(viewer_id, id) succeeds)
+  claim if succeeds { result.shows(state, id, state.event(viewer_id, id)) }
+  claim if fails refusal { identical(refusal, error.not_found()) }
+
   event = state.event(viewer_id, id)
   EventReply {
     id,
@@ -96,6 +112,16 @@ fn list(caller: SignedIn<Text>, request: Request, wanted: Wanted) -> EventsReply
 }
 
 pub fn events_reply(state: State, viewer_id: Str, wanted: Wanted) -> EventsReply {
+  // privacy.stet needs these, since its proof can't follow a count of rows inside a `map`.
+  spec ids = state.event_ids(viewer_id, wanted.from, wanted.limit)
+  claim succeeds == every id in ids.items { state.event(viewer_id, id) succeeds }
+  claim if fails refusal { identical(refusal, error.not_found()) }
+  claim if succeeds {
+    result.next == ids.next and result.events.size == ids.items.size and every i, id in ids.items {
+      state.event(viewer_id, id) returns event and result.events[i].shows(state, id, event)
+    }
+  }
+
   page = state.event_ids(viewer_id, wanted.from, wanted.limit)
   EventsReply { events: page.items.map(id => event_reply(state, viewer_id, id)), next: page.next }
 }

@@ -15,10 +15,41 @@ pub fn Mend.clock_offset_ms(self) -> ClockOffset? {
 
 // Returns the amended report, or fails with 400.
 pub fn Mend.applied_to(self, sealed: Report) -> Report {
+  claim if self is :replacement(new) {
+    succeeds == are_both_blinks_or_misses(sealed.sighting, new.sighting)
+      and if succeeds {
+        identical(result.position, new.position) and result.sighting == new.sighting
+      }
+  }
+
+  // The numbers are the first millisecond of the year 0, and of the year 10000.
+  claim if self is :clock_offset(offset_ms) {
+    succeeds
+      == (sealed.sighting is :blink(was)
+        and was.vanished_at.ms() - offset_ms >= -62_167_219_200_000
+        and was.reappeared_at.ms() - offset_ms < 253_402_300_800_000)
+  }
+
+  claim if succeeds and self is :clock_offset(offset_ms) {
+    identical(result.position, sealed.position)
+      and sealed.sighting is :blink(was)
+      and result.sighting is :blink(now)
+      and now.vanished_at.ms() == was.vanished_at.ms() - offset_ms
+      and now.reappeared_at.ms() == was.reappeared_at.ms() - offset_ms
+      and now.uncertainty_ms == was.uncertainty_ms
+  }
+
+  // Nobody can decide what they saw after reading the others' reports.
+  claim if succeeds { are_both_blinks_or_misses(sealed.sighting, result.sighting) }
+
   match self {
     :replacement(new) => replaced(sealed, new.report())
     :clock_offset(offset_ms) => without_offset(sealed, offset_ms)
   }
+}
+
+spec fn are_both_blinks_or_misses(a: Sighting, b: Sighting) -> Bool {
+  (a is :blink(_) and b is :blink(_)) or (a is :miss and b is :miss)
 }
 
 fn replaced(sealed: Report, take other: Report) -> Report {

@@ -6,9 +6,13 @@
 // - A new route that reads the reports needs a claim of its own here.
 part of state
 
+import server/http { Later }
+import server/members { Members }
+import ./amendments
 import ./events
 import ./reports
 import ./results
+import ./revisions
 
 // Another report that the observer might have sealed for the event.
 pub data Swap { id: Text, observer_id: Text, other: Report }
@@ -97,5 +101,121 @@ pub fn submit_hides(
 
   // allow(lost-edit): only the replies are compared
   after = answer(() => reports.submit(edit swapped, caller_id, id, report, now))
+  proof_only(identical(before, after))
+}
+
+// GET /events/:id/amendments
+pub fn amendments_hide(state: State, caller_id: Str, swap: Swap, id: Str) -> ProofOnly<Bool>
+    fails nothing {
+  claim result
+
+  swapped = state.swapped(caller_id, swap) else return proof_only(true)
+  before = answer(() => amendments.amendments_reply(state, caller_id, id))
+  after = answer(() => amendments.amendments_reply(swapped, caller_id, id))
+  proof_only(identical(before, after))
+}
+
+// POST /events/:id/amendments
+pub fn amending_hides(
+  state: State,
+  caller_id: Str,
+  swap: Swap,
+  id: Str,
+  body: Later<amendments.NewAmendment>,
+  now: Moment,
+) -> ProofOnly<Bool> fails nothing {
+  claim result
+
+  var swapped = state.swapped(caller_id, swap) else return proof_only(true)
+  var original = copy state
+  prove swapped.amendments.count_by(it => it.author, (id, caller_id))
+    == state.amendments.count_by(it => it.author, (id, caller_id))
+  prove swapped.amendments.count_under(id) == state.amendments.count_under(id)
+  prove if state.amender(caller_id, id) returns a {
+    swapped.amender(caller_id, id) returns b and identical(a, b)
+  }
+
+  prove if state.amender(caller_id, id) fails a {
+    swapped.amender(caller_id, id) fails b and identical(a, b)
+  }
+
+  // allow(lost-edit): only the replies are compared
+  before = answer(() => amendments.submit(edit original, caller_id, id, body, now))
+
+  // allow(lost-edit): only the replies are compared
+  after = answer(() => amendments.submit(edit swapped, caller_id, id, body, now))
+  prove (before is :replied(_)) == (after is :replied(_))
+  prove if before is :replied(a) and after is :replied(b) { identical(a, b) }
+  prove if before is :refused(a) and after is :refused(b) { identical(a, b) }
+  proof_only(identical(before, after))
+}
+
+// GET /events/:id/revisions/:number
+pub fn revision_hides(
+  state: State,
+  caller_id: Str,
+  swap: Swap,
+  id: Str,
+  number: Int,
+) -> ProofOnly<Bool> fails nothing {
+  claim result
+
+  swapped = state.swapped(caller_id, swap) else return proof_only(true)
+  prove if state.events.row(id) is some(row) and row.closed_at is not none {
+    identical(swapped.sealed_reports(id, row), state.sealed_reports(id, row))
+  }
+
+  before = answer(() => state.revision(caller_id, id, number))
+  after = answer(() => swapped.revision(caller_id, id, number))
+  proof_only(identical(before, after))
+}
+
+// POST /events/:id/revisions
+pub fn revising_hides(
+  state: State,
+  caller_id: Str,
+  swap: Swap,
+  id: Str,
+  accounts: Members,
+  body: Later<revisions.NewRevision>,
+  now: Moment,
+) -> ProofOnly<Bool> fails nothing {
+  claim result
+
+  var swapped = state.swapped(caller_id, swap) else return proof_only(true)
+  var original = copy state
+  prove if state.events.row(id) is some(row) and row.closed_at is not none {
+    identical(swapped.sealed_reports(id, row), state.sealed_reports(id, row))
+  }
+
+  // allow(lost-edit): only the replies are compared
+  before = answer(() => revisions.submit(edit original, accounts, caller_id, id, body, now))
+
+  // allow(lost-edit): only the replies are compared
+  after = answer(() => revisions.submit(edit swapped, accounts, caller_id, id, body, now))
+  prove (before is :replied(_)) == (after is :replied(_))
+  prove if before is :replied(a) and after is :replied(b) { identical(a, b) }
+  prove if before is :refused(a) and after is :refused(b) { identical(a, b) }
+  proof_only(identical(before, after))
+}
+
+// POST /events/:id/trials
+pub fn trial_hides(
+  state: State,
+  caller_id: Str,
+  swap: Swap,
+  id: Str,
+  accounts: Members,
+  body: Later<Selection>,
+) -> ProofOnly<Bool> fails nothing {
+  claim result
+
+  swapped = state.swapped(caller_id, swap) else return proof_only(true)
+  prove if state.events.row(id) is some(row) and row.closed_at is not none {
+    identical(swapped.sealed_reports(id, row), state.sealed_reports(id, row))
+  }
+
+  before = answer(() => revisions.trial_reply(state, accounts, caller_id, id, body))
+  after = answer(() => revisions.trial_reply(swapped, accounts, caller_id, id, body))
   proof_only(identical(before, after))
 }

@@ -166,6 +166,32 @@ pub fn State.amend(
   mend: Mend,
   now: Moment,
 ) -> ShownAmendment {
+  // The rules would all hold if every amendment were refused, so this says exactly when one is
+  // taken.
+  claim succeeds
+    == ((old @events).row(id) is some(row)
+      and row.closed_at is not none
+      and row.observers.any(it => it.id == observer_id)
+      and (old @reports).row((id, observer_id)) is some(sealed)
+      and mend.applied_to(sealed) succeeds
+      and (old @amendments).count_by(it => it.author, (id, observer_id)) < 5)
+
+  // It starts from the sealed report, takes the next number, and is saved as it's shown.
+  claim if succeeds {
+    result.number == (old @amendments).count_under(id) + 1
+      and @reports.row((id, observer_id)) is some(sealed)
+      and identical(result.report, mend.applied_to(sealed))
+      and @amendments.row((id, result.number)) is some(saved)
+      and identical(result, saved.shown(result.number))
+  }
+
+  claim if succeeds {
+    result.reason == reason
+      and result.made_at == now
+      and result.clock_offset_ms == mend.clock_offset_ms()
+      and result.observer == (old self).amender(observer_id, id).0.name
+  }
+
   (observer, sealed) = @amender(observer_id, id)
   report = mend.applied_to(sealed)
   if @amendments.count_by(it => it.author, (id, observer_id)) >= max_amendments_per_observer {
@@ -188,6 +214,20 @@ pub fn State.revise(
   selection: Selection,
   now: Moment,
 ) -> Int {
+  claim succeeds
+    == ((old @events).row(id) is some(row)
+      and row.closed_at is not none
+      and row.organizer_id == caller_id
+      and (old self).check_selection(id, row, selection) succeeds
+      and (old @revisions).count_under(id) < 20)
+
+  claim if succeeds {
+    result == (old @revisions).count_under(id) + 1
+      and @revisions.row((id, result)) is some(saved)
+      and saved.selection == selection
+      and identical(saved.findings, (old self).trial(caller_id, id, selection))
+  }
+
   event = @event_to_revise(caller_id, id)
   @check_selection(id, event, selection)
   number = @revision_count(id) + 1
@@ -207,6 +247,10 @@ fn State.check_selection(self, id: Str, event: Event, selection: Selection) {
 }
 
 fn State.chosen(self, id: Str, selection: Selection) -> List<ShownAmendment> {
+  claim result.size == selection.amendments.size and every i, number in selection.amendments {
+    @amendments.row((id, number)) is some(made) and identical(result[i], made.shown(number))
+  }
+
   selection.amendments.map(number => {
     amendment = @amendments.get((id, number)) else panic("a selection's numbers have been checked")
     amendment.shown(number)
@@ -320,7 +364,7 @@ pub State is saved_state.Stored {
     )
     proved require kept_organizer
 
-    // These two are only proved, since a guard would have to read every event or run the fit again.
+    // These are only proved, since a guard would have to read every event or run the fit again.
     if not tx.skips_proof {
       proved require if before.is_valid() { after.is_valid() }
 
@@ -331,6 +375,21 @@ pub State is saved_state.Stored {
             and identical(
               saved,
               findings.from_reports(event.shadow, after.sealed_reports(id, event)),
+            )
+        }
+      }
+
+      // A revision's come from the same fit, of just the reports that it lists as used.
+      proved require every id: Text, number: Int {
+        if before.revisions.row((id, number)) is none
+            and revisions.row((id, number)) is some(saved) {
+          events.row(id) is some(event)
+            and identical(
+              saved.findings,
+              findings.from_reports(
+                event.shadow,
+                selecting.used_reports(after.listed_reports(id, event, saved.selection)),
+              ),
             )
         }
       }
