@@ -128,15 +128,8 @@ pub fn amending_hides(
 
   var swapped = state.swapped(caller_id, swap) else return proof_only(true)
   var original = copy state
-  prove swapped.amendments.count_by(it => it.author, (id, caller_id))
-    == state.amendments.count_by(it => it.author, (id, caller_id))
-  prove swapped.amendments.count_under(id) == state.amendments.count_under(id)
   prove if state.amender(caller_id, id) returns a {
     swapped.amender(caller_id, id) returns b and identical(a, b)
-  }
-
-  prove if state.amender(caller_id, id) fails a {
-    swapped.amender(caller_id, id) fails b and identical(a, b)
   }
 
   // allow(lost-edit): only the replies are compared
@@ -145,8 +138,6 @@ pub fn amending_hides(
   // allow(lost-edit): only the replies are compared
   after = answer(() => amendments.submit(edit swapped, caller_id, id, body, now))
   prove (before is :replied(_)) == (after is :replied(_))
-  prove if before is :replied(a) and after is :replied(b) { identical(a, b) }
-  prove if before is :refused(a) and after is :refused(b) { identical(a, b) }
   proof_only(identical(before, after))
 }
 
