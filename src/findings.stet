@@ -1,4 +1,4 @@
-// What the service makes of an event's reports when it closes.
+// What the service makes of an event's reports, when it closes or is revised.
 part invariance
 
 import json { Json }
@@ -21,7 +21,7 @@ pub data Findings {
 
 pub Findings is Json { writes_null = true }
 
-// This comes from the times as they were submitted.
+// This comes from the times that the fit was given, without any correction.
 pub data ChordOnMap { observer: Text, length_km: F64, vanished: Point, reappeared: Point }
 
 pub type MissEffect = outside | limits_ellipse | contradicted
