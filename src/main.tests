@@ -866,27 +866,18 @@ test "a revision finds what a new event would, with just the reports that it use
   })
 }
 
-test "when several race for the last amendment or revision, just one gets it" with scenarios {
+test "when two race for the last amendment or revision, just one gets it" with scenarios {
+  (route, body, quota) =
+    each(("amendments", replacing(miss(1)), 5), ("revisions", revising([], []), 20))
   with_server(() => {
-    night = night_with_offset()
-    for i in 1..5 {
-      expect night.post("ann", "amendments", offsetting(i)).status() == 201
-    }
+    ann = sign_up("ann")
+    event = create_event(ann, ["ann"])
+    expect ann.post("{event}/report", miss(0)).status() == 201
+    path = "{event}/{route}"
+    for _ in 1..quota { expect ann.post(path, body).status() == 201 }
 
-    for _ in 1..20 {
-      expect night.post("org", "revisions", revising([], [])).status() == 201
-    }
-
-    calls: List<(Text, Text, Text)> = [
-      ("ann", "amendments", offsetting(5)),
-      ("org", "revisions", revising([], [1])),
-    ]
-    statuses = simulate(only: [], () => tasks.map_index(4, i => {
-      (name, route, body) = calls[i / 2]
-      night.post(name, route, body).status()
-    }))
-
-    expect statuses[..2].sorted() == [201, 409] and statuses[2..].sorted() == [201, 409]
+    statuses = simulate(only: [], () => tasks.map_index(2, _ => ann.post(path, body).status()))
+    expect statuses.sorted() == [201, 409]
   })
 }
 
