@@ -4,7 +4,8 @@
 None. The owner has settled the earlier ones, which are under "Stated limits" below.
 
 ## What must always hold
-1. Until the event closes, nobody else learns what I reported, not even the organizer.
+1. Until the event closes, nobody else learns what I reported, not even the organizer. So an
+   open event's `sightings` are null for everyone, and no `with` lists it.
 2. Once I have sealed my report, nobody can change or remove it. My times come back to the
    millisecond, and a correction is shown beside them, never in their place.
 3. An event stays open until everyone has reported or its deadline has come. After that it takes no
@@ -20,6 +21,10 @@ None. The owner has settled the earlier ones, which are under "Stated limits" be
 9. Nobody but me can put other times or another position under my name. The organizer can only use
    my report, use one of my amendments, or visibly set it aside.
 10. No amendment or revision ever changes or disappears.
+11. An event's `sightings` agree with the reports that its result lists. Amendments and revisions
+    don't alter them.
+12. Paging through a filtered list gives me each matching event once, in the order of the full list,
+    and only events that I take part in.
 
 ## Other rules
 - An event can't be edited, closed early or deleted. To mend a mistake in it, create another.
@@ -56,6 +61,9 @@ None. The owner has settled the earlier ones, which are under "Stated limits" be
   no part (404), the event is open (409), they aren't entitled (403), the contents are bad (400), or
   the quota is used up (409).
 - In an amendment, a `report` or a `clock_offset_ms` that's null counts as left out.
+- A `with` that's empty, sent twice or not exactly a kind's name gets 400.
+- An event that closes while I page through a filtered list is only listed if I haven't yet passed
+  its place.
 - Limits: 200 observers an event, 1,000 events an organizer, 200 characters a title, positions within
   10,000 km on each axis, speeds of 0.001 to 500 km/s, the years 0 to 9999 for a blink's times, and
   1 ms to an hour for its length and for its uncertainty. An observer has 5 amendments in an event,
