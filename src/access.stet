@@ -105,6 +105,13 @@ pub fn State.outcome(self, viewer_id: Str, id: Str) -> Outcome {
 
 fn no_findings() -> never { panic("closing saves the findings") }
 
+// Returns none unless the viewer may read the event's result. While it's open, the counts would
+// give its sealed reports away.
+pub fn State.sightings(self, viewer_id: Str, id: Str) -> Tally? {
+  event = @closed_event(viewer_id, id) catch _ { return none }
+  tally.of(@all_reports(id, event))
+}
+
 // Returns the caller as an observer, and the report that they sealed. It fails if they have none to
 // amend.
 pub fn State.amender(self, caller_id: Str, id: Str) -> (Observer, Report) {

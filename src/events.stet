@@ -7,6 +7,7 @@ import server/verbs { Verbs }
 import ./refusals { bad_field }
 import ./shadow { Shadow }
 import ./state { database, Event, Observer, State, Title }
+import ./tally { Tally }
 
 pub fn add_routes(edit router: http.Router<Text>) {
   router.write("POST /events", create)
@@ -23,11 +24,12 @@ pub data EventReply {
   not_reported: List<Text>,
   closed_at: Moment?,
   revisions: Int,
+  sightings: Tally?,
 }
 
 pub EventReply is Json { writes_null = true }
 
-pub spec fn EventReply.shows(self, state: State, id: Str, event: Event) -> Bool {
+pub spec fn EventReply.shows(self, state: State, viewer_id: Str, id: Str, event: Event) -> Bool {
   @id == id
     and @title == event.title
     and identical(@shadow, event.shadow)
@@ -36,11 +38,15 @@ pub spec fn EventReply.shows(self, state: State, id: Str, event: Event) -> Bool 
     and @not_reported == state.not_reported(id, event).map(observer => observer.name)
     and @closed_at == event.closed_at
     and @revisions == state.revisions_saved(id)
+    and @sightings == state.sightings(viewer_id, id)
 }
 
 pub fn event_reply(state: State, viewer_id: Str, id: Str) -> EventReply {
   claim succeeds == (state.event(viewer_id, id) succeeds)
-  claim if succeeds { result.shows(state, id, state.event(viewer_id, id)) }
+  claim if succeeds {
+    result.shows(state, viewer_id, id, state.event(viewer_id, id))
+  }
+
   claim if fails refusal { identical(refusal, error.not_found()) }
 
   event = state.event(viewer_id, id)
@@ -53,6 +59,7 @@ pub fn event_reply(state: State, viewer_id: Str, id: Str) -> EventReply {
     not_reported: state.not_reported(id, event).map(observer => observer.name),
     closed_at: event.closed_at,
     revisions: state.revision_count(id),
+    sightings: state.sightings(viewer_id, id),
   }
 }
 
@@ -118,7 +125,8 @@ pub fn events_reply(state: State, viewer_id: Str, wanted: Wanted) -> EventsReply
   claim if fails refusal { identical(refusal, error.not_found()) }
   claim if succeeds {
     result.next == ids.next and result.events.size == ids.items.size and every i, id in ids.items {
-      state.event(viewer_id, id) returns event and result.events[i].shows(state, id, event)
+      state.event(viewer_id, id) returns event
+        and result.events[i].shows(state, viewer_id, id, event)
     }
   }
 

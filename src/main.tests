@@ -918,6 +918,128 @@ fn Night.post_with_key(self, key: Str, call: (Str, Str, Text)) -> Reply {
   @people[name].with_header("idempotency-key", key).post("{@event}/{route}", body)
 }
 
+// Events that Org organizes without observing, each with a title of one letter.
+data Season { people: Map<Text, TestClient>, paths: Map<Text, Text> = Map() }
+
+fn new_season(names: [Text]) -> Season {
+  var people = Map<Text, TestClient>()
+  for name in names { people[name] = sign_up(name) }
+  Season { people }
+}
+
+// Seals each report that isn't none, and returns the reply that created the event.
+fn Season.add(edit self, title: Str, deadline: Moment, sent: [(Text, Text?)]) -> Reply {
+  body = json.object()
+    .put("title", title)
+    .object("shadow", json.object().put("speed_km_s", 10).put("direction_deg", 90))
+    .put("deadline", deadline)
+    .put("observers", sent.map(((name, _)) => name))
+  created = @people["org"].post("/events", body.finish())
+  @paths[title] = "/events/{created.text_at("id")}"
+  for (name, report) in sent {
+    if report is some(it) { expect @post(name, title, "report", it).status() == 201 }
+  }
+
+  created
+}
+
+fn Season.post(self, name: Str, title: Str, route: Str, body: Str) -> Reply {
+  @people[name].post("{@paths[title]}/{route}", body)
+}
+
+fn Season.list(self, name: Str, query: Str) -> Reply { @people[name].get("/events?{query}") }
+
+fn titles_in(page: Reply) -> Text {
+  List.filled_by(page.int_at("events.size"), i => page.text_at("events.{i}.title")).join("")
+}
+
+// Returns the event's `sightings`, which have to be the same in the list as on their own.
+fn Season.sightings(self, name: Str, title: Str) -> Text {
+  shown = @people[name].get(@paths[title]).json_at("sightings")
+  page = @list(name, "")
+  at = titles_in(page).find_bytes(title) else panic("the event isn't listed")
+  expect page.json_at("events.{at}.sightings") == shown
+  shown
+}
+
+fn tally_of(blinks: Int, misses: Int, clouded: Int) -> Text {
+  json.object().put("blink", blinks).put("miss", misses).put("clouded_out", clouded).finish()
+}
+
+fn january_blink(north_km: Int) -> Text {
+  whole_blink(north_km, 5, 15).replace("2027-03-01T08", "2027-01-08T03")
+}
+
+// A, B and E are closed by their last reports, and C and D by their deadline.
+fn five_nights() -> Season {
+  var season = new_season(["org", "ann", "bob", "cyd", "dee", "zed"])
+  deadline = Clock.now() + 1h
+  _ = season.add("A", deadline, [
+    ("ann", clouded_out(-40)),
+    ("bob", january_blink(0)),
+    ("cyd", january_blink(0)),
+    ("dee", miss(60)),
+  ])
+  _ = season.add("B", deadline, [("ann", miss(-40)), ("bob", miss(0))])
+  _ = season.add("C", deadline, [
+    ("ann", january_blink(-40)),
+    ("bob", none),
+    ("dee", clouded_out(60)),
+  ])
+  _ = season.add("D", deadline, [("ann", none), ("bob", none)])
+  _ = season.add("E", deadline, [("bob", january_blink(0)), ("dee", miss(60))])
+  wait(1h + 1s)
+  season
+}
+
+fn expect_five_tallies(season: Season) {
+  for name in ["org", "bob"] {
+    expect season.sightings(name, "A") == tally_of(2, 1, 1)
+    expect season.sightings(name, "B") == tally_of(0, 2, 0)
+    expect season.sightings(name, "C") == tally_of(1, 0, 1)
+    expect season.sightings(name, "D") == tally_of(0, 0, 0)
+    expect season.sightings(name, "E") == tally_of(1, 1, 0)
+  }
+}
+
+test "a closed event counts its reports of each kind, even two blinks on one track" with scenarios {
+  with_server(() => {
+    season = five_nights()
+    expect_five_tallies(season)
+    result = season.people["org"].get("{season.paths["A"]}/result")
+    expect result.int_at("findings.distinct_crossings") == 1
+  })
+}
+
+test "the tallies outlast an amendment, a revision and a restart" with scenarios {
+  with_server(() => {
+    season = five_nights()
+    expect season.post("ann", "C", "amendments", offsetting(500)).status() == 201
+    revision = season.post("org", "C", "revisions", revising(["ann"], []))
+    expect revision.int_at("findings.distinct_crossings") == 0
+    expect_five_tallies(season)
+
+    kill()
+    start([])
+    expect_five_tallies(season)
+  })
+}
+
+test "an event has no tally until it closes, even for those who have reported" with scenarios {
+  with_server(() => {
+    var season = five_nights()
+    created = season.add("F", Clock.now() + 1h, [("ann", none), ("bob", none)])
+    expect created.json_at("sightings") == "null"
+    expect titles_in(season.list("org", "")) == "FEDCBA"
+
+    expect season.post("ann", "F", "report", january_blink(-40)).status() == 201
+    for name in ["org", "ann", "bob"] { expect season.sightings(name, "F") == "null" }
+
+    expect season.post("bob", "F", "report", miss(0)).status() == 201
+    expect season.sightings("org", "F") == tally_of(1, 1, 0)
+  })
+}
+
 // A customer here is one member with events of their own, and a helper who observes one of them.
 fn set_up_customer(name: Str) -> Customer {
   (owner, spare, helper) = (sign_up(name), log_in(name), sign_up("{name}_helper"))

@@ -1,0 +1,12 @@
+// How many of an event's reports are of each kind.
+import ./report { NamedReport }
+
+pub data Tally { blink: Size, miss: Size, clouded_out: Size }
+
+pub fn of(reports: [NamedReport]) -> Tally {
+  Tally {
+    blink: reports.count(named => named.report.sighting is :blink(_)),
+    miss: reports.count(named => named.report.sighting is :miss),
+    clouded_out: reports.count(named => named.report.sighting is :clouded_out),
+  }
+}
