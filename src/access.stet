@@ -24,6 +24,42 @@ pub fn State.event_ids(self, viewer_id: Str, cursor: Str, limit: Int) -> store.P
     .page(cursor, limit, (id, _) => id)
 }
 
+// One page of those whose tally has the kind. Its cursor is the id of the previous page's last
+// event. This doesn't use the store's `page`, since privacy.stet's proof can't follow a read of the
+// reports in there.
+pub fn State.event_ids_with(
+  self,
+  viewer_id: Str,
+  kind: Kind,
+  cursor: Str,
+  limit: Size,
+) -> store.Page<Text> {
+  var items = List<Text>()
+  for id in @ids_after(viewer_id, cursor) {
+    if not @has_sighting(viewer_id, id, kind) { continue }
+    if items.size == limit { return store.Page { next: items.last(), items } }
+    items.push(id)
+  }
+
+  store.Page { items }
+}
+
+fn State.all_event_ids(self, viewer_id: Str) -> List<Text> {
+  @events.all_with_key(it => it.participant, viewer_id).reversed().keys()
+}
+
+// A cursor that isn't one of the viewer's events starts from the newest, as it does without a
+// filter.
+fn State.ids_after(self, viewer_id: Str, cursor: Str) -> List<Text> {
+  var ids = @all_event_ids(viewer_id)
+  if ids.find_where(id => id == cursor) is some(at) { ids.remove_range(0, at + 1) }
+  ids
+}
+
+fn State.has_sighting(self, viewer_id: Str, id: Str, kind: Kind) -> Bool {
+  @sightings(viewer_id, id) is some(counts) and counts.has(kind)
+}
+
 // Those who take part may know who has reported, but not what.
 pub fn State.not_reported(self, id: Str, event: Event) -> List<Observer> {
   claim result == event.observers.filter(it => @reports.row((id, it.id)) is none)

@@ -3,11 +3,12 @@ import error
 import json { Json }
 import server/http { Created, Reply, Request, Response, SignedIn }
 import server/members { Members }
+import server/store
 import server/verbs { Verbs }
 import ./refusals { bad_field }
 import ./shadow { Shadow }
 import ./state { database, Event, Observer, State, Title }
-import ./tally { Tally }
+import ./tally { Kind, Tally }
 
 pub fn add_routes(edit router: http.Router<Text>) {
   router.write("POST /events", create)
@@ -109,7 +110,13 @@ fn show(caller: SignedIn<Text>, request: Request, id: Str) -> EventReply {
 }
 
 pub type PageSize = Int where 1 <= it <= 200
-pub data Wanted is http.Query { from: Text = "", limit: PageSize = 50 }
+pub data Wanted { kind: Kind?, from: Text = "", limit: PageSize = 50 }
+
+// An empty `with` is refused, and not taken as left out.
+pub Wanted is http.Query {
+  kind as "with"
+  null_is_none = false
+}
 
 pub data EventsReply { events: List<EventReply>, next: Text? }
 pub EventsReply is Json { writes_null = true }
@@ -118,9 +125,14 @@ fn list(caller: SignedIn<Text>, request: Request, wanted: Wanted) -> EventsReply
   database.read(request, state => events_reply(state, caller.id, wanted))
 }
 
+pub fn page_of_ids(state: State, viewer_id: Str, wanted: Wanted) -> store.Page<Text> {
+  kind = wanted.kind else return state.event_ids(viewer_id, wanted.from, wanted.limit)
+  state.event_ids_with(viewer_id, kind, wanted.from, wanted.limit)
+}
+
 pub fn events_reply(state: State, viewer_id: Str, wanted: Wanted) -> EventsReply {
   // privacy.stet needs these, since its proof can't follow a count of rows inside a `map`.
-  spec ids = state.event_ids(viewer_id, wanted.from, wanted.limit)
+  spec ids = page_of_ids(state, viewer_id, wanted)
   claim succeeds == every id in ids.items { state.event(viewer_id, id) succeeds }
   claim if fails refusal { identical(refusal, error.not_found()) }
   claim if succeeds {
@@ -130,6 +142,6 @@ pub fn events_reply(state: State, viewer_id: Str, wanted: Wanted) -> EventsReply
     }
   }
 
-  page = state.event_ids(viewer_id, wanted.from, wanted.limit)
+  page = page_of_ids(state, viewer_id, wanted)
   EventsReply { events: page.items.map(id => event_reply(state, viewer_id, id)), next: page.next }
 }

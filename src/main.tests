@@ -177,6 +177,13 @@ fn try_too_early(clients: [TestClient], event: Str) {
   }
 }
 
+const kinds: List<Text> = ["blink", "miss", "clouded_out"]
+
+// With a limit of 1, `next` would show whether the open event matches.
+fn filtered_lists() -> List<Text> {
+  kinds.map(kind => "/events?with={kind}") + kinds.map(kind => "/events?with={kind}&limit=1")
+}
+
 test "while the event is open, nobody else can tell what Ann reported" with scenarios {
   two_worlds.run(with_server, worlds => {
     (org, ann, bo, _) = (sign_up("org"), sign_up("ann"), sign_up("bo"), sign_up("cy"))
@@ -190,6 +197,7 @@ test "while the event is open, nobody else can tell what Ann reported" with scen
     )
     expect bo.post(path, blink(9, "06.000", "14.000")).status() == 201
     try_too_early([org, bo], event)
+    worlds.also_get(filtered_lists())
   })
 }
 
@@ -221,6 +229,7 @@ test "nobody can tell what Ann reported, a report and two minutes from closing" 
     expect ann.post("{closed}/report", miss(8)).status() == 201
     expect org.get("{closed}/result").status() == 200
     wait(14h + 58m)
+    worlds.also_get(filtered_lists())
   })
 }
 
@@ -1011,32 +1020,96 @@ test "a closed event counts its reports of each kind, even two blinks on one tra
   })
 }
 
-test "the tallies outlast an amendment, a revision and a restart" with scenarios {
+// Follows `next` until it's null, and returns each page's titles.
+fn Season.pages(self, name: Str, query: Str) -> List<Text> {
+  var page = @list(name, query)
+  var titles: List<Text> = [titles_in(page)]
+  while page.json_at("next") != "null" {
+    expect titles.size < @paths.size
+    page = @list(name, "{query}&from={page.text_at("next")}")
+    titles.push(titles_in(page))
+  }
+
+  titles
+}
+
+fn expect_five_filtered(season: Season) {
+  expect season.pages("org", "with=blink") == ["ECA"]
+  expect season.pages("org", "with=miss") == ["EBA"]
+  expect season.pages("org", "with=clouded_out") == ["CA"]
+  expect season.pages("ann", "with=blink") == ["CA"]
+  expect season.pages("cyd", "with=miss") == ["A"]
+  for kind in kinds {
+    expect season.list("zed", "with={kind}").body == `{"events":[],"next":null}`
+  }
+
+  expect season.pages("org", "with=blink&limit=2") == ["EC", "A"]
+  expect season.pages("org", "with=blink&limit=3") == ["ECA"]
+  expect season.pages("ann", "with=clouded_out&limit=1") == ["C", "A"]
+}
+
+test "a filter lists my events that have that kind of sighting, in pages" with scenarios {
+  with_server(() => expect_five_filtered(five_nights()))
+}
+
+test "a bad filter is refused, and the reply names it" with scenarios {
+  with_server(() => {
+    ann = sign_up("ann")
+    for query in [
+      "with=positive", "with=Blink", "with=", "with", "with=blink&with=miss", "with=miss&with=miss",
+      "with=&with=miss",
+    ] {
+      reply = ann.get("/events?{query}")
+      expect reply.status() == 400 and reply.text_at("field") == "with"
+    }
+  })
+}
+
+test "a cursor that isn't one of my events starts from the newest" with scenarios {
+  with_server(() => {
+    season = five_nights()
+    not_anns = season.list("org", "with=miss&limit=1").text_at("next")
+    for cursor in ["", "0", "zz", not_anns] {
+      expect season.pages("ann", "from={cursor}&with=blink") == ["CA"]
+    }
+
+    expect season.pages("ann", "from=") == ["DCBA"]
+  })
+}
+
+test "the tallies and the filtered lists outlast an amendment, a revision and a restart"
+    with scenarios {
   with_server(() => {
     season = five_nights()
     expect season.post("ann", "C", "amendments", offsetting(500)).status() == 201
     revision = season.post("org", "C", "revisions", revising(["ann"], []))
     expect revision.int_at("findings.distinct_crossings") == 0
     expect_five_tallies(season)
+    expect_five_filtered(season)
 
     kill()
     start([])
     expect_five_tallies(season)
+    expect_five_filtered(season)
   })
 }
 
-test "an event has no tally until it closes, even for those who have reported" with scenarios {
+test "until it closes, an event has no tally and matches no filter, even for its observers"
+    with scenarios {
   with_server(() => {
     var season = five_nights()
     created = season.add("F", Clock.now() + 1h, [("ann", none), ("bob", none)])
     expect created.json_at("sightings") == "null"
     expect titles_in(season.list("org", "")) == "FEDCBA"
+    expect season.pages("org", "with=blink") == ["ECA"]
 
     expect season.post("ann", "F", "report", january_blink(-40)).status() == 201
     for name in ["org", "ann", "bob"] { expect season.sightings(name, "F") == "null" }
+    expect_five_filtered(season)
 
     expect season.post("bob", "F", "report", miss(0)).status() == 201
     expect season.sightings("org", "F") == tally_of(1, 1, 0)
+    expect season.pages("org", "with=blink") == ["FECA"]
   })
 }
 

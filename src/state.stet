@@ -11,7 +11,7 @@ import ./mending { ClockOffset, Mend, ShownAmendment }
 import ./report { NamedReport, Report }
 import ./selecting { ListedReport, Selection }
 import ./shadow { Shadow }
-import ./tally { Tally }
+import ./tally { Kind, Tally }
 
 const max_events_per_organizer = 1_000
 const max_amendments_per_observer = 5

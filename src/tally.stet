@@ -10,3 +10,13 @@ pub fn of(reports: [NamedReport]) -> Tally {
     clouded_out: reports.count(named => named.report.sighting is :clouded_out),
   }
 }
+
+pub type Kind = blink | miss | clouded_out
+
+pub fn Tally.has(self, kind: Kind) -> Bool {
+  match kind {
+    :blink => @blink > 0
+    :miss => @miss > 0
+    :clouded_out => @clouded_out > 0
+  }
+}
