@@ -1113,6 +1113,97 @@ test "until it closes, an event has no tally and matches no filter, even for its
   })
 }
 
+type Part = uninvited | silent | blink | miss | clouded_out
+
+// What Ann and Bob do in one event. Org observes it too, and if `is_open` never reports.
+data Plan { ann: Part, bob: Part, is_open: Bool }
+
+fn Plan.sent(self) -> List<(Text, Text?)> {
+  var sent: List<(Text, Text?)> = [("org", if @is_open { none } else { miss(9) })]
+  for (name, part) in [("ann", @ann), ("bob", @bob)] {
+    match part {
+      :uninvited => {}
+      :silent => sent.push((name, none))
+      :blink => sent.push((name, january_blink(0)))
+      :miss => sent.push((name, miss(0)))
+      :clouded_out => sent.push((name, clouded_out(0)))
+    }
+  }
+
+  sent
+}
+
+// Counts the slow way, by fetching the result. Returns none if the caller isn't given one.
+fn Season.count_in_result(self, name: Str, title: Str, kind: Str) -> Int? {
+  result = @people[name].get("{@paths[title]}/result")
+  if result.status() != 200 { return none }
+  List
+    .filled_by(
+      result.int_at("reports.size"),
+      i => result.text_at("reports.{i}.report.sighting.kind"),
+    )
+    .count(it => it == kind)
+}
+
+type SmallLimit = Int where 1 <= it <= 3
+
+test "the tallies and the pages agree with fetching every result" (
+  plans: [Plan; 6],
+  limit: SmallLimit,
+) with scenarios {
+  with_server(() => {
+    var season = new_season(["org", "ann", "bob"])
+    for i, plan in plans {
+      _ = season.add("{i}", Clock.now() + if plan.is_open { 1h } else { 1m }, plan.sent())
+    }
+
+    wait(1m + 1s)
+    for name in ["org", "ann"] {
+      listed = season.list(name, "")
+      for kind in kinds {
+        var matching = List<Text>()
+        for i in 0..listed.int_at("events.size") {
+          title = listed.text_at("events.{i}.title")
+          if season.count_in_result(name, title, kind) is some(count) {
+            expect listed.int_at("events.{i}.sightings.{kind}") == count
+            if count > 0 { matching.push(title) }
+          } else {
+            expect listed.json_at("events.{i}.sightings") == "null"
+          }
+        }
+
+        expected: List<Text> = if matching.is_empty() {
+          [""]
+        } else {
+          matching.chunks(limit).map(page => page.join(""))
+        }
+
+        expect season.pages(name, "with={kind}&limit={limit}") == expected
+      }
+    }
+  })
+}
+
+test "paging repeats and skips nothing while other events close" with scenarios {
+  with_server(() => {
+    var season = new_season(["org", "ann"])
+    for title in ["A", "B", "C", "D", "E"] {
+      _ = season.add(title, Clock.now() + 1h, [
+        ("ann", if title is "B" | "D" { none } else { miss(0) }),
+      ])
+    }
+
+    replies = simulate(only: [], () => tasks.map_index(3, i => {
+      if i == 0 { return season.pages("org", "with=miss&limit=1").join("") }
+      "{season.post("ann", if i == 1 { "B" } else { "D" }, "report", miss(0)).status()}"
+    }))
+
+    expect replies[1] == "201" and replies[2] == "201"
+    expect replies[0] is "ECA" | "EDCA" | "ECBA" | "EDCBA"
+    expect season.pages("org", "with=miss") == ["EDCBA"]
+  })
+}
+
 // A customer here is one member with events of their own, and a helper who observes one of them.
 fn set_up_customer(name: Str) -> Customer {
   (owner, spare, helper) = (sign_up(name), log_in(name), sign_up("{name}_helper"))

@@ -13,6 +13,9 @@ data Correction { observer: Text, clock_offset_ms: Int }
 data Findings { ellipse: Ellipse, corrections: List<Correction> }
 data Result is Json { findings: Findings, reports: List<json.RawJson> }
 
+data Tally { blink: Int, miss: Int, clouded_out: Int }
+data Listed { sightings: Tally }
+data Events is Json { events: List<Listed> }
 data Amendments is Json { amendments: List<json.RawJson> }
 
 const max_observers = 200
@@ -121,5 +124,15 @@ fn main() {
   if revised.reports.size != max_observers { panic("the revision leaves out a report") }
   if not has_true_ellipse(revised.findings) { panic("the revised ellipse is wrong") }
   if not revised.findings.corrections.is_empty() { panic("an amended clock is still flagged") }
+
+  tallied = Listed { sightings: Tally { blink: max_observers, miss: 0, clouded_out: 0 } }
+  if observers[1].get_json<Events>("/events?with=blink").events != [tallied] {
+    panic("the tally is wrong")
+  }
+
+  if not observers[1].get_json<Events>("/events?with=miss").events.is_empty() {
+    panic("an event without a miss is listed")
+  }
+
   if exec.stop(server, :term, 10s) is not :exited(0) { panic("the server didn't stop cleanly") }
 }
