@@ -34,8 +34,19 @@ pub fn State.event_ids_with(
   cursor: Str,
   limit: Size,
 ) -> store.Page<Text> {
+  spec matches = @ids_after(viewer_id, cursor).filter(id => @has_sighting(viewer_id, id, kind))
+  claim result.items == matches.first_items(limit)
+  claim result.next == if matches.size > limit { result.items.last() } else { none }
+
+  // Being listed never tells of an open event's reports, or of someone else's event.
+  claim every id in result.items { @may_read_all(viewer_id, id) }
+
+  ids = @ids_after(viewer_id, cursor)
   var items = List<Text>()
-  for id in @ids_after(viewer_id, cursor) {
+  for at, id in ids {
+    invariant items == ids[..at].filter(it => @has_sighting(viewer_id, it, kind))
+    invariant items.size <= limit
+
     if not @has_sighting(viewer_id, id, kind) { continue }
     if items.size == limit { return store.Page { next: items.last(), items } }
     items.push(id)
@@ -51,12 +62,26 @@ fn State.all_event_ids(self, viewer_id: Str) -> List<Text> {
 // A cursor that isn't one of the viewer's events starts from the newest, as it does without a
 // filter.
 fn State.ids_after(self, viewer_id: Str, cursor: Str) -> List<Text> {
+  spec all = @all_event_ids(viewer_id)
+  claim if all.find_where(id => id == cursor) is some(at) {
+    result == all[at + 1..]
+  } else {
+    result == all
+  }
+
   var ids = @all_event_ids(viewer_id)
   if ids.find_where(id => id == cursor) is some(at) { ids.remove_range(0, at + 1) }
   ids
 }
 
 fn State.has_sighting(self, viewer_id: Str, id: Str, kind: Kind) -> Bool {
+  claim result
+    == (@sightings(viewer_id, id) is some(shown) and match kind {
+      :blink => shown.blink >= 1
+      :miss => shown.miss >= 1
+      :clouded_out => shown.clouded_out >= 1
+    })
+
   @sightings(viewer_id, id) is some(counts) and counts.has(kind)
 }
 
@@ -144,6 +169,14 @@ fn no_findings() -> never { panic("closing saves the findings") }
 // Returns none unless the viewer may read the event's result. While it's open, the counts would
 // give its sealed reports away.
 pub fn State.sightings(self, viewer_id: Str, id: Str) -> Tally? {
+  claim (result is not none) == @may_read_all(viewer_id, id)
+  claim if @outcome(viewer_id, id) returns shown {
+    result is some(counts)
+      and counts.blink == shown.reports.count(it => it.report.sighting is :blink(_))
+      and counts.miss == shown.reports.count(it => it.report.sighting is :miss)
+      and counts.clouded_out == shown.reports.count(it => it.report.sighting is :clouded_out)
+  }
+
   event = @closed_event(viewer_id, id) catch _ { return none }
   tally.of(@all_reports(id, event))
 }

@@ -44,6 +44,23 @@ pub fn list_hides(
   claim result
 
   swapped = state.swapped(caller_id, swap) else return proof_only(true)
+  prove every id: Text {
+    swapped.sightings(caller_id, id) == state.sightings(caller_id, id)
+  }
+
+  if wanted.kind is some(kind) {
+    proof filter_same(
+      state.ids_after(caller_id, wanted.from),
+      id => swapped.has_sighting(caller_id, id, kind),
+      id => state.has_sighting(caller_id, id, kind),
+    )
+  }
+
+  prove if events.page_of_ids(swapped, caller_id, wanted) returns a
+      and events.page_of_ids(state, caller_id, wanted) returns b {
+    identical(a, b)
+  }
+
   before = answer(() => events.events_reply(state, caller_id, wanted))
   after = answer(() => events.events_reply(swapped, caller_id, wanted))
   proof_only(identical(before, after))
