@@ -38,24 +38,52 @@ pub fn State.event_ids_with(
   claim result.items == matches.first_items(limit)
   claim result.next == if matches.size > limit { result.items.last() } else { none }
 
+  // Following `next` skips nothing and repeats nothing.
+  claim if result.next is some(next) and @ids_after(viewer_id, next) returns rest {
+    matches == result.items + rest.filter(id => @has_sighting(viewer_id, id, kind))
+  }
+
   // Being listed never tells of an open event's reports, or of someone else's event.
   claim every id in result.items { @may_read_all(viewer_id, id) }
 
   ids = @ids_after(viewer_id, cursor)
   var items = List<Text>()
+  spec var passed = 0  // how many ids there are up to the last item
   for at, id in ids {
+    invariant 0 <= passed <= at
+      and items == ids[..passed].filter(it => @has_sighting(viewer_id, it, kind))
+    invariant if items.last() is some(last) { passed > 0 and ids[passed - 1] == last }
     invariant items == ids[..at].filter(it => @has_sighting(viewer_id, it, kind))
     invariant items.size <= limit
 
     if not @has_sighting(viewer_id, id, kind) { continue }
-    if items.size == limit { return store.Page { next: items.last(), items } }
+    if items.size == limit {
+      prove if items.last() is some(last) and @ids_after(viewer_id, last) returns rest {
+        rest == ids[passed..]
+      }
+
+      proof filter_join(ids[..passed], ids[passed..], it => @has_sighting(viewer_id, it, kind))
+      return store.Page { next: items.last(), items }
+    }
+
     items.push(id)
+    spec passed = at + 1
   }
 
   store.Page { items }
 }
 
 fn State.all_event_ids(self, viewer_id: Str) -> List<Text> {
+  claim every id: Text {
+    result.has(id)
+      == (@events.row(id) is some(row)
+        and (row.organizer_id == viewer_id or row.observers.any(it => it.id == viewer_id)))
+  }
+
+  claim every i in 0..result.size {
+    every j in 0..i { result[j] != result[i] }
+  }
+
   @events.all_with_key(it => it.participant, viewer_id).reversed().keys()
 }
 

@@ -44,6 +44,13 @@ pub data EventIndexes {
 
 pub EventIndexes is store.Indexes<Text, Event> {
   fn add_keys(edit self, _id: Text, event: Event) {
+    claim every id: Text {
+      @participant.has(id)
+        == ((old @participant).has(id)
+          or id == event.organizer_id
+          or event.observers.any(it => it.id == id))
+    }
+
     if event.closed_at is none { @closes.add(event.deadline) }
     @organizer.add(event.organizer_id)
     if not event.has_observer(event.organizer_id) { @participant.add(event.organizer_id) }
