@@ -52,7 +52,6 @@ pub fn State.event_ids_with(
   for at, id in ids {
     invariant 0 <= passed <= at
       and items == ids[..passed].filter(it => @has_sighting(viewer_id, it, kind))
-    invariant if items.last() is some(last) { passed > 0 and ids[passed - 1] == last }
     invariant items == ids[..at].filter(it => @has_sighting(viewer_id, it, kind))
     invariant items.size <= limit
 
