@@ -64,6 +64,8 @@ None. The owner has settled the earlier ones, which are under "Stated limits" be
 - A `with` that's empty, sent twice or not exactly a kind's name gets 400.
 - An event that closes while I page through a filtered list is only listed if I haven't yet passed
   its place.
+- A `from` that isn't a `next` of that list gets its first page. But with a filter, the id of any of
+  my events serves as one.
 - Limits: 200 observers an event, 1,000 events an organizer, 200 characters a title, positions within
   10,000 km on each axis, speeds of 0.001 to 500 km/s, the years 0 to 9999 for a blink's times, and
   1 ms to an hour for its length and for its uncertainty. An observer has 5 amendments in an event,
