@@ -77,3 +77,79 @@ across, at 10 km/s.
   as 00:00:00.2.
 - **Anyone can flood others' lists.** A new account put 1,000 events in 200 members' lists in a second,
   and they can't remove them.
+
+## 2027-01-09, a second review, at 8095796
+
+The code hasn't changed since the review above, so its bugs are still open. This one was also run over
+HTTP, and its examples use the same times, heading and `east_km`.
+
+### What was tried
+- Odd bodies for amendments, trials and revisions, names that differ by case or Unicode form, a key
+  reused on another route, logging out, and README.md's examples.
+- The order of 1,000 amendments, retrying a 770 KB revision after a kill, 250 events of 200 observers
+  with one deadline, and a file size limit that stops the writes, also while a deadline passes.
+- About 70,000 fits: mixed precisions, grazing and clustered observers, lumpy asteroids, one clock's
+  offset raised in small steps, and the same reports reordered, mirrored and turned.
+
+Nothing was lost or leaked, and nothing panicked or was slow. All three bugs are in the findings.
+
+### Bugs, worst first
+
+**1. The minimum size is above the truth far more often than NOTES.md says.** The asteroid is a ball
+30 km across, at 20 km/s. Observers are evenly spaced from `north_km` -12 to 12, their clocks are right,
+and each time has a normal error of just the stated size. Each row is 1,000 events.
+
+| Observers | `uncertainty_ms` | Minimum over 30 km | Over 33 km | Largest |
+|-|-|-|-|-|
+| 5 | 100 | 138 | 8 | 36.02 km |
+| 10 | 100 | 286 | 19 | 34.3 km |
+| 10 | 200 | 351 | 89 | 39.66 km |
+| 25 | 200 | 762 | 288 | 43.86 km |
+
+- Right: about 10 events a row at most. NOTES.md's stated limit is that honest errors put it above the
+  truth "in up to 1 simulated event in 100".
+- Got: 14% to 76%, and more observers make it worse. For a 30 by 15 km ellipse, row three gives 5%.
+- One event shows it. Take blinks at ±12 km (9.550 to 10.450) and ±9 km (9.400 to 10.600), each within
+  10 ms, and one at 0 km (8.500 to 11.500) within 500 ms, whose ends are each 1.5 standard errors out.
+  The minimum size is 40 km, beside an ellipse of 30.032 by 29.976 km. The formula is as documented.
+
+**2. A right clock is flagged when only two of seven disagree with it.** The asteroid is a ball 100 km
+across, at 10 km/s. Five observers have exactly the true times, and two share a clock that's 1 s ahead.
+
+| `north_km` | Vanished | Reappeared | `uncertainty_ms` | Clock |
+|-|-|-|-|-|
+| 0 | 5.000 | 15.000 | 10 | right |
+| -14 and 14 | 6.200 | 15.800 | 10 | 1 s ahead |
+| -30 and 30 | 6.000 | 14.000 | 1000 | right |
+| -40 and 40 | 7.000 | 13.000 | 1000 | right |
+
+- Right: no flag on the observer at 0 km. NOTES.md's rule 7 is that my clock is flagged only if most of
+  those who saw a blink agree with each other "and not with me". Here four of the other six agree with
+  her to the millisecond.
+- Got: hers is the only correction, of -996 ms, and there's no warning. Her four supporters are what
+  gets her flagged: a trial that sets them aside flags nobody, and has `has_unexplained_offsets`.
+- It also happens when ten of the other twelve agree with her, within 500 ms, and the two are 300 ms
+  ahead. The proved rule in README.md is met, since it leaves out "and not with me".
+
+**3. One clock that's half a second out can cost seven observers their ellipse.** The 30 km ball again,
+at 20 km/s, and every `uncertainty_ms` is 100. The clock at -9 km is 500 ms ahead, and every other time
+is within 100 ms of the truth.
+
+| `north_km` | -12 | -9 | -5 | 0 | 5 | 9 | 12 |
+|-|-|-|-|-|-|-|-|
+| Vanished | 9.450 | 9.900 | 9.393 | 9.350 | 9.193 | 9.350 | 9.450 |
+| Reappeared | 10.350 | 11.100 | 10.807 | 10.850 | 10.607 | 10.550 | 10.350 |
+
+- Right: an ellipse, with that clock flagged or with `has_unexplained_offsets`. Six of the seven agree,
+  and README.md keeps `clocks_disagree` for clocks that disagree widely.
+- Got: no ellipse, and `clocks_disagree`. With that clock 600 ms ahead, it's flagged and the ellipse is
+  31 by 29 km. At 400 ms, the honest observer at -12 km is flagged instead, and it's 37 by 24 km, with
+  no warning.
+- It's rare. With 10 or 20 observers and one clock 200 to 500 ms out, it cost at most 4 events in 300.
+  Unlike the first review's bug 3, the observers are well spread, and one clock really is wrong.
+
+### A known gap that could hurt, for the owner to decide
+- **A false miss just outside the last blink is believed.** Take the 100 km ball, with exact blinks every
+  5 km from -45 to 30. A miss at 30 km is `contradicted`, and the ellipse is right. One at 30.005 km, as
+  from a second telescope at that site, makes it 105 by 77 km and not loose. Only a `roughness_km` of 19
+  hints at it. Rule 4 asks for this, though two blinks that close would count as one track.
