@@ -681,3 +681,35 @@ fn Night.axis_error(self, reports: [NamedReport]) -> F64 {
   ellipse = from_reports(@shadow, reports).ellipse else panic("there's no ellipse")
   (ellipse.major_axis_km / @asteroid.major_km - 1.0).abs()
 }
+
+// ## Nights that were reported
+
+const fast = Shadow { speed_km_s: 20.0, direction_deg: 90.0 }
+
+// Each blink is its `north_km`, its two times in ms, and its uncertainty.
+fn blinks_at(blinks: [(F64, Int, Int, Int)]) -> List<NamedReport> {
+  blinks.map(((north_km, vanished_ms, reappeared_ms, uncertainty_ms)) => {
+    named("at {north_km}", 0.0, north_km, blink(vanished_ms, reappeared_ms, uncertainty_ms))
+  })
+}
+
+// The ball is 30 km across, so each end of the last blink is 1.5 standard errors out.
+test "an honest blink that's too long doesn't put the minimum size above the truth" {
+  found = from_reports(fast, blinks_at([
+    (-12.0, 9_550, 10_450, 10),
+    (12.0, 9_550, 10_450, 10),
+    (-9.0, 9_400, 10_600, 10),
+    (9.0, 9_400, 10_600, 10),
+    (0.0, 8_500, 11_500, 500),
+  ]))
+  expect found.minimum_size_km == 29.526
+
+  ellipse = found.ellipse else panic("there's no ellipse")
+  expect ellipse.major_axis_km == 30.032 and ellipse.minor_axis_km == 29.976
+  expect not ellipse.is_loose
+}
+
+test "each end of a lone blink is moved inward by twice its uncertainty" {
+  expect from_reports(fast, blinks_at([(0.0, 8_500, 11_500, 500)])).minimum_size_km == 20.0
+  expect from_reports(fast, blinks_at([(0.0, 9_250, 10_750, 500)])).minimum_size_km == 0.0
+}
