@@ -586,6 +586,53 @@ fn Night.timed(self, edit rng: random.Rng, errors: [F64]) -> List<NamedReport> {
   reports
 }
 
+// Each time is out by up to `errors` times its uncertainty, and often by just that much. The
+// uncertainty is a share of the time that the minor axis takes to pass, and the extra milliseconds
+// cover the rounding.
+fn Night.timed_within(self, edit rng: random.Rng, errors: F64, shares: [F64]) -> List<NamedReport> {
+  var reports = List<NamedReport>()
+  for i, (east, north) in @places {
+    (start, end) = @asteroid.covers(@shadow, east, north) else panic("everyone sees a blink")
+    uncertainty = shares[rng.below(shares.size)] * @asteroid.minor_km / @shadow.speed_km_s
+    limit = errors * uncertainty
+    vanished_ms = to_ms(start + limit * between(edit rng, -2.0, 2.0).clamp(-1.0, 1.0))
+    reappeared_ms = to_ms(end + limit * between(edit rng, -2.0, 2.0).clamp(-1.0, 1.0))
+    seen = blink(vanished_ms, max(reappeared_ms, vanished_ms + 1), to_ms(uncertainty) + 2)
+    reports.push(named("{i}", east, north, seen))
+  }
+
+  reports
+}
+
+test "the minimum size isn't above the truth while every time is within twice its uncertainty" (
+  seed: u16,
+) {
+  var rng = random.new(seed), night = random_night(edit rng, 1 + rng.below(12))
+
+  // A ball's chords come nearest to its greatest size.
+  if rng.chance(0.5) { night.asteroid.major_km = night.asteroid.minor_km }
+  found = from_reports(night.shadow, night.timed_within(edit rng, 2.0, [0.001, 0.03, 0.3]))
+  expect found.minimum_size_km <= night.asteroid.major_km
+}
+
+// README.md gives the rates that these limits allow for, as measured on more events.
+test "normal errors seldom put the minimum size above the truth, though more observers add to it" {
+  (observers, most_overstated) = each((5, 10), (10, 20), (25, 60))
+  var rng = random.new(6), overstated = 0
+  night = Night {
+    asteroid: Asteroid { major_km: 30.0, minor_km: 30.0, bearing_deg: 0.0 },
+    shadow: fast,
+    places: List.filled_by(observers, i => (0.0, 24.0 * F64(i) / F64(observers - 1) - 12.0)),
+  }
+
+  for _ in 0..1_000 {
+    reports = night.timed(edit rng, List.filled(observers, 0.2 / 1.5))  // 200 ms
+    if crossings.minimum_size(chords_of(fast, blinks_in(reports))) > 30_000 { overstated += 1 }
+  }
+
+  expect overstated <= most_overstated
+}
+
 // These count rare outcomes, so their seeds are fixed. Four standard errors should flag one honest
 // clock in 16,000, and each run of this has about 2,000.
 test "honest, noisy clocks go unflagged" {
