@@ -33,8 +33,8 @@ None. The owner has settled the earlier ones, which are under "Stated limits" be
   doesn't exist (404), even after it closes.
 - A report that arrives at the deadline itself is late.
 - Tracks are distinct if they're at least 1% of the median chord apart, and at least a meter.
-- The minimum size is taken after moving each end of a chord inward by its uncertainty. With no
-  blinks it's 0. A mistyped length or position can inflate it.
+- The minimum size is taken after moving each end of a chord inward by twice its uncertainty.
+  With no blinks it's 0. A mistyped length or position can inflate it.
 - The chords and the misses are listed even when there's no ellipse. Clocks are then not judged.
 - An ellipse whose edge would lie over ten times the observed size beyond the chords is `open_ended`.
 - An ellipse `is_loose` if, within two standard errors, an edge could move out by half of the width,
@@ -80,8 +80,8 @@ None. The owner has settled the earlier ones, which are under "Stated limits" be
   one false blink outweighs any number of misses.
 - The first result believes every blink, and its minimum size has no warning. One blink that ends a
   minute late can make a 100 km asteroid 700 km. Revisions are the remedy.
-- The minimum size allows one standard error at each end of a chord, so honest errors put it above
-  the truth in up to 1 simulated event in 100. It can even exceed the major axis.
+- No allowance is always enough, so honest errors can put the minimum size above the truth, and more
+  often with more observers. README.md has the rates. It can even exceed the major axis.
 - On simulated lumpy asteroids, an honest clock is flagged in up to one event in eight.
 - Clocks aren't judged when there's no ellipse, even if three observers on one track agree and a
   fourth is a minute out.

@@ -45,7 +45,7 @@ test "without a blink there are no chords" {
 }
 
 test "the minimum size allows for the stated uncertainty" {
-  (uncertainty_ms, size_km) = each((10, 19.8), (500, 10.0), (5_000, 0.0))
+  (uncertainty_ms, size_km) = each((10, 19.6), (250, 10.0), (500, 0.0), (5_000, 0.0))
   found = from_reports(eastward, [named("ann", 0.0, 0.0, blink(0, 2_000, uncertainty_ms))])
   expect found.minimum_size_km == size_km
 }
@@ -53,8 +53,8 @@ test "the minimum size allows for the stated uncertainty" {
 test "a wrong clock doesn't change the minimum size" {
   offset = each(0, 700, -3_600_000)
   found = from_reports(eastward, [
-    named("ann", 0.0, 0.0, blink(0, 9_020)),
-    named("bo", 0.0, 60.0, blink(offset, offset + 7_020)),
+    named("ann", 0.0, 0.0, blink(0, 9_040)),
+    named("bo", 0.0, 60.0, blink(offset, offset + 7_040)),
   ])
   expect found.minimum_size_km == 100.0 and found.distinct_crossings == 2
 }
@@ -207,10 +207,10 @@ test "whatever the clocks say, the minimum size lies between the longest chord a
     reports.push(night.asteroid.seen_from(night.shadow, east, north, clock_ms))
   }
 
-  // Each of a chord's ends is moved inward by 10 ms, and rounding loses a few meters.
+  // Each of a chord's ends is moved inward by 20 ms, and rounding loses a few meters.
   found = from_reports(night.shadow, reports)
   longest_km = found.chords.map(it => it.length_km).max() else panic("there are blinks")
-  sure_km = longest_km - 0.020 * night.shadow.speed_km_s - 0.002
+  sure_km = longest_km - 0.040 * night.shadow.speed_km_s - 0.002
   expect sure_km <= found.minimum_size_km <= night.asteroid.major_km
 }
 
@@ -226,7 +226,7 @@ test "with fewer than three distinct crossings there's only a minimum size" {
     across_ball(each([0.0, 60.0, -60.0], [0.0, 30.0, 60.0], [0.0, 30.0, 30.5])),
   )
   expect found.ellipse is none and found.why_no_ellipse == :too_few_crossings
-  expect found.minimum_size_km == 99.8
+  expect found.minimum_size_km == 99.6
 }
 
 test "chords that don't taper give only a minimum size" {
@@ -531,7 +531,7 @@ test "of three clocks, a small offset gives a warning and a large one gives no e
   )
   found = from_reports(eastward, across_ball([-30.0, 30.0]) + [ball_blink(0.0, clock_ms, clock_ms)])
   expect found.ellipse?.has_unexplained_offsets == has_warning and found.why_no_ellipse == why
-  expect found.corrections == [] and found.minimum_size_km == 99.84
+  expect found.corrections == [] and found.minimum_size_km == 99.68
 }
 
 test "two clocks against two give no ellipse, and blame nobody" {

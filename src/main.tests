@@ -335,7 +335,7 @@ test "a result says so when the clocks disagree too much for an ellipse" with sc
     ])
     expect result.json_at("findings.ellipse") == "null"
     expect result.text_at("findings.why_no_ellipse") == "clocks_disagree"
-    expect result.json_at("findings.minimum_size_km") == "99.84"
+    expect result.json_at("findings.minimum_size_km") == "99.68"
   })
 }
 
@@ -635,16 +635,16 @@ test "trials find the bad report, and store nothing" with scenarios {
   with_server(() => {
     night = night_with_slip()
     result = night.get("ann", "result")
-    expect has_size(result, 4, "699.8")
+    expect has_size(result, 4, "699.6")
 
     rows = stored_rows()
     without_cyd = night.post("ann", "trials", `{"set_aside":["cyd"]}`)
     expect without_cyd.status() == 200
-    expect has_size(without_cyd, 3, "98.853") and has_axes(without_cyd, 100.0, 100.0)
+    expect has_size(without_cyd, 3, "98.712") and has_axes(without_cyd, 100.0, 100.0)
     expect night.post("org", "trials", selecting(["CYD"], [])).body == without_cyd.body
 
     without_two = night.post("ann", "trials", selecting(["cyd", "bob"], []))
-    expect has_size(without_two, 2, "98.853")
+    expect has_size(without_two, 2, "98.712")
     expect without_two.text_at("findings.why_no_ellipse") == "too_few_crossings"
 
     for body in [selecting([], []), "\{}", selecting(["fay"], [])] {
@@ -660,8 +660,8 @@ test "a trial only uses the amendments that it names" with scenarios {
   with_server(() => {
     night = night_with_slip()
     expect night.post("cyd", "amendments", replacing(blink(0, "05.000", "15.000"))).status() == 201
-    expect has_size(night.post("dee", "trials", selecting([], [1])), 4, "99.8")
-    expect has_size(night.post("dee", "trials", selecting([], [])), 4, "699.8")
+    expect has_size(night.post("dee", "trials", selecting([], [1])), 4, "99.6")
+    expect has_size(night.post("dee", "trials", selecting([], [])), 4, "699.6")
   })
 }
 
@@ -716,7 +716,7 @@ test "revisions are published beside the originals, and outlast a restart" with 
     first = night.post("org", "revisions", revising([], [1]))
     expect first.status() == 201 and first.int_at("number") == 1
     expect first.text_at("reason") == "Bad data" and first.is_time_near("made_at", 0s)
-    expect has_size(first, 4, "99.8") and has_axes(first, 100.0, 100.0)
+    expect has_size(first, 4, "99.6") and has_axes(first, 100.0, 100.0)
     expect first.json_at("findings.corrections") == "[]"
     expect first.json_at("findings.chords.2.length_km") == "100"
     expect uses_in(first)
@@ -757,14 +757,14 @@ test "a revision can explain an offset clock, and an event has twenty" with scen
   with_server(() => {
     night = night_with_offset()
     result = night.get("org", "result")
-    expect has_axes(result, 106.95, 93.5) and has_size(result, 3, "99.8")
+    expect has_axes(result, 106.95, 93.5) and has_size(result, 3, "99.6")
     expect result.json_at("findings.ellipse.has_unexplained_offsets") == "true"
 
     expect night.post("ann", "amendments", offsetting(400)).status() == 201
     amendment = night.post("ann", "amendments", offsetting(1_000))
     expect amendment.json_at("report") == blink(-40, "07.000", "13.000")
     revision = night.post("org", "revisions", revising([], [2]))
-    expect has_axes(revision, 100.0, 100.0) and has_size(revision, 3, "99.8")
+    expect has_axes(revision, 100.0, 100.0) and has_size(revision, 3, "99.6")
     expect revision.json_at("findings.ellipse.has_unexplained_offsets") == "false"
     expect revision.json_at("findings.corrections") == "[]"
 

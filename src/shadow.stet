@@ -26,7 +26,7 @@ pub data Chord {
   middle: F64,
   length: F64,
   end_error: F64,       // the standard error of each end
-  sure_length: Length,  // what's left once each end is moved inward by that error
+  sure_length: Length,  // what's left once each end is moved inward by twice that error
 }
 
 // Rounds to the meter, for a reply. Adding zero turns -0 into 0.
@@ -55,7 +55,7 @@ pub fn Shadow.chord(self, position: Position, blink: Blink, at: Moment) -> Chord
   along = (position.east_km * east + position.north_km * north) * mm_per_km
   duration_ms = blink.reappeared_at.ms() - blink.vanished_at.ms()
   middle_ms = F64(blink.vanished_at.ms() - at.ms()) + F64(duration_ms) / 2.0
-  sure_ms = max(duration_ms - 2 * blink.uncertainty_ms, 0)
+  sure_ms = max(duration_ms - 4 * blink.uncertainty_ms, 0)
   Chord {
     track: @track(position),
     middle: along - middle_ms * @mm_per_ms(),  // What arrives later is further back.
