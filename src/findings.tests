@@ -760,3 +760,16 @@ test "each end of a lone blink is moved inward by twice its uncertainty" {
   expect from_reports(fast, blinks_at([(0.0, 8_500, 11_500, 500)])).minimum_size_km == 20.0
   expect from_reports(fast, blinks_at([(0.0, 9_250, 10_750, 500)])).minimum_size_km == 0.0
 }
+
+// The ball is 30 km across, so the middle chord is 1.8 standard errors too long at 1,000 ms.
+test "an ellipse whose length rests on one rough blink is loose" {
+  (uncertainty_ms, is_loose) = each((1_000, true), (20, false))
+  found = from_reports(fast, blinks_at([
+    (-14.0, 9_731, 10_269, 20),
+    (14.0, 9_731, 10_269, 20),
+    (0.0, 8_000, 12_000, uncertainty_ms),
+  ]))
+  ellipse = found.ellipse else panic("there's no ellipse")
+  expect ellipse.major_axis_km == 80.0 and ellipse.minor_axis_km == 28.257
+  expect ellipse.is_loose == is_loose
+}
