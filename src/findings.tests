@@ -723,6 +723,23 @@ test "wherever the observers stand, an ellipse that isn't loose is within twice 
   expect 40 * wrong <= trusted
 }
 
+// Two precise observers near the edges fix the width, and say little about the length.
+test "with a rough observer in the middle, an ellipse that isn't loose is seldom far out" {
+  var rng = random.new(7), trusted = 0, wrong = 0
+  for _ in 0..1_000 {
+    places: List<(F64, F64)> = [(0.0, -47.0), (0.0, between(edit rng, -20.0, 20.0)), (0.0, 47.0)]
+    errors = [0.005, [0.01, 0.1, 0.7][rng.below(3)], 0.005]
+    reports = Night { asteroid: ball, shadow: eastward, places }.timed(edit rng, errors)
+    ellipse = from_reports(eastward, reports).ellipse else continue
+    if ellipse.is_loose { continue }
+    trusted += 1
+    if ellipse.major_axis_km >= 200.0 or ellipse.minor_axis_km <= 50.0 { wrong += 1 }
+  }
+
+  expect trusted >= 200
+  expect 40 * wrong <= trusted
+}
+
 // How far out the major axis is, as a share of the true one.
 fn Night.axis_error(self, reports: [NamedReport]) -> F64 {
   ellipse = from_reports(@shadow, reports).ellipse else panic("there's no ellipse")

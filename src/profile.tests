@@ -101,3 +101,57 @@ test "the search does as well as trying a whole grid of edges" (seed: u16) {
     }
   }
 }
+
+// Returns the shortest and the longest central chord among the curves on a grid of edges that fit
+// within two standard errors of `best`. The grid is finest near its edges.
+fn lengths_that_fit(samples: [Sample], best: Curve, lefts: Span, rights: Span) -> (F64, F64) {
+  limit = best.misfit(samples) + 4.0
+  steps = List.filled_by(101, i => 50 * km * (i - 50).pow(3) / 50.pow(3))
+  var shortest = F64.infinity(), longest = 0.0
+  for left in steps.map(step => (best.left + step).clamp(lefts.low, lefts.high)) {
+    for right in steps.map(step => (best.right + step).clamp(rights.low, rights.high)) {
+      curve = curve_between(samples, left, right)
+      for step in [-1, 1] {
+        var percent = 100
+        while percent > 0 {
+          scaled = Curve { ..curve, k: curve.k * F64(percent) / 100.0 }
+          if scaled.misfit(samples) >= limit { break }
+          length = scaled.length_at((left + right) / 2)
+          (shortest, longest) = (min(shortest, length), max(longest, length))
+          percent += step
+        }
+      }
+    }
+  }
+
+  (shortest, longest)
+}
+
+// Precise observers often stand near the edges, where they fix the width and not the length.
+test "a fit that isn't loose rules out half of its length, and half as much again" (seed: u16) {
+  var rng = random.new(seed)
+  for _ in 0..10 {
+    var chords = List<Chord>()
+    for i in 0..3 + rng.below(4) {
+      is_at_edge = i < 2 and rng.chance(0.8)
+      side = if i == 0 { -1.0 } else { 1.0 }
+      track = if is_at_edge { side * (49.9 - 8.0 * rng.float()) } else { 98.0 * rng.float() - 49.0 }
+      error = 0.1 + rng.float() * if is_at_edge { 2.0 } else { 40.0 }
+      length = 2.0 * (2_500.0 - track * track).sqrt() + 1.4 * error * rng.normal()
+      chords.push(chord(track, max(length, 0.1), error))
+    }
+
+    miss = [51, 60, 200][rng.below(3)] * km
+    found = fit(chords, [-miss, miss], 1_000.0) else panic("the misses close both sides")
+
+    // A rougher fit weighs its chords by a roughness that it doesn't publish.
+    if found.is_loose or found.roughness > 1_000.0 { continue }
+    tracks = chords.map(it => it.track).sorted()
+    lefts = Span { low: -miss, high: tracks[0] }
+    rights = Span { low: tracks[tracks.size - 1], high: miss }
+    samples = weigh(chords, found.roughness)
+    best = curve_between(samples, found.left, found.right)
+    (shortest, longest) = lengths_that_fit(samples, best, lefts, rights)
+    expect 0.5 * found.longest < shortest and longest < 1.5 * found.longest
+  }
+}
