@@ -38,7 +38,8 @@ None. The owner has settled the earlier ones, which are under "Stated limits" be
 - The chords and the misses are listed even when there's no ellipse. Clocks are then not judged.
 - An ellipse whose edge would lie over ten times the observed size beyond the chords is `open_ended`.
 - An ellipse `is_loose` if, within two standard errors, an edge could move out by half of the width,
-  the width could be halved, or the tilt could slide the edges by half of the central chord.
+  the width could be halved, the length could be halved or grow by half, or the tilt could slide the
+  edges by half of the length. The length is that of the central chord, along the shadow's path.
 - A clock is flagged at four standard errors, which allow for the stated uncertainties and for the
   asteroid's roughness. That's taken to be at least 0.5% of the median chord. A flagged observer's
   chord length still counts toward the ellipse.

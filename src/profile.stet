@@ -12,7 +12,7 @@ pub data Profile {
   right: Int,
   longest: F64,    // the length of the chord through the center
   roughness: F64,  // how far the chords' ends stray from the ellipse, beyond their stated errors
-  is_loose: Bool,  // whether a much wider or narrower ellipse would fit about as well
+  is_loose: Bool,  // whether a very different width or length would fit about as well
 }
 
 // How far a bump may be expected to move an end of this chord along its track. A short chord meets
@@ -75,10 +75,11 @@ pub fn fit(chords: [Chord], misses: [Track], least_roughness: F64) -> Profile? {
   Profile {
     left: curve.left,
     right: curve.right,
-    longest: curve.length_at((curve.left + curve.right) / 2),
+    longest: curve.longest(),
     roughness: curve.roughness(chords, least_roughness),
     is_loose: curve.could_be_wider(samples, lefts, rights)
-      or curve.could_be_narrower(samples, lefts, rights),
+      or curve.could_be_narrower(samples, lefts, rights)
+      or [0.5, 1.5].any(factor => curve.could_be_stretched(factor, samples, lefts, rights)),
   }
 }
 
@@ -105,8 +106,10 @@ fn shape(left: Int, right: Int, track: Int) -> F64 {
 
 fn Curve.length_at(self, track: Int) -> F64 { @k * shape(@left, @right, track) }
 
-// The weighted least-squares fit that has these edges.
-fn curve_between(samples: [Sample], left: Int, right: Int) -> Curve {
+fn Curve.longest(self) -> F64 { @length_at((@left + @right) / 2) }
+
+// The weighted least-squares fit that has these edges, and this central chord if one is given.
+fn curve_between(samples: [Sample], left: Int, right: Int, longest: F64? = none) -> Curve {
   var shapes = 0.0, products = 0.0, lengths = 0.0
   for sample in samples {
     unscaled = shape(left, right, sample.track)
@@ -115,20 +118,21 @@ fn curve_between(samples: [Sample], left: Int, right: Int) -> Curve {
     lengths += sample.weight * sample.length * sample.length
   }
 
-  k = products / shapes
-  Curve { left, right, k, chi_squared: lengths - k * products }
+  best_k = products / shapes
+  k = longest.map(it => 2.0 * it / F64(right - left)) else best_k
+  Curve { left, right, k, chi_squared: lengths - best_k * products + shapes * (k - best_k).powi(2) }
 }
 
-fn best_curve(samples: [Sample], lefts: Span, rights: Span) -> Curve {
+fn best_curve(samples: [Sample], lefts: Span, rights: Span, longest: F64? = none) -> Curve {
   claim lefts.low <= result.left <= lefts.high and rights.low <= result.right <= rights.high
 
-  left = cheapest(lefts, track => best_curve_from(samples, track, rights).chi_squared)
-  best_curve_from(samples, left, rights)
+  left = cheapest(lefts, track => best_curve_from(samples, track, rights, longest).chi_squared)
+  best_curve_from(samples, left, rights, longest)
 }
 
-fn best_curve_from(samples: [Sample], left: Int, rights: Span) -> Curve {
-  right = cheapest(rights, track => curve_between(samples, left, track).chi_squared)
-  curve_between(samples, left, right)
+fn best_curve_from(samples: [Sample], left: Int, rights: Span, longest: F64?) -> Curve {
+  right = cheapest(rights, track => curve_between(samples, left, track, longest).chi_squared)
+  curve_between(samples, left, right, longest)
 }
 
 // Tries evenly spaced tracks, and closes in around the best of them until it has tried every one.
@@ -201,4 +205,20 @@ fn Curve.could_be_narrower(self, samples: [Sample], lefts: Span, rights: Span) -
 
   left = cheapest(Span { low, high }, it => curve_between(samples, it, it + width).chi_squared)
   curve_between(samples, left, left + width).chi_squared < @chi_squared + noticeably_worse
+}
+
+// Tests whether a curve whose central chord is `factor` times as long could fit too. It doesn't try
+// edges that are further out than `could_be_wider` does, which makes the search finer.
+fn Curve.could_be_stretched(
+  self,
+  factor: F64,
+  samples: [Sample],
+  lefts: Span,
+  rights: Span,
+) -> Bool {
+  half = (@right - @left) / 2
+  near_lefts = Span { low: max(lefts.low, @left - half), high: lefts.high }
+  near_rights = Span { low: rights.low, high: min(rights.high, @right + half) }
+  stretched = best_curve(samples, near_lefts, near_rights, factor * @longest())
+  stretched.chi_squared < @chi_squared + noticeably_worse
 }

@@ -155,3 +155,10 @@ test "a fit that isn't loose rules out half of its length, and half as much agai
     expect 0.5 * found.longest < shortest and longest < 1.5 * found.longest
   }
 }
+
+// Two standard errors of the central chord's length are 2.83 times the error of each end. The
+// chords near the edges pin those to within a kilometer.
+test "a fit is loose from where two standard errors reach half of its length" {
+  (error_km, is_loose) = each((17.0, false), (18.5, true))
+  expect fitted(circle([-49.9, 49.9]) + circle([0.0], error_km)).is_loose == is_loose
+}
