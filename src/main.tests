@@ -45,6 +45,27 @@ test "an event names its observers as their accounts do" with scenarios {
   })
 }
 
+fn credentials(name: Str) -> Text {
+  json.object().put("name", name).put("password", "a long password").finish()
+}
+
+test "an email address is refused as a name, and makes no account" with scenarios {
+  with_server(() => {
+    for name in ["ann@x.org", "ann@home", "a@"] {
+      reply = anonymous().post("/join", credentials(name))
+      expect reply.status() == 400 and reply.text_at("field") == "name"
+      expect reply.text_at("message").contains("Choose a name that isn't an email address.")
+      expect anonymous().post("/login", credentials(name)).status() == 401
+    }
+
+    org = sign_up("org")
+    for name in ["@ann", "@ann@home", "ann smith", "Ann.O'Neil"] {
+      expect anonymous().post("/join", credentials(name)).status() == 200
+      expect org.post("/events", event_body([name])).status() == 201
+    }
+  })
+}
+
 test "a bad event is refused, and the reply names the field" with scenarios {
   with_server(() => {
     ann = sign_up("ann")
