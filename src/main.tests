@@ -1,6 +1,7 @@
 // These tests run the real server on a simulated network, disk and clock, which starts just after
 // 09:00 on 2027-03-01.
 import json
+import random
 import tasks
 import server/access_test { Customer }
 import server/request_search
@@ -62,6 +63,47 @@ test "an email address is refused as a name, and makes no account" with scenario
     for name in ["@ann", "@ann@home", "ann smith", "Ann.O'Neil"] {
       expect anonymous().post("/join", credentials(name)).status() == 200
       expect org.post("/events", event_body([name])).status() == 201
+    }
+  })
+}
+
+// These have a meaning in an address or a path, or another case or form in Unicode.
+const name_pieces: List<Text> = [
+  "a",
+  "Bo",
+  "@",
+  "@",
+  "x.org",
+  ".",
+  " ",
+  "+",
+  ":",
+  "/",
+  "%40",
+  "＠",
+  "é",
+  "e\u{301}",
+  "İ",
+  "ß",
+  "Σ",
+]
+
+test "any name that joining accepts can be named as an observer, and can report" (seed: u16)
+    with scenarios {
+  var rng = random.new(seed)
+  with_server(() => {
+    org = sign_up("org")
+    for _ in 0..10 {
+      var name = ""
+      for _ in 0..1 + rng.below(4) { name.add(name_pieces[rng.below(name_pieces.size)]) }
+      joined = anonymous().post("/join", credentials(name))
+      expect joined.status() is 200 | 400 | 409
+      if joined.status() != 200 { continue }
+
+      created = org.post("/events", event_body([name]))
+      expect created.status() == 201
+      path = "/events/{created.text_at("id")}/report"
+      expect as_user("observer").with_login(joined).post(path, miss(0)).status() == 201
     }
   })
 }
