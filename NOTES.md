@@ -25,10 +25,13 @@ None. The owner has settled the earlier ones, which are under "Stated limits" be
     don't alter them.
 12. Paging through a filtered list gives me each matching event once, in the order of the full list,
     and only events that I take part in.
+13. Any name that joining accepts can be named as an observer.
 
 ## Other rules
 - An event can't be edited, closed early or deleted. To mend a mistake in it, create another.
-- An organizer may name any member as an observer, without asking. Accounts can't be deleted.
+- An organizer may name any member as an observer, without asking, except one who joined under an
+  email address while that was allowed. Accounts can't be renamed or deleted.
+- A name counts as an email address if it has an @, and doesn't begin with one.
 - Those who take part can see who has reported before the event closes. To anyone else, the event
   doesn't exist (404), even after it closes.
 - A report that arrives at the deadline itself is late.

@@ -2,6 +2,7 @@
 import server/http { Anyone, NoLimit, Request, Response, SignedIn }
 import server/members
 import server/verbs { Verbs }
+import ./refusals { bad_field }
 import ./state { database }
 
 pub fn add_routes(edit router: http.Router<Text>) {
@@ -16,8 +17,16 @@ pub fn add_routes(edit router: http.Router<Text>) {
 
 // server/members limits how often these two are called.
 fn join(_: Anyone<NoLimit>, request: Request) -> Response {
+  if is_address(members.login_in(request, "name").name) {
+    fail bad_field("name", "Choose a name that isn't an email address.")
+  }
+
   members.sign_up_by_name(request, database)
 }
+
+// server/members takes such a name for an address, and won't find it until it's confirmed. This
+// service sends no mail, so no event could ever name its owner as an observer.
+fn is_address(name: Str) -> Bool { name.find('@') is some(at) and at > 0 }
 
 fn log_in(_: Anyone<NoLimit>, request: Request) -> Response {
   members.log_in_by_name(request, database)

@@ -9,6 +9,7 @@ import server/scenarios {
   Reply, TestClient, anonymous, as_user, checkpoint, kill, move_clock, start, stored_rows, wait,
 }
 import server/two_worlds
+import server/verbs { Verbs }
 
 fn with_server(scenario: fn()) { scenarios.run(main, scenario) }
 
@@ -64,6 +65,52 @@ test "an email address is refused as a name, and makes no account" with scenario
       expect anonymous().post("/join", credentials(name)).status() == 200
       expect org.post("/events", event_body([name])).status() == 201
     }
+  })
+}
+
+// These stand in for the releases that let anyone join under an address.
+fn add_earlier_join(edit router: http.Router<Text>) {
+  router.with(members.slow, group => {
+    group.write("POST /join", (_: http.Anyone<http.NoLimit>, request: http.Request) => {
+      members.sign_up_by_name(request, database)
+    })
+  })
+}
+
+fn serve_earlier_join() {
+  with saved_state.Store = database.open() {
+    http.serve(
+      "127.0.0.1",
+      8090,
+      http.Config {},
+      sign_in,
+      http.coded_errors,
+      add_earlier_join,
+      store: database.upkeep(),
+    )
+  }
+}
+
+fn either_release() -> u8 {
+  if Env.get("RELEASE") != "earlier" { return main() }
+  serve_earlier_join() catch _ { return 1 }
+  0
+}
+
+test "an account that already has an address can log in and organize, but not observe"
+    with scenarios {
+  scenarios.run(either_release, settings: ["RELEASE=earlier"], () => {
+    _ = sign_up("ann@x.org")
+    kill()
+    start(["RELEASE=today"])
+
+    (ann, bo) = (log_in("ann@x.org"), sign_up("bo"))
+    event = create_event(ann, ["bo"])
+    expect bo.post("{event}/report", miss(0)).status() == 201
+    expect ann.get("{event}/result").status() == 200
+    expect ann.post("{event}/revisions", revising(["bo"], [])).status() == 201
+    expect ann.post("/events", event_body(["ann@x.org"])).status() == 400
+    expect anonymous().post("/join", credentials("ann@x.org")).status() == 400
   })
 }
 
