@@ -790,3 +790,50 @@ test "an ellipse whose length rests on one rough blink is loose" {
   expect ellipse.major_axis_km == 80.0 and ellipse.minor_axis_km == 28.257
   expect ellipse.is_loose == is_loose
 }
+
+// Every time is within 250 ms of the 30 km ball's, yet the middles lie on a slope of 12.5.
+test "honest errors on close tracks give a loose ellipse" {
+  misses = [-20.0, 20.0].map(north => named("miss", 0.0, north, :miss))
+  found = from_reports(
+    fast,
+    misses[..] + blinks_at([
+      (-0.4, 9_000, 10_500, 300),
+      (0.0, 9_250, 10_750, 300),
+      (0.4, 9_500, 11_000, 300),
+    ]),
+  )
+  expect found.why_no_ellipse is none and found.corrections == []
+
+  ellipse = found.ellipse else panic("there's no ellipse")
+  expect ellipse.is_loose and not ellipse.has_unexplained_offsets
+  expect ellipse.major_axis_km.is_near(40.0, 0.1) and ellipse.minor_axis_km.is_near(30.0, 0.1)
+}
+
+test "two precise clocks that are four seconds from two others still disagree" {
+  found = from_reports(eastward, blinks_at([
+    (-40.0, 7_000, 13_000, 10),
+    (-14.0, 10_200, 19_800, 10),
+    (14.0, 10_200, 19_800, 10),
+    (40.0, 7_000, 13_000, 10),
+  ]))
+  expect found.why_no_ellipse == :clocks_disagree
+}
+
+test "one clock of seven doesn't cost the others their ellipse" {
+  clock_ms = 10 * each(0..=100)
+  found = from_reports(fast, blinks_at([
+    (-12.0, 9_450, 10_350, 100),
+    (-9.0, 9_400 + clock_ms, 10_600 + clock_ms, 100),
+    (-5.0, 9_393, 10_807, 100),
+    (0.0, 9_350, 10_850, 100),
+    (5.0, 9_193, 10_607, 100),
+    (9.0, 9_350, 10_550, 100),
+    (12.0, 9_450, 10_350, 100),
+  ]))
+  expect found.why_no_ellipse is none
+
+  flagged = found.corrections.map(it => it.observer)
+  is_warned = flagged == [] and found.ellipse?.has_unexplained_offsets == true
+  if clock_ms >= 500 { expect flagged == ["at -9"] or is_warned }
+  if clock_ms >= 600 { expect flagged == ["at -9"] }
+}
