@@ -659,15 +659,60 @@ test "an offset clock is still found among noisy ones" {
     wrong = rng.below(7)
     :blink(seen) = reports[wrong].report.sighting else panic("everyone sees a blink")
     clock_ms = 20 * seen.uncertainty_ms
-    reports[wrong].report.sighting = blink(
-      seen.vanished_at.ms() + clock_ms,
-      seen.reappeared_at.ms() + clock_ms,
-      seen.uncertainty_ms,
-    )
+    reports[wrong] = reports[wrong].with_clock(clock_ms)
 
     corrections = from_reports(night.shadow, reports).corrections
     expect corrections.map(it => it.observer) == ["{wrong}"]
     expect (corrections[0].clock_offset_ms - clock_ms).abs() <= 4 * seen.uncertainty_ms
+  }
+}
+
+// The observers may stand in a narrow band, and misses close both sides.
+test "clocks aren't said to disagree while every time is within its uncertainty" (seed: u16) {
+  var rng = random.new(seed)
+  for _ in 0..10 {
+    var night = random_night(edit rng, [3, 3, 4, 6, 30][rng.below(5)])
+    if rng.chance(0.3) { night.asteroid.major_km = night.asteroid.minor_km * 20.0 }
+    squeeze = [0.04, 0.1, 1.0][rng.below(3)]
+    night.places = night.places.map(((east, north)) => (east * squeeze, north * squeeze))
+
+    shares: List<F64> = [0.001, 0.03, 0.3, 3.0]
+    reports = night.timed_within(edit rng, 1.0, shares[rng.below(4)..]) + night.misses(edit rng)
+    expect from_reports(night.shadow, reports).why_no_ellipse != :clocks_disagree
+  }
+}
+
+// Two crowds err in opposite ways, so they seem to measure a steep tilt very well.
+test "nor are they when many honest errors lean the same way" {
+  (crowd, gap_km, has_distant) = (each(2, 99), each(1.0, 5.0), each(false, true))
+  var reports = across_ball([-51.0, 51.0])
+  for _ in 0..crowd {
+    reports.push(ball_blink(-gap_km, -2_000, -2_000, 2_000))
+    reports.push(ball_blink(gap_km, 2_000, 2_000, 2_000))
+  }
+
+  reports.push(ball_blink(if has_distant { 45.0 } else { 0.0 }, 0, 0, 2_000))
+  expect from_reports(eastward, reports).why_no_ellipse is none
+}
+
+fn NamedReport.with_clock(self, clock_ms: Int) -> NamedReport {
+  :blink(seen) = @report.sighting else panic("only a blink has times")
+  sighting =
+    blink(seen.vanished_at.ms() + clock_ms, seen.reappeared_at.ms() + clock_ms, seen.uncertainty_ms)
+  NamedReport { observer: @observer, report: Report { position: @report.position, sighting } }
+}
+
+test "no offset of one clock among seven or more makes the clocks disagree" (seed: u16) {
+  var rng = random.new(seed)
+  night = random_night(edit rng, 7 + rng.below(4))
+  share = [0.01, 0.07, 0.2][rng.below(3)]
+  honest = night.timed_within(edit rng, 1.0, [share]) + night.misses(edit rng)
+  wrong = rng.below(night.places.size)
+  uncertainty_ms = to_ms(share * night.asteroid.minor_km / night.shadow.speed_km_s)
+  for errors in 2..=12 {
+    var reports = copy honest
+    reports[wrong] = honest[wrong].with_clock(errors * uncertainty_ms)
+    expect from_reports(night.shadow, reports).why_no_ellipse != :clocks_disagree
   }
 }
 
@@ -693,15 +738,19 @@ fn bunched_night(edit rng: random.Rng) -> (Night, List<NamedReport>) {
 
   var errors = List<F64>()
   for _ in night.places { errors.push([0.001, 0.01, 0.03][rng.below(3)]) }
-  var reports = night.timed(edit rng, errors)
+  reports = night.timed(edit rng, errors) + night.misses(edit rng)
+  (night, reports)
+}
 
-  angle = night.shadow.direction_deg.to_radians()
+fn Night.misses(self, edit rng: random.Rng) -> List<NamedReport> {
+  var reports = List<NamedReport>()
+  angle = @shadow.direction_deg.to_radians()
   for side in [-1.0, 1.0] {
-    across = side * night.asteroid.major_km * between(edit rng, 0.5, 3.0)
+    across = side * @asteroid.major_km * between(edit rng, 0.5, 3.0)
     reports.push(named("miss", across * angle.cos(), -across * angle.sin(), :miss))
   }
 
-  (night, reports)
+  reports
 }
 
 // The warning is at two standard errors, so a few may slip by. Warning of them all won't do either.
