@@ -26,6 +26,8 @@ None. The owner has settled the earlier ones, which are under "Stated limits" be
 12. Paging through a filtered list gives me each matching event once, in the order of the full list,
     and only events that I take part in.
 13. Any name that joining accepts can be named as an observer.
+14. If all times are within their uncertainties of a plausible ellipse's true times, the clocks aren't
+    said to disagree. A plausible one is at most twenty times as long as it is wide.
 
 ## Other rules
 - An event can't be edited, closed early or deleted. To mend a mistake in it, create another.
@@ -43,6 +45,8 @@ None. The owner has settled the earlier ones, which are under "Stated limits" be
 - An ellipse `is_loose` if, within two standard errors, an edge could move out by half of the width,
   the width could be halved, the length could be halved or grow by half, or the tilt could slide the
   edges by half of the length. The length is that of the central chord, along the shadow's path.
+- If the chords' middles lie on a slope of over ten, the ellipse `is_loose`. It gets the gentlest
+  slope within two standard errors of theirs, or ten if that's still steeper.
 - A clock is flagged at four standard errors, which allow for the stated uncertainties and for the
   asteroid's roughness. That's taken to be at least 0.5% of the median chord. A flagged observer's
   chord length still counts toward the ellipse.

@@ -672,8 +672,13 @@ test "clocks aren't said to disagree while every time is within its uncertainty"
   var rng = random.new(seed)
   for _ in 0..10 {
     var night = random_night(edit rng, [3, 3, 4, 6, 30][rng.below(5)])
-    if rng.chance(0.3) { night.asteroid.major_km = night.asteroid.minor_km * 20.0 }
-    squeeze = [0.04, 0.1, 1.0][rng.below(3)]
+    var squeeze = [0.04, 0.1, 1.0][rng.below(3)]
+    if rng.chance(0.3) {
+      night.asteroid.major_km = night.asteroid.minor_km
+      night.asteroid.minor_km /= 20.0
+      squeeze /= 20.0
+    }
+
     night.places = night.places.map(((east, north)) => (east * squeeze, north * squeeze))
 
     shares: List<F64> = [0.001, 0.03, 0.3, 3.0]

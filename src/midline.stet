@@ -14,9 +14,9 @@ const rivalry = 4.0
 // A steeper line would make the asteroid over twenty times as long as it is wide.
 const max_slope = 10.0
 
-// A middle that can't be blamed on its clock rules out an ellipse, if it's further off the line
-// than this many times the resolution. That's a tenth of the median chord, which no bump explains.
-const max_stray = 10.0
+// No bump moves a middle by over this many times the resolution, which is a tenth of the median
+// chord.
+const max_bump = 10.0
 
 pub data Midline {
   line: Line,
@@ -31,6 +31,7 @@ pub data Line {
   slope: F64,
   variance: F64 = 0.0,
   slope_variance: F64 = 0.0,
+  was_too_steep: Bool = false,  // whether `slope` stands in for one that's no plausible tilt
 }
 
 pub fn Line.middle_at(self, track: F64) -> F64 { @middle + @slope * (track - @track) }
@@ -80,7 +81,7 @@ pub spec fn Midline.hides_nothing(self, chords: [Chord]) -> Bool {
 pub fn fit(chords: [Chord], resolution: Int) -> Midline? {
   claim if result is some(found) { found.blames_fairly(chords) and found.hides_nothing(chords) }
 
-  suspects = try find_suspects(chords, resolution)
+  suspects = find_suspects(chords, resolution)
   line = least_squares(without(chords, suspects))
   if 2 * chords.count(chord => line.agrees(chord)) <= chords.size {
     return judge(chords, least_squares(chords), [], resolution)
@@ -90,18 +91,39 @@ pub fn fit(chords: [Chord], resolution: Int) -> Midline? {
   judge(chords, line, offset, resolution)
 }
 
-// Accepts the line unless it's too steep, or a chord that isn't blamed lies far from it.
+// Accepts the line unless it doesn't suit the chords that aren't blamed, and no other comes near.
 fn judge(chords: [Chord], line: Line, take offset: List<Size>, resolution: Int) -> Midline? {
-  strays = without(chords, offset).filter(chord => not line.agrees(chord))
-  if line.slope.abs() > max_slope { return none }
-  if strays.any(chord => line.shift(chord).abs() > max_stray * F64(resolution)) { return none }
-  Midline { line, offset, has_strays: not strays.is_empty() }
+  unblamed = without(chords, offset)
+  has_strays = unblamed.any(chord => not line.agrees(chord))
+  if (has_strays or line.was_too_steep) and disagree_widely(unblamed, resolution) { return none }
+  Midline { line, offset, has_strays }
+}
+
+// Tests whether every line of a plausible slope misses some middle, by over four of its standard
+// errors and the largest bump. Asking this of the fitted line alone wouldn't do, since honest
+// errors can pull that one far from the truth. Each pair of middles limits the slope, and there's
+// such a line just if one slope suits all of the pairs.
+fn disagree_widely(chords: [Chord], resolution: Int) -> Bool {
+  leeways =
+    chords.map(chord => (disagreement * middle_variance(chord)).sqrt() + max_bump * F64(resolution))
+  var least_slope = -max_slope, greatest_slope = max_slope
+  for i, a in chords {
+    for j, b in chords {
+      (rise, leeway) = (b.middle - a.middle, leeways[i] + leeways[j])
+      if a.track == b.track and rise > leeway { return true }
+      if a.track >= b.track { continue }
+      least_slope = max(least_slope, (rise - leeway) / F64(b.track - a.track))
+      greatest_slope = min(greatest_slope, (rise + leeway) / F64(b.track - a.track))
+    }
+  }
+
+  least_slope > greatest_slope
 }
 
 // Draws a line through each pair of middles, since a least-squares line would be dragged toward the
 // very clocks that it's meant to find. Returns the positions of the chords that lie off the best
-// line and off all of its rivals, or none if every line is too steep.
-fn find_suspects(chords: [Chord], resolution: Int) -> List<Size>? {
+// line and off all of its rivals. There are no suspects if every line is too steep.
+fn find_suspects(chords: [Chord], resolution: Int) -> List<Size> {
   weights = chords.map(chord => 1.0 / middle_variance(chord))
   var scored = List<(Line, F64)>()
   for a in chords {
@@ -120,7 +142,7 @@ fn find_suspects(chords: [Chord], resolution: Int) -> List<Size>? {
     }
   }
 
-  best = try scored.map(((_, score)) => score).min()
+  best = scored.map(((_, score)) => score).min() else return []
   scored.retain(((_, score)) => score <= best + rivalry)
   var suspects = List<Size>()
   for i, chord in chords {
@@ -143,7 +165,21 @@ fn least_squares(chords: [Chord]) -> Line {
     lean += weights[i] * lever * (chord.middle - middle)
   }
 
-  Line { track, middle, slope: lean / spread, variance: 1.0 / total, slope_variance: 1.0 / spread }
+  Line {
+    track,
+    middle,
+    slope: lean / spread,
+    variance: 1.0 / total,
+    slope_variance: 1.0 / spread,
+  }.made_plausible()
+}
+
+// Timing errors on close tracks can give any slope. One that's too steep is replaced by the
+// gentlest within two standard errors of it, or else by the steepest that's plausible.
+fn Line.made_plausible(self) -> Line {
+  if @slope.abs() <= max_slope { return self }
+  steepness = (@slope.abs() - 2.0 * @slope_variance.sqrt()).clamp(0.0, max_slope)
+  Line { ..self, slope: if @slope < 0.0 { -steepness } else { steepness }, was_too_steep: true }
 }
 
 fn without(chords: [Chord], positions: [Size]) -> List<Chord> {

@@ -75,13 +75,23 @@ test "there's no line if the clocks disagree widely and nobody can be blamed" {
   expect fit_shifted([(0, 0.0), (10, 0.0), (20, 36_000.0), (30, 36_000.0)]) is none
 }
 
-// The line takes up a third of the shift, so the middle chord is left 9.8 or 10.2 km off it.
-test "a stray rules out the line from ten times the resolution" {
-  expect fit_shifted([(0, 0.0), (20, 14.7), (40, 0.0)]) is not none
-  expect fit_shifted([(0, 0.0), (20, 15.3), (40, 0.0)]) is none
+// The nearest line passes halfway, and each middle may be 10 km and four errors of 71 m from it.
+test "strays rule out a line from ten times the resolution, beyond four standard errors" {
+  (track, sign) = (each(0, 20), each(1.0, -1.0))
+  others: List<(Int, F64)> = [(0, 0.0), (40, 0.0)]
+  expect fit_shifted(others + [(track, sign * 20.56)])?.has_strays == true
+  expect fit_shifted(others + [(track, sign * 20.57)]) is none
 }
 
+// The same leeway at each end lets a slope of ten pass for one of 11.028, over these 20 km.
 test "a slope of over ten is no tilt" {
-  expect blamed([(0, 0.0), (10, 94.0), (20, 188.0)]) == []
-  expect fit_shifted([(0, 0.0), (10, 96.0), (20, 192.0)]) is none
+  sign = each(1.0, -1.0)
+  (slope, was_too_steep) =
+    each<(F64, Bool?)>((9.9, false), (10.1, true), (11.02, true), (11.03, none))
+  found = fit_shifted([0, 10, 20].map(track => (track, (sign * slope - 0.5) * F64(track))))
+  expect found?.line.was_too_steep == was_too_steep
+  if found is some(it) {
+    expect it.offset == [] and it.has_strays == it.line.was_too_steep
+    expect it.line.slope.is_near(sign * min(slope, 10.0), 1e-9)
+  }
 }

@@ -35,11 +35,12 @@ pub fn with_bumps(chords: [Chord], lengths: Profile) -> List<Chord> {
   chords.map(it => Chord { ..it, end_error: it.end_error.hypot(lengths.bump_error(it)) })
 }
 
-// Tests whether two standard errors of the midline's slope would slide the ellipse's edges along
-// their tracks by over half of the central chord.
+// Tests whether the middles gave no plausible slope, or two standard errors of it would slide the
+// ellipse's edges along their tracks by over half of the central chord.
 fn Outline.has_loose_tilt(self) -> Bool {
   half_width = F64(@profile.right - @profile.left) / 2.0
-  2.0 * @midline.line.slope_variance.sqrt() * half_width > @profile.longest / 2.0
+  line = @midline.line
+  line.was_too_steep or 2.0 * line.slope_variance.sqrt() * half_width > @profile.longest / 2.0
 }
 
 // The axes are full lengths, and the major one's bearing is clockwise from north, from 0 up to 180.
