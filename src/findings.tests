@@ -891,3 +891,48 @@ test "one clock of seven doesn't cost the others their ellipse" {
   if clock_ms >= 500 { expect flagged == ["at -9"] or is_warned }
   if clock_ms >= 600 { expect flagged == ["at -9"] }
 }
+
+// These four have the 100 km ball's true times, but can't tell an offset of under 2.8 s.
+fn by_eye() -> List<NamedReport> {
+  blinks_at([
+    (-30.0, 6_000, 14_000, 1_000),
+    (30.0, 6_000, 14_000, 1_000),
+    (-40.0, 7_000, 13_000, 1_000),
+    (40.0, 7_000, 13_000, 1_000),
+  ])
+}
+
+test "a right clock isn't flagged by two that share an offset, whoever watches by eye" {
+  precise =
+    blinks_at([(0.0, 5_000, 15_000, 10), (-14.0, 6_200, 15_800, 10), (14.0, 6_200, 15_800, 10)])
+  found = from_reports(eastward, precise + each(by_eye(), [])[..])
+  expect found.corrections == [] and found.ellipse?.has_unexplained_offsets == true
+}
+
+fn expect_only_center_flagged(reports: [NamedReport], clock_ms: Int) {
+  found = from_reports(eastward, reports)
+  expect found.corrections.map(it => (it.observer, it.clock_offset_ms)) == [("at 0", clock_ms)]
+  expect found.ellipse?.major_axis_km == 100.0 and found.ellipse?.minor_axis_km == 100.0
+}
+
+test "those who time by eye don't shield a clock, even if they're many and share its offset" {
+  (copies, their_clock_ms) = (each(2, 48), each(0, 1_000))
+  var reports = blinks_at([
+    (0.0, 6_000, 16_000, 10),
+    (-14.0, 5_200, 14_800, 10),
+    (14.0, 5_200, 14_800, 10),
+    (-30.0, 6_000, 14_000, 10),
+    (30.0, 6_000, 14_000, 10),
+  ])
+  for _ in 0..copies {
+    reports.append(by_eye().map(it => it.with_clock(their_clock_ms)))
+  }
+
+  expect_only_center_flagged(reports, 1_000)
+}
+
+test "those who time by eye do count against a clock that's ten seconds out" {
+  precise =
+    blinks_at([(0.0, 15_000, 25_000, 10), (-14.0, 5_200, 14_800, 10), (14.0, 5_200, 14_800, 10)])
+  expect_only_center_flagged(precise + by_eye()[..], 10_000)
+}
