@@ -1,15 +1,17 @@
-// Each pair is a track and a shift in km, off a line of slope 0.5. Each end is known to 100 m.
-fn fit_shifted(shifts: [(Int, F64)]) -> Midline? {
-  chords = shifts.map(((track, shift)) => Chord {
+import random
+
+// Each pair is a track and a shift in km, off a line of slope 0.5.
+fn shifted(shifts: [(Int, F64)], end_error_km: F64 = 0.1) -> List<Chord> {
+  shifts.map(((track, shift)) => Chord {
     track: track * 1_000_000,
     middle: (7.0 + 0.5 * F64(track) + shift) * 1e6,
     length: 100e6,
-    end_error: 0.1e6,
+    end_error: end_error_km * 1e6,
     sure_length: 0,
   })
-
-  fit(chords, 1_000_000)
 }
+
+fn fit_shifted(shifts: [(Int, F64)]) -> Midline? { fit(shifted(shifts), 1_000_000) }
 
 fn blamed(shifts: [(Int, F64)]) -> List<Size>? { fit_shifted(shifts)?.offset }
 
@@ -93,5 +95,35 @@ test "a slope of over ten is no tilt" {
   if found is some(it) {
     expect it.offset == [] and it.has_strays == it.line.was_too_steep
     expect it.line.slope.is_near(sign * min(slope, 10.0), 1e-9)
+  }
+}
+
+// Returns the positions of the clocks that are blamed for an offset of under `limit_km`.
+fn blamed_for_under(limit_km: F64, chords: [Chord]) -> List<Size> {
+  found = fit(chords, 1_000_000) else panic("there's no line")
+  found.offset.filter(i => found.line.shift(chords[i]).abs() < limit_km * 1e6)
+}
+
+// Each clock is right or has the one offset, so the rough ones may be on either side, or on both.
+test "observers who are too rough to tell an offset make no difference to who is blamed for it" (
+  seed: u16,
+) {
+  var rng = random.new(seed)
+  for _ in 0..20 {
+    offset_km = 1.0 + 14.0 * rng.float()
+    var precise = List<(Int, F64)>(), rough = List<(Int, F64)>()
+    for i in 0..3 + rng.below(5) {
+      precise.push((10 * i + rng.below(8), if rng.chance(0.3) { offset_km } else { 0.0 }))
+    }
+
+    share = [0.0, 0.5, 1.0][rng.below(3)]
+    for _ in 0..[2, 4, 40][rng.below(3)] {
+      rough.push((rng.between(-30, 100), if rng.chance(share) { offset_km } else { 0.0 }))
+    }
+
+    // Four standard errors of a middle are 2.83 times the error of each end.
+    error_km = offset_km * [0.5, 1.0, 5.0][rng.below(3)]
+    expect blamed_for_under(2.8 * error_km, shifted(precise) + shifted(rough, error_km))
+      == blamed_for_under(2.8 * error_km, shifted(precise))
   }
 }
