@@ -14,7 +14,8 @@ None. The owner has settled the earlier ones, which are under "Stated limits" be
 5. A clouded-out report makes no difference to the findings.
 6. With fewer than three distinct crossings there is only a minimum size, and a wrong clock can't
    inflate it.
-7. My clock is flagged only if most of those who saw a blink agree with each other and not with me.
+7. My clock is flagged only if most of those who are precise enough to tell agree with each other and
+   not with me.
 8. A revision's findings are exactly what a new event with the same shadow and order of observers
    would give, if just the reports that the revision used were sealed there. So in a revision or a
    trial, rules 4 to 7 are about those reports: a miss that's set aside doesn't limit its outline.
@@ -50,6 +51,13 @@ None. The owner has settled the earlier ones, which are under "Stated limits" be
 - A clock is flagged at four standard errors, which allow for the stated uncertainties and for the
   asteroid's roughness. That's taken to be at least 0.5% of the median chord. A flagged observer's
   chord length still counts toward the ellipse.
+- Someone is precise enough to tell if the offset would be over four standard errors of their own
+  chord's middle, roughness included. They're against me if their middle is on the line, and nearer to
+  it than to mine. I count as one of those who can tell.
+- A clock is flagged only if those who can tell would flag it by themselves, which takes at least two
+  distinct tracks. Rougher observers still count toward the ellipse and the roughness.
+- If it takes those rougher observers to single out a clock, the ellipse's place and tilt leave that
+  clock out. It isn't flagged, and the ellipse `has_unexplained_offsets`.
 - A chord's weight falls with the square of its uncertainty and the roughness together. The roughness
   is measured mostly on the precise chords, so an imprecise observer's error doesn't raise it,
   unless fewer than three chords are precise.
@@ -91,6 +99,8 @@ None. The owner has settled the earlier ones, which are under "Stated limits" be
 - No allowance is always enough, so honest errors can put the minimum size above the truth, and more
   often with more observers. README.md has the rates. It can even exceed the major axis.
 - On simulated lumpy asteroids, an honest clock is flagged in up to one event in eight.
+- An offset of about four standard errors can pass for a tilt, and then an honest neighbor at the edge
+  may be flagged in its place.
 - Clocks aren't judged when there's no ellipse, even if three observers on one track agree and a
   fourth is a minute out.
 - Anyone may join, and name anyone as an observer. One account can put 1,000 events in the lists of

@@ -419,6 +419,29 @@ test "on odd reports, most clocks are never flagged, nor one that's within its o
   }
 }
 
+// Observers of different precision make several juries, which may contradict each other.
+test "on odd reports of mixed precision, the fit finishes and ignores their order" (seed: u16) {
+  var rng = random.new(seed)
+  for _ in 0..20 {
+    var reports = across_ball([-60.0, 60.0])
+    for i in 0..3 + rng.below(10) {
+      north_km = [-40.0, -1.0, 0.0, 0.000_001, 1.0, 30.0][rng.below(6)]
+      clock_ms = [0, 0, 0, 1, -1][rng.below(5)] * [300, 1_100, 10_000, 3_600_000][rng.below(4)]
+      uncertainty_ms = [1, 10, 300, 1_000, 3_600_000][rng.below(5)]
+      seen = ball_blink(north_km, clock_ms, clock_ms, uncertainty_ms)
+      reports.push(NamedReport { ..seen, observer: "{i}" })
+    }
+
+    found = from_reports(eastward, reports)
+    expect json.try_decode<Findings>(json.encode(found))?.ellipse == found.ellipse
+
+    reversed = from_reports(eastward, reports.reversed())
+    expect reversed.why_no_ellipse == found.why_no_ellipse
+    expect reversed.corrections.reversed().map(it => it.observer)
+      == found.corrections.map(it => it.observer)
+  }
+}
+
 // ## Warnings
 
 fn ellipse_of(reports: [NamedReport]) -> Ellipse {
@@ -892,7 +915,8 @@ test "one clock of seven doesn't cost the others their ellipse" {
   if clock_ms >= 600 { expect flagged == ["at -9"] }
 }
 
-// These four have the 100 km ball's true times, but can't tell an offset of under 2.8 s.
+// These four have the true times of a 100 km ball that passes at 10 s, but can't tell an offset of
+// under 2.8 s.
 fn by_eye() -> List<NamedReport> {
   blinks_at([
     (-30.0, 6_000, 14_000, 1_000),
@@ -935,4 +959,16 @@ test "those who time by eye do count against a clock that's ten seconds out" {
   precise =
     blinks_at([(0.0, 15_000, 25_000, 10), (-14.0, 5_200, 14_800, 10), (14.0, 5_200, 14_800, 10)])
   expect_only_center_flagged(precise + by_eye()[..], 10_000)
+}
+
+test "an offset that those by eye can't quite tell gives a warning, and doesn't cost the ellipse" {
+  (clock_ms, wrong) = (100 * each(3..=40), each<List<F64>>([0.0], [-14.0, 14.0]))
+  precise = [0.0, -14.0, 14.0].map(north => {
+    ball.seen_from(eastward, 0.0, north, 10_000 + if wrong.has(north) { clock_ms } else { 0 })
+  })
+
+  found = from_reports(eastward, precise[..] + by_eye()[..])
+  flagged: List<Text> = if clock_ms > 2_830 { wrong.map(north => "at {north}") } else { [] }
+  expect found.corrections.map(it => it.observer) == flagged
+  expect found.ellipse?.has_unexplained_offsets == flagged.is_empty()
 }

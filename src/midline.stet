@@ -2,14 +2,13 @@
 //
 // The middles of an ellipse's parallel chords lie on one straight line, whose slope gives its tilt.
 // An offset clock slides its chord along its track, and so takes that middle off the line.
+part juries
+
 import math
 import ./shadow { Chord }
 
 // A middle disagrees with a line if it's over four standard errors away. This is that, squared.
 const disagreement = 16.0
-
-// A line is a rival of the best one if its score is within two standard errors, squared.
-const rivalry = 4.0
 
 // A steeper line would make the asteroid over twenty times as long as it is wide.
 const max_slope = 10.0
@@ -20,9 +19,12 @@ const max_bump = 10.0
 
 pub data Midline {
   line: Line,
-  offset: List<Size>,  // the positions of the chords whose clocks seem offset
-  has_strays: Bool,    // whether other middles disagree too, with no telling whose clock is wrong
+  offset: List<Offset>,  // the chords whose clocks seem offset
+  has_strays: Bool,      // whether other middles disagree too, with no telling whose clock is wrong
 }
+
+// A chord's position in the list, and the line of those who can tell that it's off.
+pub data Offset { position: Size, line: Line }
 
 // The line passes through `middle` at `track`, which is where it's best known.
 pub data Line {
@@ -51,28 +53,47 @@ fn Line.agrees(self, chord: Chord) -> Bool {
 
 fn middle_variance(chord: Chord) -> F64 { chord.end_error.powi(2) / 2.0 }
 
+fn four_errors(chord: Chord) -> F64 { (disagreement * middle_variance(chord)).sqrt() }
+
 // The rule in NOTES.md, for claims. It shares nothing with `agrees`, so that a change to that test
 // can't pass unnoticed.
 spec fn is_within_four_errors(line: Line, chord: Chord) -> Bool {
   lever = F64(chord.track) - line.track
-  shift = chord.middle - (line.middle + line.slope * lever)
+  shift = shift_from(line, chord)
   own_variance = chord.end_error.powi(2) / 2.0
   shift * shift <= 16.0 * (own_variance + line.variance + line.slope_variance * lever * lever)
 }
 
-// A clock is only blamed if most of the chords agree on the line, and its own doesn't.
+// Rule 7 in NOTES.md. Those who can tell are the ones for whom the accused's shift would be over
+// four standard errors. Most of them have to be on the line, and nearer to it than to the accused.
+spec fn is_outvoted(line: Line, chords: [Chord], accused: Chord) -> Bool {
+  shift = shift_from(line, accused)
+  not is_within_four_errors(line, accused)
+    and 2 * chords.count(it => {
+      is_four_errors_for(it, shift)
+        and is_within_four_errors(line, it)
+        and shift_from(line, it).abs() < (shift_from(line, it) - shift).abs()
+    }) > chords.count(it => is_four_errors_for(it, shift))
+}
+
+spec fn is_four_errors_for(chord: Chord, shift: F64) -> Bool {
+  shift * shift > 16.0 * (chord.end_error.powi(2) / 2.0)
+}
+
+spec fn shift_from(line: Line, chord: Chord) -> F64 {
+  chord.middle - (line.middle + line.slope * (F64(chord.track) - line.track))
+}
+
 pub spec fn Midline.blames_fairly(self, chords: [Chord]) -> Bool {
-  every i in @offset {
-    i < chords.size
-      and not is_within_four_errors(@line, chords[i])
-      and 2 * chords.count(chord => is_within_four_errors(@line, chord)) > chords.size
+  every it in @offset {
+    it.position < chords.size and is_outvoted(it.line, chords, chords[it.position])
   }
 }
 
 // There's a warning just when some chord is off the line and its clock isn't blamed.
 pub spec fn Midline.hides_nothing(self, chords: [Chord]) -> Bool {
   @has_strays == any i in 0..chords.size {
-    not @offset.has(i) and not is_within_four_errors(@line, chords[i])
+    not @offset.any(it => it.position == i) and not is_within_four_errors(@line, chords[i])
   }
 }
 
@@ -81,21 +102,23 @@ pub spec fn Midline.hides_nothing(self, chords: [Chord]) -> Bool {
 pub fn fit(chords: [Chord], resolution: Int) -> Midline? {
   claim if result is some(found) { found.blames_fairly(chords) and found.hides_nothing(chords) }
 
-  suspects = find_suspects(chords, resolution)
-  line = least_squares(without(chords, suspects))
-  if 2 * chords.count(chord => line.agrees(chord)) <= chords.size {
-    return judge(chords, least_squares(chords), [], resolution)
+  verdicts = hear_juries(chords, resolution)
+  var offset = List<Offset>()
+  for position, chord in chords {
+    if line_against(chord, chords, verdicts) is some(line) {
+      offset.push(Offset { position, line })
+    }
   }
 
-  offset = suspects.filter(i => not line.agrees(chords[i]))
-  judge(chords, line, offset, resolution)
-}
-
-// Accepts the line unless it doesn't suit the chords that aren't blamed, and no other comes near.
-fn judge(chords: [Chord], line: Line, take offset: List<Size>, resolution: Int) -> Midline? {
-  unblamed = without(chords, offset)
+  // The line leaves out whoever the whole group suspects, so one who can't be blamed shows as a
+  // stray. But if rough observers have shielded a clock there, it leaves out just the blamed.
+  everyone = verdicts.last() else panic("two tracks are distinct")
+  unblamed = without(chords, offset.map(it => it.position))
+  is_shielded = offset.any(it => not everyone.suspects.has(chords[it.position]))
+  trusted = unblamed.filter(chord => is_shielded or not everyone.suspects.has(chord))
+  line = least_squares(trusted) else everyone.line
   has_strays = unblamed.any(chord => not line.agrees(chord))
-  if (has_strays or line.was_too_steep) and disagree_widely(unblamed, resolution) { return none }
+  if (has_strays or line.was_too_steep) and disagree_widely(trusted, resolution) { return none }
   Midline { line, offset, has_strays }
 }
 
@@ -104,8 +127,7 @@ fn judge(chords: [Chord], line: Line, take offset: List<Size>, resolution: Int) 
 // errors can pull that one far from the truth. Each pair of middles limits the slope, and there's
 // such a line just if one slope suits all of the pairs.
 fn disagree_widely(chords: [Chord], resolution: Int) -> Bool {
-  leeways =
-    chords.map(chord => (disagreement * middle_variance(chord)).sqrt() + max_bump * F64(resolution))
+  leeways = chords.map(chord => four_errors(chord) + max_bump * F64(resolution))
   var least_slope = -max_slope, greatest_slope = max_slope
   for i, a in chords {
     for j, b in chords {
@@ -120,39 +142,10 @@ fn disagree_widely(chords: [Chord], resolution: Int) -> Bool {
   least_slope > greatest_slope
 }
 
-// Draws a line through each pair of middles, since a least-squares line would be dragged toward the
-// very clocks that it's meant to find. Returns the positions of the chords that lie off the best
-// line and off all of its rivals. There are no suspects if every line is too steep.
-fn find_suspects(chords: [Chord], resolution: Int) -> List<Size> {
-  weights = chords.map(chord => 1.0 / middle_variance(chord))
-  var scored = List<(Line, F64)>()
-  for a in chords {
-    for b in chords {
-      if b.track - a.track < resolution { continue }
-      slope = (b.middle - a.middle) / F64(b.track - a.track)
-      if slope.abs() > max_slope { continue }
+// Returns none unless the chords lie on two tracks or more.
+fn least_squares(chords: [Chord]) -> Line? {
+  if chords.all(chord => chord.track == chords[0].track) { return none }
 
-      // A chord that's off the line costs the same however far off it is.
-      line = Line { track: F64(a.track), middle: a.middle, slope }
-      score = math.sum_of_pairs(chords, weights, (chord, weight) => {
-        min(weight * line.shift(chord).powi(2), disagreement)
-      })
-
-      scored.push((line, score))
-    }
-  }
-
-  best = scored.map(((_, score)) => score).min() else return []
-  scored.retain(((_, score)) => score <= best + rivalry)
-  var suspects = List<Size>()
-  for i, chord in chords {
-    if not scored.any(((line, _)) => line.agrees(chord)) { suspects.push(i) }
-  }
-
-  suspects
-}
-
-fn least_squares(chords: [Chord]) -> Line {
   weights = chords.map(chord => 1.0 / middle_variance(chord))
   total = math.sum(weights)
   track = math.dot(weights, chords.map(chord => F64(chord.track))) / total

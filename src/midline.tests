@@ -13,14 +13,16 @@ fn shifted(shifts: [(Int, F64)], end_error_km: F64 = 0.1) -> List<Chord> {
 
 fn fit_shifted(shifts: [(Int, F64)]) -> Midline? { fit(shifted(shifts), 1_000_000) }
 
-fn blamed(shifts: [(Int, F64)]) -> List<Size>? { fit_shifted(shifts)?.offset }
+fn Midline.blamed(self) -> List<Size> { @offset.map(it => it.position) }
+
+fn blamed(shifts: [(Int, F64)]) -> List<Size>? { fit_shifted(shifts).map(it => it.blamed()) }
 
 test "one offset clock among four or more is found, and doesn't bend the line" {
   (count, shift) = (each(4, 5, 9), each(2.0, -10.0, 36_000.0))
   wrong = each(0..count)
   found = fit_shifted(List.filled_by(count, i => (10 * i, if i == wrong { shift } else { 0.0 })))
     else panic("there's no line")
-  expect found.offset == [wrong] and not found.has_strays
+  expect found.blamed() == [wrong] and not found.has_strays
   expect found.line.slope.is_near(0.5, 1e-9) and found.line.middle_at(0.0).is_near(7e6, 1.0)
 }
 
@@ -59,7 +61,7 @@ test "nobody is blamed when another clock would explain it as well" {
     [(0, 0.0), (10, 5.0), (20, 5.0), (30, 0.0)],
   )
   found = fit_shifted(shifts) else panic("there's no line")
-  expect found.offset == [] and found.has_strays
+  expect found.blamed() == [] and found.has_strays
 }
 
 // A line through the first and the third chords fits the second to within its errors.
@@ -93,7 +95,7 @@ test "a slope of over ten is no tilt" {
   found = fit_shifted([0, 10, 20].map(track => (track, (sign * slope - 0.5) * F64(track))))
   expect found?.line.was_too_steep == was_too_steep
   if found is some(it) {
-    expect it.offset == [] and it.has_strays == it.line.was_too_steep
+    expect it.blamed() == [] and it.has_strays == it.line.was_too_steep
     expect it.line.slope.is_near(sign * min(slope, 10.0), 1e-9)
   }
 }
@@ -101,7 +103,9 @@ test "a slope of over ten is no tilt" {
 // Returns the positions of the clocks that are blamed for an offset of under `limit_km`.
 fn blamed_for_under(limit_km: F64, chords: [Chord]) -> List<Size> {
   found = fit(chords, 1_000_000) else panic("there's no line")
-  found.offset.filter(i => found.line.shift(chords[i]).abs() < limit_km * 1e6)
+  found.offset
+    .filter(it => it.line.shift(chords[it.position]).abs() < limit_km * 1e6)
+    .map(it => it.position)
 }
 
 // Each clock is right or has the one offset, so the rough ones may be on either side, or on both.
