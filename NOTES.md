@@ -94,6 +94,9 @@ None. The owner has settled the earlier ones, which are under "Stated limits" be
   overhead, or the observers give positions that are already projected onto the plane that faces it.
 - A miss between two blinks is marked as contradicted, and the ellipse is fitted to the blinks. So
   one false blink outweighs any number of misses.
+- A false miss just outside the last blink is believed, and can squeeze the ellipse without making it
+  loose.
+- Two wrong clocks of three can give a wrong correction, with no warning.
 - The first result believes every blink, and its minimum size has no warning. One blink that ends a
   minute late can make a 100 km asteroid 700 km. Revisions are the remedy.
 - No allowance is always enough, so honest errors can put the minimum size above the truth, and more
