@@ -202,21 +202,42 @@ fn report_body(north_km: Int, sighting: Str) -> Text {
   `{"position":{"east_km":0,"north_km":` + "{north_km}" + `},"sighting":` + sighting + "}"
 }
 
-// The times are seconds after 08:00.
-fn blink(north_km: Int, vanished: Str, reappeared: Str) -> Text {
+fn blink_between(
+  north_km: Int,
+  vanished_at: Str,
+  reappeared_at: Str,
+  uncertainty_ms: Int = 10,
+) -> Text {
   sighting = json.object()
     .put("kind", "blink")
-    .put("vanished_at", "2027-03-01T08:00:{vanished}Z")
-    .put("reappeared_at", "2027-03-01T08:00:{reappeared}Z")
-    .put("uncertainty_ms", 10)
+    .put("vanished_at", vanished_at)
+    .put("reappeared_at", reappeared_at)
+    .put("uncertainty_ms", uncertainty_ms)
   report_body(north_km, sighting.finish())
+}
+
+// The times are counted from 2027-01-08T03:00:00Z.
+fn blink(
+  north_km: Int,
+  vanished: Duration,
+  reappeared: Duration,
+  uncertainty_ms: Int = 10,
+) -> Text {
+  blink_between(north_km, timestamp(vanished), timestamp(reappeared), uncertainty_ms)
+}
+
+// This is spelled out by hand, since tests compare it with what the server's formatter writes.
+fn timestamp(after_three: Duration) -> Text {
+  ms = after_three.ms()
+  (hour, minute, second) = (3 + ms / 3_600_000, ms / 60_000 % 60, ms / 1_000 % 60)
+  "2027-01-08T{hour.zero_pad(2)}:{minute.zero_pad(2)}:{second.zero_pad(2)}.{(ms % 1_000).zero_pad(3)}Z"
 }
 
 fn miss(north_km: Int) -> Text { report_body(north_km, `{"kind":"miss"}`) }
 fn clouded_out(north_km: Int) -> Text { report_body(north_km, `{"kind":"clouded_out"}`) }
 
 test "a report is sealed once, and reads back as it was sent" with scenarios {
-  sent = each(blink(3, "05.001", "14.999"), miss(3), clouded_out(3))
+  sent = each(blink(3, 5.001s, 14.999s), miss(3), clouded_out(3))
   with_server(() => {
     (ann, bo) = (sign_up("ann"), sign_up("bo"))
     event = create_event(bo, ["ann", "bo"])
@@ -244,13 +265,13 @@ test "a bad report is refused, and doesn't use up the observer's seal" with scen
   with_server(() => {
     ann = sign_up("ann")
     event = create_event(ann, ["ann"])
-    good = blink(0, "05.000", "15.000")
+    good = blink(0, 5s, 15s)
     for body in [
-      blink(0, "05.0004", "15.000"),
-      blink(0, "15.000", "05.000"),
-      blink(0, "05.000", "05.000"),
-      good.replace("08:00:15.000", "09:00:05.001"),
-      good.replace(`"uncertainty_ms":10`, `"uncertainty_ms":0`),
+      blink_between(0, "2027-01-08T03:00:05.0004Z", timestamp(15s)),
+      blink(0, 15s, 5s),
+      blink(0, 5s, 5s),
+      blink(0, 5s, 1h + 5.001s),
+      blink(0, 5s, 15s, uncertainty_ms: 0),
       good.replace(`"blink"`, `"miss"`),
       report_body(0, `{"kind":"blink"}`),
       miss(10_001),
@@ -302,10 +323,10 @@ test "while the event is open, nobody else can tell what Ann reported" with scen
     _ = worlds.secretly_either(
       owner: ann,
       outsiders: [org, bo, anonymous()],
-      () => ann.post(path, blink(3, "05.000", "15.000")),
+      () => ann.post(path, blink(3, 5s, 15s)),
       () => ann.post(path, clouded_out(70)),
     )
-    expect bo.post(path, blink(9, "06.000", "14.000")).status() == 201
+    expect bo.post(path, blink(9, 6s, 14s)).status() == 201
     try_too_early([org, bo], event)
     worlds.also_get(filtered_lists())
   })
@@ -313,12 +334,8 @@ test "while the event is open, nobody else can tell what Ann reported" with scen
 
 // Cy's own report would open the others, so he only reads.
 test "nobody can tell what Ann reported, a report and two minutes from closing" with scenarios {
-  other = each(
-    miss(3),
-    blink(4, "05.000", "15.000"),
-    blink(3, "05.001", "15.000"),
-    blink(3, "05.000", "15.000").replace(`"uncertainty_ms":10`, `"uncertainty_ms":11`),
-  )
+  other =
+    each(miss(3), blink(4, 5s, 15s), blink(3, 5.001s, 15s), blink(3, 5s, 15s, uncertainty_ms: 11))
   two_worlds.run(with_server, except: ["POST /events/:id/report"], scene: worlds => {
     (org, ann, bo, cy) = (sign_up("org"), sign_up("ann"), sign_up("bo"), sign_up("cy"))
     event = create_event(org, ["ann", "bo", "cy"])
@@ -326,10 +343,10 @@ test "nobody can tell what Ann reported, a report and two minutes from closing" 
     _ = worlds.secretly_either(
       owner: ann,
       outsiders: [org, bo, cy, anonymous()],
-      () => ann.post(path, blink(3, "05.000", "15.000")),
+      () => ann.post(path, blink(3, 5s, 15s)),
       () => ann.post(path, other),
     )
-    expect bo.post(path, blink(3, "05.000", "15.000")).status() == 201
+    expect bo.post(path, blink(3, 5s, 15s)).status() == 201
     expect bo.post(path, miss(0)).status() == 409
     expect org.post(path, miss(0)).status() == 403
     try_too_early([org, bo, cy], event)
@@ -359,13 +376,13 @@ test "the last report closes the event, and opens every report to those who take
   with_server(() => {
     (org, ann, bo, eve) = (sign_up("org"), sign_up("ann"), sign_up("bo"), sign_up("eve"))
     event = create_event(org, ["ann", "bo"])
-    expect ann.post("{event}/report", blink(3, "05.001", "14.999")).status() == 201
+    expect ann.post("{event}/report", blink(3, 5.001s, 14.999s)).status() == 201
     expect org.get("{event}/result").text_at("error") == "still_open"
     expect org.get(event).json_at("closed_at") == "null"
 
     expect bo.post("{event}/report", clouded_out(9)).status() == 201
     result = org.get("{event}/result")
-    expect result.json_at("reports.0.report") == blink(3, "05.001", "14.999")
+    expect result.json_at("reports.0.report") == blink(3, 5.001s, 14.999s)
     expect result.text_at("reports.1.observer") == "bo"
     expect result.json_at("findings.chords.0.length_km") == "99.98"
     expect ann.get("{event}/result").body == result.body
@@ -373,15 +390,15 @@ test "the last report closes the event, and opens every report to those who take
   })
 }
 
-// The asteroid is a ball 100 km across, whose center passes at 08:00:10.
+// The asteroid is a ball 100 km across, whose center passes at 10 s.
 test "a whole night: an offset clock is corrected beside the times that were sealed"
     with scenarios {
   with_server(() => {
     sent: List<(Text, Text)> = [
-      ("ann", blink(-40, "07.000", "13.000")),
-      ("bo", blink(-14, "05.200", "14.800")),
-      ("cy", blink(0, "06.250", "16.250")),
-      ("dee", blink(30, "06.000", "14.000")),
+      ("ann", blink(-40, 7s, 13s)),
+      ("bo", blink(-14, 5.2s, 14.8s)),
+      ("cy", blink(0, 6.25s, 16.25s)),
+      ("dee", blink(30, 6s, 14s)),
       ("eli", miss(60)),
       ("fay", clouded_out(45)),
     ]
@@ -397,8 +414,8 @@ test "a whole night: an offset clock is corrected beside the times that were sea
     expect result.json_at("findings.misses") == `[{"observer":"eli","effect":"outside"}]`
     expect result.json_at("findings.corrections")
       == `[{"observer":"cy","clock_offset_ms":1250,`
-        + `"corrected_vanished_at":"2027-03-01T08:00:05.000Z",`
-        + `"corrected_reappeared_at":"2027-03-01T08:00:15.000Z"}]`
+        + `"corrected_vanished_at":"2027-01-08T03:00:05.000Z",`
+        + `"corrected_reappeared_at":"2027-01-08T03:00:15.000Z"}]`
     for i, (_, body) in sent { expect result.json_at("reports.{i}.report") == body }
 
     kill()
@@ -424,11 +441,8 @@ fn result_of(sent: [Text]) -> Reply {
 test "a result warns of chords that leave the width open, and a clock that can't be named"
     with scenarios {
   with_server(() => {
-    result = result_of([
-      blink(-10, "05.101", "14.899"),
-      blink(0, "05.500", "15.500"),
-      blink(10, "05.101", "14.899"),
-    ])
+    result =
+      result_of([blink(-10, 5.101s, 14.899s), blink(0, 5.5s, 15.5s), blink(10, 5.101s, 14.899s)])
     expect result.json_at("findings.ellipse.is_loose") == "true"
     expect result.json_at("findings.ellipse.has_unexplained_offsets") == "true"
     expect result.json_at("findings.ellipse.roughness_km") == "0.49"
@@ -438,11 +452,7 @@ test "a result warns of chords that leave the width open, and a clock that can't
 
 test "a result says so when the clocks disagree too much for an ellipse" with scenarios {
   with_server(() => {
-    result = result_of([
-      blink(-30, "06.000", "14.000"),
-      blink(0, "09.000", "19.000"),
-      blink(30, "06.000", "14.000"),
-    ])
+    result = result_of([blink(-30, 6s, 14s), blink(0, 9s, 19s), blink(30, 6s, 14s)])
     expect result.json_at("findings.ellipse") == "null"
     expect result.text_at("findings.why_no_ellipse") == "clocks_disagree"
     expect result.json_at("findings.minimum_size_km") == "99.68"
@@ -460,7 +470,7 @@ test "a time beyond the years 0 to 9999 is refused, since its correction could o
       ("0000-01-01T00:00", 201),
       ("-000001-12-31T23:59", 400),
     ] {
-      body = blink(0, "00.000", "02.000").replace("2027-03-01T08:00", minute)
+      body = blink_between(0, "{minute}:00.000Z", "{minute}:02.000Z")
       reply = ann.post("{create_event(ann, ["ann"])}/report", body)
       expect reply.status() == status
       if status == 400 { expect reply.text_at("field") == "sighting" }
@@ -471,10 +481,10 @@ test "a time beyond the years 0 to 9999 is refused, since its correction could o
 test "an event closes even if a correction spans all of those years" with scenarios {
   with_server(() => {
     late = [-40, -14, 30].map(north => {
-      blink(north, "57.999", "59.999").replace("2027-03-01T08:00", "9999-12-31T23:59")
+      blink_between(north, "9999-12-31T23:59:57.999Z", "9999-12-31T23:59:59.999Z")
     })
 
-    early = blink(0, "00.000", "10.000").replace("2027-03-01T08:00", "0000-01-01T00:00")
+    early = blink_between(0, "0000-01-01T00:00:00.000Z", "0000-01-01T00:00:10.000Z")
     result = result_of([early, miss(60), miss(-60)] + late[..])
     expect result.text_at("findings.corrections.0.corrected_reappeared_at")
       == "+010000-01-01T00:00:03.999Z"
@@ -507,11 +517,7 @@ test "whatever fails as all report at once, no report is lost and the event clos
       client => client.with_header("idempotency-key", "report")
     )
     event = create_event(log_in("ann"), ["ann", "bo", "cy"])
-    sent = [
-      blink(-30, "06.000", "14.000"),
-      blink(0, "05.000", "15.000"),
-      blink(40, "07.000", "13.000"),
-    ]
+    sent = [blink(-30, 6s, 14s), blink(0, 5s, 15s), blink(40, 7s, 13s)]
     replies = simulate(() => tasks.map_index(3, i => observers[i].post("{event}/report", sent[i])))
 
     for i, reply in replies {
@@ -550,18 +556,13 @@ fn Night.post(self, name: Str, route: Str, body: Str) -> Reply {
 
 fn Night.get(self, name: Str, route: Str) -> Reply { @people[name].get("{@event}/{route}") }
 
-// Like `blink`, but it ends in the next minute.
-fn slipped_blink(north_km: Int, vanished: Str, reappeared: Str) -> Text {
-  blink(north_km, vanished, "XX").replace("00:XX", "01:{reappeared}")
-}
-
 // In these three, the asteroid is a ball 100 km across. Here Cyd mistyped a time by a minute.
 fn night_with_slip(fay_reports: Bool = true) -> Night {
   hold_night([
-    ("ann", blink(-40, "07.000", "13.000")),
-    ("bob", blink(-14, "05.200", "14.800")),
-    ("cyd", slipped_blink(0, "05.000", "15.000")),
-    ("dee", blink(30, "06.000", "14.000")),
+    ("ann", blink(-40, 7s, 13s)),
+    ("bob", blink(-14, 5.2s, 14.8s)),
+    ("cyd", blink(0, 5s, 75s)),
+    ("dee", blink(30, 6s, 14s)),
     ("eli", miss(60)),
     ("fay", if fay_reports { clouded_out(10) } else { none }),
   ])
@@ -570,19 +571,19 @@ fn night_with_slip(fay_reports: Bool = true) -> Night {
 // Ann's clock is a second ahead, and three chords can't show whose it is.
 fn night_with_offset() -> Night {
   hold_night([
-    ("ann", blink(-40, "08.000", "14.000")),
-    ("cyd", blink(0, "05.000", "15.000")),
-    ("dee", blink(30, "06.000", "14.000")),
+    ("ann", blink(-40, 8s, 14s)),
+    ("cyd", blink(0, 5s, 15s)),
+    ("dee", blink(30, 6s, 14s)),
   ])
 }
 
 // Eli's miss is inside the shadow, and Gus never reports.
 fn night_with_false_miss() -> Night {
   night = hold_night([
-    ("ann", blink(-40, "07.000", "13.000")),
-    ("bob", blink(-14, "05.200", "14.800")),
-    ("cyd", blink(0, "05.000", "15.000")),
-    ("dee", blink(30, "06.000", "14.000")),
+    ("ann", blink(-40, 7s, 13s)),
+    ("bob", blink(-14, 5.2s, 14.8s)),
+    ("cyd", blink(0, 5s, 15s)),
+    ("dee", blink(30, 6s, 14s)),
     ("eli", miss(35)),
     ("gus", none),
   ])
@@ -600,18 +601,18 @@ test "an amendment starts from the sealed report, and is shown beside it" with s
     expect night.get("org", "amendments").body == `{"amendments":[]}`
 
     wait(1h)
-    first = night.post("cyd", "amendments", replacing(blink(0, "05.000", "15.000")))
+    first = night.post("cyd", "amendments", replacing(blink(0, 5s, 15s)))
     expect first.status() == 201 and first.is_time_near("made_at", 0s)
     expect first.body
       == `{"number":1,"observer":"cyd","reason":"A slip","made_at":`
         + first.json_at("made_at")
         + `,"clock_offset_ms":null,"report":`
-        + blink(0, "05.000", "15.000")
+        + blink(0, 5s, 15s)
         + "}"
 
     second = night.post("cyd", "amendments", offsetting(-250))
     expect second.int_at("number") == 2 and second.int_at("clock_offset_ms") == -250
-    expect second.json_at("report") == slipped_blink(0, "05.250", "15.250")
+    expect second.json_at("report") == blink(0, 5.25s, 75.25s)
 
     kill()
     start([])
@@ -627,7 +628,7 @@ test "an amendment starts from the sealed report, and is shown beside it" with s
 test "a bad amendment is refused, names its field, and takes no number" with scenarios {
   with_server(() => {
     night = night_with_slip()
-    good = blink(0, "05.000", "15.000")
+    good = blink(0, 5s, 15s)
     for (name, body, field) in [
       ("fay", replacing(good), "report"),
       ("fay", replacing(clouded_out(11)), "report"),
@@ -638,7 +639,7 @@ test "a bad amendment is refused, names its field, and takes no number" with sce
       ("ann", offsetting(-86_400_001), "clock_offset_ms"),
       ("ann", offsetting(1).replace("1", "1.5"), "clock_offset_ms"),
       ("ann", replacing(good.replace("2027", "+010000")), "report.sighting"),
-      ("ann", replacing(blink(10_001, "05.000", "15.000")), "report.position.north_km"),
+      ("ann", replacing(blink(10_001, 5s, 15s)), "report.position.north_km"),
       ("ann", offsetting(1).replace("My clock", ""), "reason"),
       ("ann", offsetting(1).replace("My clock", "é".repeat(501)), "reason"),
       ("ann", `{"clock_offset_ms":1}`, "reason"),
@@ -769,7 +770,7 @@ test "trials find the bad report, and store nothing" with scenarios {
 test "a trial only uses the amendments that it names" with scenarios {
   with_server(() => {
     night = night_with_slip()
-    expect night.post("cyd", "amendments", replacing(blink(0, "05.000", "15.000"))).status() == 201
+    expect night.post("cyd", "amendments", replacing(blink(0, 5s, 15s))).status() == 201
     expect has_size(night.post("dee", "trials", selecting([], [1])), 4, "99.6")
     expect has_size(night.post("dee", "trials", selecting([], [])), 4, "699.6")
   })
@@ -819,7 +820,7 @@ test "revisions are published beside the originals, and outlast a restart" with 
     night = night_with_slip()
     (result, own) = (night.get("org", "result"), night.get("cyd", "report"))
     trial = night.post("ann", "trials", selecting(["cyd"], []))
-    amendment = night.post("cyd", "amendments", replacing(blink(0, "05.000", "15.000")))
+    amendment = night.post("cyd", "amendments", replacing(blink(0, 5s, 15s)))
     expect night.people["ann"].get(night.event).int_at("revisions") == 0
 
     wait(1h)
@@ -872,7 +873,7 @@ test "a revision can explain an offset clock, and an event has twenty" with scen
 
     expect night.post("ann", "amendments", offsetting(400)).status() == 201
     amendment = night.post("ann", "amendments", offsetting(1_000))
-    expect amendment.json_at("report") == blink(-40, "07.000", "13.000")
+    expect amendment.json_at("report") == blink(-40, 7s, 13s)
     revision = night.post("org", "revisions", revising([], [2]))
     expect has_axes(revision, 100.0, 100.0) and has_size(revision, 3, "99.6")
     expect revision.json_at("findings.ellipse.has_unexplained_offsets") == "false"
@@ -924,11 +925,6 @@ test "only the organizer can revise, whatever is sent" with scenarios {
 
 type Choice = keep | set_aside | use_replacement | use_offset
 
-// A blink between two whole seconds.
-fn whole_blink(north_km: Int, vanished: Int, reappeared: Int) -> Text {
-  blink(north_km, "{vanished.zero_pad(2)}.000", "{reappeared.zero_pad(2)}.000")
-}
-
 test "a revision finds what a new event would, with just the reports that it used" (
   choices: [Choice; 5],
   is_reversed: Bool,
@@ -937,10 +933,10 @@ test "a revision finds what a new event would, with just the reports that it use
     // Each has a name, a sealed report, a replacement, and for a blink, the times a second earlier.
     observers: List<(Text, Text, Text, Text?)> = [
       ("eli", miss(45), miss(70), none),
-      ("dee", whole_blink(30, 6, 14), whole_blink(33, 6, 13), whole_blink(30, 5, 13)),
-      ("ann", whole_blink(-40, 8, 14), whole_blink(-40, 7, 13), whole_blink(-40, 7, 13)),
-      ("cyd", whole_blink(0, 5, 45), whole_blink(0, 5, 15), whole_blink(0, 4, 44)),
-      ("bob", whole_blink(-9, 5, 15), whole_blink(-30, 6, 14), whole_blink(-9, 4, 14)),
+      ("dee", blink(30, 6s, 14s), blink(33, 6s, 13s), blink(30, 5s, 13s)),
+      ("ann", blink(-40, 8s, 14s), blink(-40, 7s, 13s), blink(-40, 7s, 13s)),
+      ("cyd", blink(0, 5s, 45s), blink(0, 5s, 15s), blink(0, 4s, 44s)),
+      ("bob", blink(-9, 5s, 15s), blink(-30, 6s, 14s), blink(-9, 4s, 14s)),
     ]
     night = hold_night(observers.map(((name, sealed, _, _)) => (name, some(sealed))))
     names = observers.map(it => it.0)
@@ -1085,28 +1081,24 @@ fn tally_of(blinks: Int, misses: Int, clouded: Int) -> Text {
   json.object().put("blink", blinks).put("miss", misses).put("clouded_out", clouded).finish()
 }
 
-fn january_blink(north_km: Int) -> Text {
-  whole_blink(north_km, 5, 15).replace("2027-03-01T08", "2027-01-08T03")
-}
-
 // A, B and E are closed by their last reports, and C and D by their deadline.
 fn five_nights() -> Season {
   var season = new_season(["org", "ann", "bob", "cyd", "dee", "zed"])
   deadline = Clock.now() + 1h
   _ = season.add("A", deadline, [
     ("ann", clouded_out(-40)),
-    ("bob", january_blink(0)),
-    ("cyd", january_blink(0)),
+    ("bob", blink(0, 5s, 15s)),
+    ("cyd", blink(0, 5s, 15s)),
     ("dee", miss(60)),
   ])
   _ = season.add("B", deadline, [("ann", miss(-40)), ("bob", miss(0))])
   _ = season.add("C", deadline, [
-    ("ann", january_blink(-40)),
+    ("ann", blink(-40, 5s, 15s)),
     ("bob", none),
     ("dee", clouded_out(60)),
   ])
   _ = season.add("D", deadline, [("ann", none), ("bob", none)])
-  _ = season.add("E", deadline, [("bob", january_blink(0)), ("dee", miss(60))])
+  _ = season.add("E", deadline, [("bob", blink(0, 5s, 15s)), ("dee", miss(60))])
   wait(1h + 1s)
   season
 }
@@ -1213,7 +1205,7 @@ test "until it closes, an event has no tally and matches no filter, even for its
     expect titles_in(season.list("org", "")) == "FEDCBA"
     expect season.pages("org", "with=blink") == ["ECA"]
 
-    expect season.post("ann", "F", "report", january_blink(-40)).status() == 201
+    expect season.post("ann", "F", "report", blink(-40, 5s, 15s)).status() == 201
     for name in ["org", "ann", "bob"] { expect season.sightings(name, "F") == "null" }
     expect_five_filtered(season)
 
@@ -1234,7 +1226,7 @@ fn Plan.sent(self) -> List<(Text, Text?)> {
     match part {
       :uninvited => {}
       :silent => sent.push((name, none))
-      :blink => sent.push((name, january_blink(0)))
+      :blink => sent.push((name, blink(0, 5s, 15s)))
       :miss => sent.push((name, miss(0)))
       :clouded_out => sent.push((name, clouded_out(0)))
     }
@@ -1318,9 +1310,9 @@ test "paging repeats and skips nothing while other events close" with scenarios 
 fn set_up_customer(name: Str) -> Customer {
   (owner, spare, helper) = (sign_up(name), log_in(name), sign_up("{name}_helper"))
   event = create_event(owner, [name, "{name}_helper"])
-  expect owner.post("{event}/report", blink(0, "05.000", "15.000")).status() == 201
+  expect owner.post("{event}/report", blink(0, 5s, 15s)).status() == 201
   expect helper.post("{event}/report", miss(60)).status() == 201
-  for body in [offsetting(1), replacing(blink(1, "05.000", "15.000")).replace("A slip", name)] {
+  for body in [offsetting(1), replacing(blink(1, 5s, 15s)).replace("A slip", name)] {
     expect owner.post("{event}/amendments", body).status() == 201
   }
 
