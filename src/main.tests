@@ -22,12 +22,15 @@ fn log_in(name: Str) -> TestClient {
     .with_login(anonymous().post("/login", "name={name}&password={name}+password", :form))
 }
 
-// The shadow moves east at 10 km/s, and the deadline is 15 hours after the server starts.
-fn event_body(observers: List<Text>) -> Text {
+// 2027-03-02T00:00:00Z, which is 15 hours after the server starts.
+const midnight = Moment.from_seconds(1_803_945_600)
+
+// The shadow moves east at 10 km/s.
+fn event_body(observers: List<Text>, title: Text? = none, deadline: Moment = midnight) -> Text {
   json.object()
-    .put("title", "Pallas, with {observers.first() else "nobody"}")
+    .put("title", title else "Pallas, with {observers.first() else "nobody"}")
     .object("shadow", json.object().put("speed_km_s", 10).put("direction_deg", 90))
-    .put("deadline", "2027-03-02T00:00:00Z")
+    .put("deadline", deadline)
     .put("observers", observers)
     .finish()
 }
@@ -163,7 +166,7 @@ test "a bad event is refused, and the reply names the field" with scenarios {
       (event_body([]), "observers"),
       (event_body(["ann", "zed"]), "observers[1]"),
       (event_body(["ann", "Ann"]), "observers[1]"),
-      (good.replace("03-02", "03-01"), "deadline"),
+      (event_body(["ann"], deadline: midnight - 24h), "deadline"),
       (good.replace(":10", ":0"), "shadow.speed_km_s"),
       (good.replace(":90", ":361"), "shadow.direction_deg"),
     ] {
@@ -394,7 +397,7 @@ test "the last report closes the event, and opens every report to those who take
 test "a whole night: an offset clock is corrected beside the times that were sealed"
     with scenarios {
   with_server(() => {
-    sent: List<(Text, Text)> = [
+    sent: List<(Text, Text?)> = [
       ("ann", blink(-40, 7s, 13s)),
       ("bo", blink(-14, 5.2s, 14.8s)),
       ("cy", blink(0, 6.25s, 16.25s)),
@@ -402,13 +405,8 @@ test "a whole night: an offset clock is corrected beside the times that were sea
       ("eli", miss(60)),
       ("fay", clouded_out(45)),
     ]
-    observers = sent.map(((name, _)) => sign_up(name))
-    event = create_event(observers[0], sent.map(((name, _)) => name))
-    for i, (_, body) in sent {
-      expect observers[i].post("{event}/report", body).status() == 201
-    }
-
-    result = observers[0].get("{event}/result")
+    night = hold_night(sent)
+    result = night.get("ann", "result")
     expect result.int_at("findings.ellipse.major_axis_km") == 100
     expect result.int_at("findings.ellipse.minor_axis_km") == 100
     expect result.json_at("findings.misses") == `[{"observer":"eli","effect":"outside"}]`
@@ -421,28 +419,20 @@ test "a whole night: an offset clock is corrected beside the times that were sea
     kill()
     start([])
     wait(24h)
-    expect observers[2].get("{event}/result").body == result.body
-    expect observers[2].get("{event}/report").body == sent[2].1
+    expect night.get("cy", "result").body == result.body
+    expect night.get("cy", "report").body == sent[2].1
   })
-}
-
-// Returns the result of an event whose observers send these reports.
-fn result_of(sent: [Text]) -> Reply {
-  names = List.filled_by(sent.size, i => "observer{i}")
-  observers = names.map(name => sign_up(name))
-  event = create_event(observers[0], names)
-  for i, body in sent {
-    expect observers[i].post("{event}/report", body).status() == 201
-  }
-
-  observers[0].get("{event}/result")
 }
 
 test "a result warns of chords that leave the width open, and a clock that can't be named"
     with scenarios {
   with_server(() => {
-    result =
-      result_of([blink(-10, 5.101s, 14.899s), blink(0, 5.5s, 15.5s), blink(10, 5.101s, 14.899s)])
+    night = hold_night([
+      ("ann", blink(-10, 5.101s, 14.899s)),
+      ("bob", blink(0, 5.5s, 15.5s)),
+      ("cyd", blink(10, 5.101s, 14.899s)),
+    ])
+    result = night.get("ann", "result")
     expect result.json_at("findings.ellipse.is_loose") == "true"
     expect result.json_at("findings.ellipse.has_unexplained_offsets") == "true"
     expect result.json_at("findings.ellipse.roughness_km") == "0.49"
@@ -452,7 +442,12 @@ test "a result warns of chords that leave the width open, and a clock that can't
 
 test "a result says so when the clocks disagree too much for an ellipse" with scenarios {
   with_server(() => {
-    result = result_of([blink(-30, 6s, 14s), blink(0, 9s, 19s), blink(30, 6s, 14s)])
+    night = hold_night([
+      ("ann", blink(-30, 6s, 14s)),
+      ("bob", blink(0, 9s, 19s)),
+      ("cyd", blink(30, 6s, 14s)),
+    ])
+    result = night.get("ann", "result")
     expect result.json_at("findings.ellipse") == "null"
     expect result.text_at("findings.why_no_ellipse") == "clocks_disagree"
     expect result.json_at("findings.minimum_size_km") == "99.68"
@@ -480,13 +475,16 @@ test "a time beyond the years 0 to 9999 is refused, since its correction could o
 
 test "an event closes even if a correction spans all of those years" with scenarios {
   with_server(() => {
-    late = [-40, -14, 30].map(north => {
-      blink_between(north, "9999-12-31T23:59:57.999Z", "9999-12-31T23:59:59.999Z")
-    })
-
-    early = blink_between(0, "0000-01-01T00:00:00.000Z", "0000-01-01T00:00:10.000Z")
-    result = result_of([early, miss(60), miss(-60)] + late[..])
-    expect result.text_at("findings.corrections.0.corrected_reappeared_at")
+    (vanished_at, reappeared_at) = ("9999-12-31T23:59:57.999Z", "9999-12-31T23:59:59.999Z")
+    night = hold_night([
+      ("ann", blink_between(0, "0000-01-01T00:00:00.000Z", "0000-01-01T00:00:10.000Z")),
+      ("bob", miss(60)),
+      ("cyd", miss(-60)),
+      ("dee", blink_between(-40, vanished_at, reappeared_at)),
+      ("eli", blink_between(-14, vanished_at, reappeared_at)),
+      ("fay", blink_between(30, vanished_at, reappeared_at)),
+    ])
+    expect night.get("ann", "result").text_at("findings.corrections.0.corrected_reappeared_at")
       == "+010000-01-01T00:00:03.999Z"
   })
 }
@@ -534,15 +532,29 @@ test "whatever fails as all report at once, no report is lost and the event clos
   })
 }
 
-// An event that Org organizes without observing. Zed takes no part.
-data Night { event: Text, people: Map<Text, TestClient> }
+// People who have signed up. Org organizes all of their events, and Zed takes part in none.
+data Club { people: Map<Text, TestClient> }
 
-// Seals each report that isn't none.
-fn hold_night(sent: [(Text, Text?)]) -> Night {
-  names = sent.map(((name, _)) => name)
+fn Club.new(observers: [Text]) -> Club {
   var people = Map<Text, TestClient>()
-  for name in names + ["org", "zed"] { people[name] = sign_up(name) }
-  night = Night { event: create_event(people["org"], names), people }
+  for name in observers + ["org", "zed"] { people[name] = sign_up(name) }
+  Club { people }
+}
+
+fn Club.list(self, name: Str, query: Str = "") -> Reply { @people[name].get("/events?{query}") }
+
+// One of a club's events, with its path and the reply that created it.
+data Night { club: Club, path: Text, created: Reply }
+
+// Creates an event for these observers, and seals each report that isn't none.
+fn Club.hold(
+  self,
+  sent: [(Text, Text?)],
+  title: Text? = none,
+  deadline: Moment = midnight,
+) -> Night {
+  created = @people["org"].post("/events", event_body(sent.map(it => it.0), title, deadline))
+  night = Night { club: self, path: "/events/{created.text_at("id")}", created }
   for (name, report) in sent {
     if report is some(body) { expect night.post(name, "report", body).status() == 201 }
   }
@@ -550,11 +562,16 @@ fn hold_night(sent: [(Text, Text?)]) -> Night {
   night
 }
 
-fn Night.post(self, name: Str, route: Str, body: Str) -> Reply {
-  @people[name].post("{@event}/{route}", body)
-}
+// The first event of a new club.
+fn hold_night(sent: [(Text, Text?)]) -> Night { Club(sent.map(it => it.0)).hold(sent) }
 
-fn Night.get(self, name: Str, route: Str) -> Reply { @people[name].get("{@event}/{route}") }
+fn Night.show(self, name: Str) -> Reply { @club.people[name].get(@path) }
+
+fn Night.get(self, name: Str, route: Str) -> Reply { @club.people[name].get("{@path}/{route}") }
+
+fn Night.post(self, name: Str, route: Str, body: Str) -> Reply {
+  @club.people[name].post("{@path}/{route}", body)
+}
 
 // In these three, the asteroid is a ball 100 km across. Here Cyd mistyped a time by a minute.
 fn night_with_slip(fay_reports: Bool = true) -> Night {
@@ -688,8 +705,7 @@ test "an observer has five amendments in each event" with scenarios {
     expect night.post("ann", "amendments", offsetting(6)).status() == 409
     expect night.post("cyd", "amendments", offsetting(1)).int_at("number") == 6
 
-    other = Night { ..night, event: create_event(night.people["org"], ["ann"]) }
-    expect other.post("ann", "report", miss(1)).status() == 201
+    other = night.club.hold([("ann", miss(1))])
     expect other.post("ann", "amendments", replacing(miss(2))).int_at("number") == 1
     expect other.get("ann", "amendments").int_at("amendments.size") == 1
   })
@@ -821,7 +837,7 @@ test "revisions are published beside the originals, and outlast a restart" with 
     (result, own) = (night.get("org", "result"), night.get("cyd", "report"))
     trial = night.post("ann", "trials", selecting(["cyd"], []))
     amendment = night.post("cyd", "amendments", replacing(blink(0, 5s, 15s)))
-    expect night.people["ann"].get(night.event).int_at("revisions") == 0
+    expect night.show("ann").int_at("revisions") == 0
 
     wait(1h)
     first = night.post("org", "revisions", revising([], [1]))
@@ -857,8 +873,8 @@ test "revisions are published beside the originals, and outlast a restart" with 
       expect night.get("fay", "revisions/{number}").status() == 404
     }
 
-    expect night.people["ann"].get(night.event).int_at("revisions") == 2
-    expect night.people["ann"].get("/events").int_at("events.0.revisions") == 2
+    expect night.show("ann").int_at("revisions") == 2
+    expect night.club.list("ann").int_at("events.0.revisions") == 2
     expect night.get("org", "result").body == result.body
     expect night.get("cyd", "report").body == own.body
   })
@@ -885,8 +901,7 @@ test "a revision can explain an offset clock, and an event has twenty" with scen
 
     expect night.post("org", "revisions", revising([], [])).status() == 409
     expect night.post("org", "trials", selecting([], [1])).status() == 200
-    other = create_event(night.people["org"], ["ann"])
-    expect night.people["org"].get(other).int_at("revisions") == 0
+    expect night.club.hold([("ann", none)]).show("org").int_at("revisions") == 0
   })
 }
 
@@ -939,8 +954,7 @@ test "a revision finds what a new event would, with just the reports that it use
       ("bob", blink(-9, 5s, 15s), blink(-30, 6s, 14s), blink(-9, 4s, 14s)),
     ]
     night = hold_night(observers.map(((name, sealed, _, _)) => (name, some(sealed))))
-    names = observers.map(it => it.0)
-    fresh = Night { ..night, event: create_event(night.people["org"], names) }
+    fresh = night.club.hold(observers.map(it => (it.0, none)))
 
     var set_aside = List<Text>(), numbers = List<Int>()
     for i, (name, sealed, replacement, shifted) in observers {
@@ -1024,55 +1038,24 @@ test "whatever fails as several amend and revise at once, a retry does each just
     }
 
     expect amendments.int_at("amendments.size") == 3
-    expect night.people["dee"].get(night.event).int_at("revisions") == 2
+    expect night.show("dee").int_at("revisions") == 2
   })
 }
 
 fn Night.post_with_key(self, key: Str, call: (Str, Str, Text)) -> Reply {
   (name, route, body) = call
-  @people[name].with_header("idempotency-key", key).post("{@event}/{route}", body)
+  @club.people[name].with_header("idempotency-key", key).post("{@path}/{route}", body)
 }
-
-// Events that Org organizes without observing, each with a title of one letter.
-data Season { people: Map<Text, TestClient>, paths: Map<Text, Text> = Map() }
-
-fn new_season(names: [Text]) -> Season {
-  var people = Map<Text, TestClient>()
-  for name in names { people[name] = sign_up(name) }
-  Season { people }
-}
-
-// Seals each report that isn't none, and returns the reply that created the event.
-fn Season.add(edit self, title: Str, deadline: Moment, sent: [(Text, Text?)]) -> Reply {
-  body = json.object()
-    .put("title", title)
-    .object("shadow", json.object().put("speed_km_s", 10).put("direction_deg", 90))
-    .put("deadline", deadline)
-    .put("observers", sent.map(((name, _)) => name))
-  created = @people["org"].post("/events", body.finish())
-  @paths[title] = "/events/{created.text_at("id")}"
-  for (name, report) in sent {
-    if report is some(it) { expect @post(name, title, "report", it).status() == 201 }
-  }
-
-  created
-}
-
-fn Season.post(self, name: Str, title: Str, route: Str, body: Str) -> Reply {
-  @people[name].post("{@paths[title]}/{route}", body)
-}
-
-fn Season.list(self, name: Str, query: Str) -> Reply { @people[name].get("/events?{query}") }
 
 fn titles_in(page: Reply) -> Text {
   List.filled_by(page.int_at("events.size"), i => page.text_at("events.{i}.title")).join("")
 }
 
 // Returns the event's `sightings`, which have to be the same in the list as on their own.
-fn Season.sightings(self, name: Str, title: Str) -> Text {
-  shown = @people[name].get(@paths[title]).json_at("sightings")
-  page = @list(name, "")
-  at = titles_in(page).find_bytes(title) else panic("the event isn't listed")
+fn Night.sightings(self, name: Str) -> Text {
+  shown = @show(name).json_at("sightings")
+  page = @club.list(name)
+  at = titles_in(page).find_bytes(@created.text_at("title")) else panic("the event isn't listed")
   expect page.json_at("events.{at}.sightings") == shown
   shown
 }
@@ -1081,77 +1064,79 @@ fn tally_of(blinks: Int, misses: Int, clouded: Int) -> Text {
   json.object().put("blink", blinks).put("miss", misses).put("clouded_out", clouded).finish()
 }
 
-// A, B and E are closed by their last reports, and C and D by their deadline.
-fn five_nights() -> Season {
-  var season = new_season(["org", "ann", "bob", "cyd", "dee", "zed"])
-  deadline = Clock.now() + 1h
-  _ = season.add("A", deadline, [
-    ("ann", clouded_out(-40)),
-    ("bob", blink(0, 5s, 15s)),
-    ("cyd", blink(0, 5s, 15s)),
-    ("dee", miss(60)),
-  ])
-  _ = season.add("B", deadline, [("ann", miss(-40)), ("bob", miss(0))])
-  _ = season.add("C", deadline, [
-    ("ann", blink(-40, 5s, 15s)),
-    ("bob", none),
-    ("dee", clouded_out(60)),
-  ])
-  _ = season.add("D", deadline, [("ann", none), ("bob", none)])
-  _ = season.add("E", deadline, [("bob", blink(0, 5s, 15s)), ("dee", miss(60))])
+// Returns the events by their titles. A, B and E are closed by their last reports, and C and D by
+// their deadline.
+fn five_nights() -> (Club, Map<Text, Night>) {
+  plans: List<(Text, List<(Text, Text?)>)> = [
+    (
+      "A",
+      [
+        ("ann", clouded_out(-40)),
+        ("bob", blink(0, 5s, 15s)),
+        ("cyd", blink(0, 5s, 15s)),
+        ("dee", miss(60)),
+      ],
+    ),
+    ("B", [("ann", miss(-40)), ("bob", miss(0))]),
+    ("C", [("ann", blink(-40, 5s, 15s)), ("bob", none), ("dee", clouded_out(60))]),
+    ("D", [("ann", none), ("bob", none)]),
+    ("E", [("bob", blink(0, 5s, 15s)), ("dee", miss(60))]),
+  ]
+  (club, deadline) = (Club(["ann", "bob", "cyd", "dee"]), Clock.now() + 1h)
+  var nights = Map<Text, Night>()
+  for (title, sent) in plans { nights[title] = club.hold(sent, title, deadline) }
   wait(1h + 1s)
-  season
+  (club, nights)
 }
 
-fn expect_five_tallies(season: Season) {
+fn expect_five_tallies(nights: Map<Text, Night>) {
   for name in ["org", "bob"] {
-    expect season.sightings(name, "A") == tally_of(2, 1, 1)
-    expect season.sightings(name, "B") == tally_of(0, 2, 0)
-    expect season.sightings(name, "C") == tally_of(1, 0, 1)
-    expect season.sightings(name, "D") == tally_of(0, 0, 0)
-    expect season.sightings(name, "E") == tally_of(1, 1, 0)
+    expect nights["A"].sightings(name) == tally_of(2, 1, 1)
+    expect nights["B"].sightings(name) == tally_of(0, 2, 0)
+    expect nights["C"].sightings(name) == tally_of(1, 0, 1)
+    expect nights["D"].sightings(name) == tally_of(0, 0, 0)
+    expect nights["E"].sightings(name) == tally_of(1, 1, 0)
   }
 }
 
 test "a closed event counts its reports of each kind, even two blinks on one track" with scenarios {
   with_server(() => {
-    season = five_nights()
-    expect_five_tallies(season)
-    result = season.people["org"].get("{season.paths["A"]}/result")
-    expect result.int_at("findings.distinct_crossings") == 1
+    (_, nights) = five_nights()
+    expect_five_tallies(nights)
+    expect nights["A"].get("org", "result").int_at("findings.distinct_crossings") == 1
   })
 }
 
 // Follows `next` until it's null, and returns each page's titles.
-fn Season.pages(self, name: Str, query: Str) -> List<Text> {
+fn Club.pages(self, name: Str, query: Str) -> List<Text> {
   var page = @list(name, query)
   var titles: List<Text> = [titles_in(page)]
   while page.json_at("next") != "null" {
-    expect titles.size < @paths.size
     page = @list(name, "{query}&from={page.text_at("next")}")
+    expect page.int_at("events.size") > 0 and not titles.has(titles_in(page))
     titles.push(titles_in(page))
   }
 
   titles
 }
 
-fn expect_five_filtered(season: Season) {
-  expect season.pages("org", "with=blink") == ["ECA"]
-  expect season.pages("org", "with=miss") == ["EBA"]
-  expect season.pages("org", "with=clouded_out") == ["CA"]
-  expect season.pages("ann", "with=blink") == ["CA"]
-  expect season.pages("cyd", "with=miss") == ["A"]
+fn expect_five_filtered(club: Club) {
+  expect club.pages("org", "with=blink") == ["ECA"]
+  expect club.pages("org", "with=miss") == ["EBA"]
+  expect club.pages("org", "with=clouded_out") == ["CA"]
+  expect club.pages("ann", "with=blink") == ["CA"]
+  expect club.pages("cyd", "with=miss") == ["A"]
   for kind in kinds {
-    expect season.list("zed", "with={kind}").body == `{"events":[],"next":null}`
+    expect club.list("zed", "with={kind}").body == `{"events":[],"next":null}`
   }
 
-  expect season.pages("org", "with=blink&limit=2") == ["EC", "A"]
-  expect season.pages("org", "with=blink&limit=3") == ["ECA"]
-  expect season.pages("ann", "with=clouded_out&limit=1") == ["C", "A"]
+  expect club.pages("org", "with=blink&limit=2") == ["EC", "A"]
+  expect club.pages("org", "with=blink&limit=3") == ["ECA"]
+  expect club.pages("ann", "with=clouded_out&limit=1") == ["C", "A"]
 }
 
 test "a filter lists my events that have that kind of sighting, in pages" with scenarios {
-  with_server(() => expect_five_filtered(five_nights()))
+  with_server(() => expect_five_filtered(five_nights().0))
 }
 
 test "a bad filter is refused, and the reply names it" with scenarios {
@@ -1169,49 +1154,49 @@ test "a bad filter is refused, and the reply names it" with scenarios {
 
 test "a cursor that isn't one of my events starts from the newest" with scenarios {
   with_server(() => {
-    season = five_nights()
-    not_anns = season.list("org", "with=miss&limit=1").text_at("next")
+    (club, _) = five_nights()
+    not_anns = club.list("org", "with=miss&limit=1").text_at("next")
     for cursor in ["", "0", "zz", not_anns] {
-      expect season.pages("ann", "from={cursor}&with=blink") == ["CA"]
+      expect club.pages("ann", "from={cursor}&with=blink") == ["CA"]
     }
 
-    expect season.pages("ann", "from=") == ["DCBA"]
+    expect club.pages("ann", "from=") == ["DCBA"]
   })
 }
 
 test "the tallies and the filtered lists outlast an amendment, a revision and a restart"
     with scenarios {
   with_server(() => {
-    season = five_nights()
-    expect season.post("ann", "C", "amendments", offsetting(500)).status() == 201
-    revision = season.post("org", "C", "revisions", revising(["ann"], []))
+    (club, nights) = five_nights()
+    expect nights["C"].post("ann", "amendments", offsetting(500)).status() == 201
+    revision = nights["C"].post("org", "revisions", revising(["ann"], []))
     expect revision.int_at("findings.distinct_crossings") == 0
-    expect_five_tallies(season)
-    expect_five_filtered(season)
+    expect_five_tallies(nights)
+    expect_five_filtered(club)
 
     kill()
     start([])
-    expect_five_tallies(season)
-    expect_five_filtered(season)
+    expect_five_tallies(nights)
+    expect_five_filtered(club)
   })
 }
 
 test "until it closes, an event has no tally and matches no filter, even for its observers"
     with scenarios {
   with_server(() => {
-    var season = five_nights()
-    created = season.add("F", Clock.now() + 1h, [("ann", none), ("bob", none)])
-    expect created.json_at("sightings") == "null"
-    expect titles_in(season.list("org", "")) == "FEDCBA"
-    expect season.pages("org", "with=blink") == ["ECA"]
+    (club, _) = five_nights()
+    night = club.hold([("ann", none), ("bob", none)], "F")
+    expect night.created.json_at("sightings") == "null"
+    expect titles_in(club.list("org")) == "FEDCBA"
+    expect club.pages("org", "with=blink") == ["ECA"]
 
-    expect season.post("ann", "F", "report", blink(-40, 5s, 15s)).status() == 201
-    for name in ["org", "ann", "bob"] { expect season.sightings(name, "F") == "null" }
-    expect_five_filtered(season)
+    expect night.post("ann", "report", blink(-40, 5s, 15s)).status() == 201
+    for name in ["org", "ann", "bob"] { expect night.sightings(name) == "null" }
+    expect_five_filtered(club)
 
-    expect season.post("bob", "F", "report", miss(0)).status() == 201
-    expect season.sightings("org", "F") == tally_of(1, 1, 0)
-    expect season.pages("org", "with=blink") == ["FECA"]
+    expect night.post("bob", "report", miss(0)).status() == 201
+    expect night.sightings("org") == tally_of(1, 1, 0)
+    expect club.pages("org", "with=blink") == ["FECA"]
   })
 }
 
@@ -1236,8 +1221,8 @@ fn Plan.sent(self) -> List<(Text, Text?)> {
 }
 
 // Counts the slow way, by fetching the result. Returns none if the caller isn't given one.
-fn Season.count_in_result(self, name: Str, title: Str, kind: Str) -> Int? {
-  result = @people[name].get("{@paths[title]}/result")
+fn Night.count_in_result(self, name: Str, kind: Str) -> Int? {
+  result = @get(name, "result")
   if result.status() != 200 { return none }
   List
     .filled_by(
@@ -1254,19 +1239,21 @@ test "the tallies and the pages agree with fetching every result" (
   limit: SmallLimit,
 ) with scenarios {
   with_server(() => {
-    var season = new_season(["org", "ann", "bob"])
+    club = Club(["ann", "bob"])
+    var nights = Map<Text, Night>()
     for i, plan in plans {
-      _ = season.add("{i}", Clock.now() + if plan.is_open { 1h } else { 1m }, plan.sent())
+      deadline = Clock.now() + if plan.is_open { 1h } else { 1m }
+      nights["{i}"] = club.hold(plan.sent(), "{i}", deadline)
     }
 
     wait(1m + 1s)
     for name in ["org", "ann"] {
-      listed = season.list(name, "")
+      listed = club.list(name)
       for kind in kinds {
         var matching = List<Text>()
         for i in 0..listed.int_at("events.size") {
           title = listed.text_at("events.{i}.title")
-          if season.count_in_result(name, title, kind) is some(count) {
+          if nights[title].count_in_result(name, kind) is some(count) {
             expect listed.int_at("events.{i}.sightings.{kind}") == count
             if count > 0 { matching.push(title) }
           } else {
@@ -1280,7 +1267,7 @@ test "the tallies and the pages agree with fetching every result" (
           matching.chunks(limit).map(page => page.join(""))
         }
 
-        expect season.pages(name, "with={kind}&limit={limit}") == expected
+        expect club.pages(name, "with={kind}&limit={limit}") == expected
       }
     }
   })
@@ -1288,21 +1275,20 @@ test "the tallies and the pages agree with fetching every result" (
 
 test "paging repeats and skips nothing while other events close" with scenarios {
   with_server(() => {
-    var season = new_season(["org", "ann"])
+    club = Club(["ann"])
+    var nights = Map<Text, Night>()
     for title in ["A", "B", "C", "D", "E"] {
-      _ = season.add(title, Clock.now() + 1h, [
-        ("ann", if title is "B" | "D" { none } else { miss(0) }),
-      ])
+      nights[title] = club.hold([("ann", if title is "B" | "D" { none } else { miss(0) })], title)
     }
 
     replies = simulate(only: [], () => tasks.map_index(3, i => {
-      if i == 0 { return season.pages("org", "with=miss&limit=1").join("") }
-      "{season.post("ann", if i == 1 { "B" } else { "D" }, "report", miss(0)).status()}"
+      if i == 0 { return club.pages("org", "with=miss&limit=1").join("") }
+      "{nights[if i == 1 { "B" } else { "D" }].post("ann", "report", miss(0)).status()}"
     }))
 
     expect replies[1] == "201" and replies[2] == "201"
     expect replies[0] is "ECA" | "EDCA" | "ECBA" | "EDCBA"
-    expect season.pages("org", "with=miss") == ["EDCBA"]
+    expect club.pages("org", "with=miss") == ["EDCBA"]
   })
 }
 
