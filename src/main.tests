@@ -1,44 +1,22 @@
-// These tests run the real server on a simulated network, disk and clock, which starts just after
-// 09:00 on 2027-03-01.
+// These tests run the real server, with the helpers in staging.tests.
 import json
 import random
 import tasks
 import server/access_test { Customer }
 import server/request_search
 import server/scenarios {
-  Reply, TestClient, anonymous, as_user, checkpoint, kill, move_clock, start, stored_rows, wait,
+  Reply, TestClient, anonymous, as_user, kill, move_clock, start, stored_rows, wait,
 }
 import server/two_worlds
 import server/verbs { Verbs }
-
-fn with_server(scenario: fn()) { scenarios.run(main, scenario) }
-
-fn sign_up(name: Str) -> TestClient {
-  as_user(name).with_login(anonymous().post("/join", "name={name}&password={name}+password", :form))
+import ./staging {
+  Club, Night, blink, blink_between, clouded_out, create_event, event_body, has_axes, has_size,
+  hold_night, kinds, log_in, midnight, miss, night_with_false_miss, night_with_offset,
+  night_with_slip, offsetting, replacing, report_body, revising, selecting, sign_up, timestamp,
+  with_reason,
 }
 
-fn log_in(name: Str) -> TestClient {
-  as_user(name)
-    .with_login(anonymous().post("/login", "name={name}&password={name}+password", :form))
-}
-
-// 2027-03-02T00:00:00Z, which is 15 hours after the server starts.
-const midnight = Moment.from_seconds(1_803_945_600)
-
-// The shadow moves east at 10 km/s.
-fn event_body(observers: List<Text>, title: Text? = none, deadline: Moment = midnight) -> Text {
-  json.object()
-    .put("title", title else "Pallas, with {observers.first() else "nobody"}")
-    .object("shadow", json.object().put("speed_km_s", 10).put("direction_deg", 90))
-    .put("deadline", deadline)
-    .put("observers", observers)
-    .finish()
-}
-
-// Returns the new event's path.
-fn create_event(organizer: TestClient, observers: List<Text>) -> Text {
-  "/events/{organizer.post("/events", event_body(observers)).text_at("id")}"
-}
+pub fn with_server(scenario: fn()) { scenarios.run(main, scenario) }
 
 test "an event names its observers as their accounts do" with scenarios {
   with_server(() => {
@@ -201,44 +179,6 @@ test "events are listed in pages, newest first" with scenarios {
   })
 }
 
-fn report_body(north_km: Int, sighting: Str) -> Text {
-  `{"position":{"east_km":0,"north_km":` + "{north_km}" + `},"sighting":` + sighting + "}"
-}
-
-fn blink_between(
-  north_km: Int,
-  vanished_at: Str,
-  reappeared_at: Str,
-  uncertainty_ms: Int = 10,
-) -> Text {
-  sighting = json.object()
-    .put("kind", "blink")
-    .put("vanished_at", vanished_at)
-    .put("reappeared_at", reappeared_at)
-    .put("uncertainty_ms", uncertainty_ms)
-  report_body(north_km, sighting.finish())
-}
-
-// The times are counted from 2027-01-08T03:00:00Z.
-fn blink(
-  north_km: Int,
-  vanished: Duration,
-  reappeared: Duration,
-  uncertainty_ms: Int = 10,
-) -> Text {
-  blink_between(north_km, timestamp(vanished), timestamp(reappeared), uncertainty_ms)
-}
-
-// This is spelled out by hand, since tests compare it with what the server's formatter writes.
-fn timestamp(after_three: Duration) -> Text {
-  ms = after_three.ms()
-  (hour, minute, second) = (3 + ms / 3_600_000, ms / 60_000 % 60, ms / 1_000 % 60)
-  "2027-01-08T{hour.zero_pad(2)}:{minute.zero_pad(2)}:{second.zero_pad(2)}.{(ms % 1_000).zero_pad(3)}Z"
-}
-
-fn miss(north_km: Int) -> Text { report_body(north_km, `{"kind":"miss"}`) }
-fn clouded_out(north_km: Int) -> Text { report_body(north_km, `{"kind":"clouded_out"}`) }
-
 test "a report is sealed once, and reads back as it was sent" with scenarios {
   sent = each(blink(3, 5.001s, 14.999s), miss(3), clouded_out(3))
   with_server(() => {
@@ -310,8 +250,6 @@ fn try_too_early(clients: [TestClient], event: Str) {
     }
   }
 }
-
-const kinds: List<Text> = ["blink", "miss", "clouded_out"]
 
 // With a limit of 1, `next` would show whether the open event matches.
 fn filtered_lists() -> List<Text> {
@@ -532,85 +470,6 @@ test "whatever fails as all report at once, no report is lost and the event clos
   })
 }
 
-// People who have signed up. Org organizes all of their events, and Zed takes part in none.
-data Club { people: Map<Text, TestClient> }
-
-fn Club.new(observers: [Text]) -> Club {
-  var people = Map<Text, TestClient>()
-  for name in observers + ["org", "zed"] { people[name] = sign_up(name) }
-  Club { people }
-}
-
-fn Club.list(self, name: Str, query: Str = "") -> Reply { @people[name].get("/events?{query}") }
-
-// One of a club's events, with its path and the reply that created it.
-data Night { club: Club, path: Text, created: Reply }
-
-// Creates an event for these observers, and seals each report that isn't none.
-fn Club.hold(
-  self,
-  sent: [(Text, Text?)],
-  title: Text? = none,
-  deadline: Moment = midnight,
-) -> Night {
-  created = @people["org"].post("/events", event_body(sent.map(it => it.0), title, deadline))
-  night = Night { club: self, path: "/events/{created.text_at("id")}", created }
-  for (name, report) in sent {
-    if report is some(body) { expect night.post(name, "report", body).status() == 201 }
-  }
-
-  night
-}
-
-// The first event of a new club.
-fn hold_night(sent: [(Text, Text?)]) -> Night { Club(sent.map(it => it.0)).hold(sent) }
-
-fn Night.show(self, name: Str) -> Reply { @club.people[name].get(@path) }
-
-fn Night.get(self, name: Str, route: Str) -> Reply { @club.people[name].get("{@path}/{route}") }
-
-fn Night.post(self, name: Str, route: Str, body: Str) -> Reply {
-  @club.people[name].post("{@path}/{route}", body)
-}
-
-// In these three, the asteroid is a ball 100 km across. Here Cyd mistyped a time by a minute.
-fn night_with_slip(fay_reports: Bool = true) -> Night {
-  hold_night([
-    ("ann", blink(-40, 7s, 13s)),
-    ("bob", blink(-14, 5.2s, 14.8s)),
-    ("cyd", blink(0, 5s, 75s)),
-    ("dee", blink(30, 6s, 14s)),
-    ("eli", miss(60)),
-    ("fay", if fay_reports { clouded_out(10) } else { none }),
-  ])
-}
-
-// Ann's clock is a second ahead, and three chords can't show whose it is.
-fn night_with_offset() -> Night {
-  hold_night([
-    ("ann", blink(-40, 8s, 14s)),
-    ("cyd", blink(0, 5s, 15s)),
-    ("dee", blink(30, 6s, 14s)),
-  ])
-}
-
-// Eli's miss is inside the shadow, and Gus never reports.
-fn night_with_false_miss() -> Night {
-  night = hold_night([
-    ("ann", blink(-40, 7s, 13s)),
-    ("bob", blink(-14, 5.2s, 14.8s)),
-    ("cyd", blink(0, 5s, 15s)),
-    ("dee", blink(30, 6s, 14s)),
-    ("eli", miss(35)),
-    ("gus", none),
-  ])
-  wait(15h + 1s)
-  night
-}
-
-fn replacing(report: Str) -> Text { `{"reason":"A slip","report":` + report + "}" }
-fn offsetting(ms: Int) -> Text { `{"reason":"My clock","clock_offset_ms":` + "{ms}}" }
-
 test "an amendment starts from the sealed report, and is shown beside it" with scenarios {
   with_server(() => {
     night = night_with_slip()
@@ -734,28 +593,6 @@ test "while the event is open, nothing can be amended or revised" with scenarios
       }
     }
   })
-}
-
-fn selecting(set_aside: List<Text>, amendments: List<Int>) -> Text {
-  json.object().put("set_aside", set_aside).put("amendments", amendments).finish()
-}
-
-fn with_reason(selection: Str) -> Text { `{"reason":"Bad data",` + selection[1..] }
-
-fn revising(set_aside: List<Text>, amendments: List<Int>) -> Text {
-  with_reason(selecting(set_aside, amendments))
-}
-
-fn has_axes(reply: Reply, major_km: F64, minor_km: F64) -> Bool {
-  reply.json_at("findings.ellipse.major_axis_km").to_float() is some(major)
-    and reply.json_at("findings.ellipse.minor_axis_km").to_float() is some(minor)
-    and (major - major_km).abs() <= 0.01
-    and (minor - minor_km).abs() <= 0.01
-}
-
-fn has_size(reply: Reply, crossings: Int, minimum_km: Str) -> Bool {
-  reply.int_at("findings.distinct_crossings") == crossings
-    and reply.json_at("findings.minimum_size_km") == minimum_km
 }
 
 test "trials find the bad report, and store nothing" with scenarios {
@@ -1040,11 +877,6 @@ test "whatever fails as several amend and revise at once, a retry does each just
     expect amendments.int_at("amendments.size") == 3
     expect night.show("dee").int_at("revisions") == 2
   })
-}
-
-fn Night.post_with_key(self, key: Str, call: (Str, Str, Text)) -> Reply {
-  (name, route, body) = call
-  @club.people[name].with_header("idempotency-key", key).post("{@path}/{route}", body)
 }
 
 fn titles_in(page: Reply) -> Text {
