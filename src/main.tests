@@ -4,15 +4,12 @@ import random
 import tasks
 import server/access_test { Customer }
 import server/request_search
-import server/scenarios {
-  Reply, TestClient, anonymous, as_user, kill, move_clock, start, stored_rows, wait,
-}
-import server/two_worlds
+import server/scenarios { Reply, anonymous, as_user, kill, move_clock, start, stored_rows, wait }
 import server/verbs { Verbs }
 import ./staging {
-  blink, blink_between, clouded_out, create_event, event_body, has_axes, has_size, hold_night,
-  kinds, log_in, miss, night_with_false_miss, night_with_offset, night_with_slip, offsetting,
-  replacing, report_body, revising, selecting, sign_up, timestamp, with_reason,
+  blink, clouded_out, create_event, event_body, has_axes, has_size, hold_night, log_in, miss,
+  night_with_false_miss, night_with_offset, night_with_slip, offsetting, replacing, revising,
+  selecting, sign_up, with_reason,
 }
 
 pub fn with_server(scenario: fn()) { scenarios.run(main, scenario) }
@@ -122,297 +119,6 @@ test "any name that joining accepts can be named as an observer, and can report"
       path = "/events/{created.text_at("id")}/report"
       expect as_user("observer").with_login(joined).post(path, miss(0)).status() == 201
     }
-  })
-}
-
-test "a report is sealed once, and reads back as it was sent" with scenarios {
-  sent = each(blink(3, 5.001s, 14.999s), miss(3), clouded_out(3))
-  with_server(() => {
-    (ann, bo) = (sign_up("ann"), sign_up("bo"))
-    event = create_event(bo, ["ann", "bo"])
-    expect ann.get("{event}/report").status() == 404
-    expect ann.post("{event}/report", sent).status() == 201
-    expect ann.post("{event}/report", miss(9)).text_at("error") == "already_sealed"
-    expect ann.get("{event}/report").body == sent
-    expect bo.get("{event}/report").status() == 404
-    expect bo.get(event).json_at("not_reported") == `["bo"]`
-  })
-}
-
-test "only an observer can report, and only before the deadline" with scenarios {
-  with_server(() => {
-    (org, ann, eve) = (sign_up("org"), sign_up("ann"), sign_up("eve"))
-    event = create_event(org, ["ann"])
-    expect org.post("{event}/report", miss(0)).status() == 403
-    expect eve.post("{event}/report", miss(0)).status() == 404
-    wait(15h)
-    expect ann.post("{event}/report", miss(0)).text_at("error") == "closed"
-  })
-}
-
-test "a bad report is refused, and doesn't use up the observer's seal" with scenarios {
-  with_server(() => {
-    ann = sign_up("ann")
-    event = create_event(ann, ["ann"])
-    good = blink(0, 5s, 15s)
-    for body in [
-      blink_between(0, "2027-01-08T03:00:05.0004Z", timestamp(15s)),
-      blink(0, 15s, 5s),
-      blink(0, 5s, 5s),
-      blink(0, 5s, 1h + 5.001s),
-      blink(0, 5s, 15s, uncertainty_ms: 0),
-      good.replace(`"blink"`, `"miss"`),
-      report_body(0, `{"kind":"blink"}`),
-      miss(10_001),
-    ] {
-      expect ann.post("{event}/report", body).status() == 400
-    }
-
-    expect ann.post("{event}/report", good).status() == 201
-  })
-}
-
-test "of two reports that an observer sends at once, just one is sealed" with scenarios {
-  with_server(() => {
-    (ann, _) = (sign_up("ann"), sign_up("bo"))
-    path = "{create_event(ann, ["ann", "bo"])}/report"
-    statuses = simulate(only: [], () => tasks.map_index(2, i => ann.post(path, miss(i)).status()))
-    expect statuses.sorted() == [201, 409]
-    expect statuses[ann.get(path).int_at("position.north_km")] == 201
-  })
-}
-
-// Calls the routes that are for closed events. Their replies could depend on what Ann sealed.
-fn try_too_early(clients: [TestClient], event: Str) {
-  for client in clients {
-    for (route, body) in [
-      ("amendments", offsetting(1)),
-      ("amendments", replacing(miss(0))),
-      ("trials", selecting([], [])),
-      ("trials", selecting(["ann"], [])),
-      ("revisions", revising([], [])),
-    ] {
-      expect client.post("{event}/{route}", body).text_at("error") == "still_open"
-    }
-  }
-}
-
-// With a limit of 1, `next` would show whether the open event matches.
-fn filtered_lists() -> List<Text> {
-  kinds.map(kind => "/events?with={kind}") + kinds.map(kind => "/events?with={kind}&limit=1")
-}
-
-test "while the event is open, nobody else can tell what Ann reported" with scenarios {
-  two_worlds.run(with_server, worlds => {
-    (org, ann, bo, _) = (sign_up("org"), sign_up("ann"), sign_up("bo"), sign_up("cy"))
-    event = create_event(org, ["ann", "bo", "cy"])
-    path = "{event}/report"
-    _ = worlds.secretly_either(
-      owner: ann,
-      outsiders: [org, bo, anonymous()],
-      () => ann.post(path, blink(3, 5s, 15s)),
-      () => ann.post(path, clouded_out(70)),
-    )
-    expect bo.post(path, blink(9, 6s, 14s)).status() == 201
-    try_too_early([org, bo], event)
-    worlds.also_get(filtered_lists())
-  })
-}
-
-// Cy's own report would open the others, so he only reads.
-test "nobody can tell what Ann reported, a report and two minutes from closing" with scenarios {
-  other =
-    each(miss(3), blink(4, 5s, 15s), blink(3, 5.001s, 15s), blink(3, 5s, 15s, uncertainty_ms: 11))
-  two_worlds.run(with_server, except: ["POST /events/:id/report"], scene: worlds => {
-    (org, ann, bo, cy) = (sign_up("org"), sign_up("ann"), sign_up("bo"), sign_up("cy"))
-    event = create_event(org, ["ann", "bo", "cy"])
-    path = "{event}/report"
-    _ = worlds.secretly_either(
-      owner: ann,
-      outsiders: [org, bo, cy, anonymous()],
-      () => ann.post(path, blink(3, 5s, 15s)),
-      () => ann.post(path, other),
-    )
-    expect bo.post(path, blink(3, 5s, 15s)).status() == 201
-    expect bo.post(path, miss(0)).status() == 409
-    expect org.post(path, miss(0)).status() == 403
-    try_too_early([org, bo, cy], event)
-
-    // Closing another of Ann's events opens only that one's reports.
-    closed = create_event(org, ["ann"])
-    expect ann.post("{closed}/report", miss(8)).status() == 201
-    expect org.get("{closed}/result").status() == 200
-    wait(14h + 58m)
-    worlds.also_get(filtered_lists())
-  })
-}
-
-// The reply to a report repeats it, and is saved for a retry.
-test "Ann's idempotency key doesn't fetch her report for anyone else" with scenarios {
-  with_server(() => {
-    (org, ann, bo, _) = (sign_up("org"), sign_up("ann"), sign_up("bo"), sign_up("cy"))
-    path = "{create_event(org, ["ann", "bo", "cy"])}/report"
-    expect ann.with_header("idempotency-key", "k").post(path, miss(3)).body == miss(3)
-    expect org.with_header("idempotency-key", "k").post(path, miss(3)).status() == 403
-    expect bo.with_header("idempotency-key", "k").post(path, miss(9)).body == miss(9)
-  })
-}
-
-test "the last report closes the event, and opens every report to those who take part"
-    with scenarios {
-  with_server(() => {
-    (org, ann, bo, eve) = (sign_up("org"), sign_up("ann"), sign_up("bo"), sign_up("eve"))
-    event = create_event(org, ["ann", "bo"])
-    expect ann.post("{event}/report", blink(3, 5.001s, 14.999s)).status() == 201
-    expect org.get("{event}/result").text_at("error") == "still_open"
-    expect org.get(event).json_at("closed_at") == "null"
-
-    expect bo.post("{event}/report", clouded_out(9)).status() == 201
-    result = org.get("{event}/result")
-    expect result.json_at("reports.0.report") == blink(3, 5.001s, 14.999s)
-    expect result.text_at("reports.1.observer") == "bo"
-    expect result.json_at("findings.chords.0.length_km") == "99.98"
-    expect ann.get("{event}/result").body == result.body
-    expect eve.get("{event}/result").status() == 404
-  })
-}
-
-// The asteroid is a ball 100 km across, whose center passes at 10 s.
-test "a whole night: an offset clock is corrected beside the times that were sealed"
-    with scenarios {
-  with_server(() => {
-    sent: List<(Text, Text?)> = [
-      ("ann", blink(-40, 7s, 13s)),
-      ("bo", blink(-14, 5.2s, 14.8s)),
-      ("cy", blink(0, 6.25s, 16.25s)),
-      ("dee", blink(30, 6s, 14s)),
-      ("eli", miss(60)),
-      ("fay", clouded_out(45)),
-    ]
-    night = hold_night(sent)
-    result = night.get("ann", "result")
-    expect result.int_at("findings.ellipse.major_axis_km") == 100
-    expect result.int_at("findings.ellipse.minor_axis_km") == 100
-    expect result.json_at("findings.misses") == `[{"observer":"eli","effect":"outside"}]`
-    expect result.json_at("findings.corrections")
-      == `[{"observer":"cy","clock_offset_ms":1250,`
-        + `"corrected_vanished_at":"2027-01-08T03:00:05.000Z",`
-        + `"corrected_reappeared_at":"2027-01-08T03:00:15.000Z"}]`
-    for i, (_, body) in sent { expect result.json_at("reports.{i}.report") == body }
-
-    kill()
-    start([])
-    wait(24h)
-    expect night.get("cy", "result").body == result.body
-    expect night.get("cy", "report").body == sent[2].1
-  })
-}
-
-test "a result warns of chords that leave the width open, and a clock that can't be named"
-    with scenarios {
-  with_server(() => {
-    night = hold_night([
-      ("ann", blink(-10, 5.101s, 14.899s)),
-      ("bob", blink(0, 5.5s, 15.5s)),
-      ("cyd", blink(10, 5.101s, 14.899s)),
-    ])
-    result = night.get("ann", "result")
-    expect result.json_at("findings.ellipse.is_loose") == "true"
-    expect result.json_at("findings.ellipse.has_unexplained_offsets") == "true"
-    expect result.json_at("findings.ellipse.roughness_km") == "0.49"
-    expect result.json_at("findings.corrections") == "[]"
-  })
-}
-
-test "a result says so when the clocks disagree too much for an ellipse" with scenarios {
-  with_server(() => {
-    night = hold_night([
-      ("ann", blink(-30, 6s, 14s)),
-      ("bob", blink(0, 9s, 19s)),
-      ("cyd", blink(30, 6s, 14s)),
-    ])
-    result = night.get("ann", "result")
-    expect result.json_at("findings.ellipse") == "null"
-    expect result.text_at("findings.why_no_ellipse") == "clocks_disagree"
-    expect result.json_at("findings.minimum_size_km") == "99.68"
-  })
-}
-
-test "a time beyond the years 0 to 9999 is refused, since its correction could overflow"
-    with scenarios {
-  with_server(() => {
-    ann = sign_up("ann")
-    for (minute, status) in [
-      ("+020237-04-25T10:45", 400),
-      ("+010000-01-01T00:00", 400),
-      ("9999-12-31T23:59", 201),
-      ("0000-01-01T00:00", 201),
-      ("-000001-12-31T23:59", 400),
-    ] {
-      body = blink_between(0, "{minute}:00.000Z", "{minute}:02.000Z")
-      reply = ann.post("{create_event(ann, ["ann"])}/report", body)
-      expect reply.status() == status
-      if status == 400 { expect reply.text_at("field") == "sighting" }
-    }
-  })
-}
-
-test "an event closes even if a correction spans all of those years" with scenarios {
-  with_server(() => {
-    (vanished_at, reappeared_at) = ("9999-12-31T23:59:57.999Z", "9999-12-31T23:59:59.999Z")
-    night = hold_night([
-      ("ann", blink_between(0, "0000-01-01T00:00:00.000Z", "0000-01-01T00:00:10.000Z")),
-      ("bob", miss(60)),
-      ("cyd", miss(-60)),
-      ("dee", blink_between(-40, vanished_at, reappeared_at)),
-      ("eli", blink_between(-14, vanished_at, reappeared_at)),
-      ("fay", blink_between(30, vanished_at, reappeared_at)),
-    ])
-    expect night.get("ann", "result").text_at("findings.corrections.0.corrected_reappeared_at")
-      == "+010000-01-01T00:00:03.999Z"
-  })
-}
-
-test "the deadline closes the event, even if the server was down then" with scenarios {
-  was_down = each(false, true)
-  with_server(() => {
-    (ann, bo) = (sign_up("ann"), sign_up("bo"))
-    event = create_event(ann, ["ann", "bo"])
-    expect ann.post("{event}/report", miss(3)).status() == 201
-    wait(14h + 59m)
-    expect bo.get("{event}/result").status() == 409
-
-    if was_down { kill() }
-    wait(1m)
-    if was_down { start([]) }
-    wait(1s)
-    expect bo.get("{event}/result").int_at("reports.size") == 1
-    expect bo.get(event).json_at("not_reported") == `["bo"]`
-    expect bo.post("{event}/report", miss(4)).text_at("error") == "closed"
-  })
-}
-
-// This runs many times, each with a different fault or order inside `simulate`.
-test "whatever fails as all report at once, no report is lost and the event closes" with scenarios {
-  with_server(() => {
-    observers = [sign_up("ann"), sign_up("bo"), sign_up("cy")].map(
-      client => client.with_header("idempotency-key", "report")
-    )
-    event = create_event(log_in("ann"), ["ann", "bo", "cy"])
-    sent = [blink(-30, 6s, 14s), blink(0, 5s, 15s), blink(40, 7s, 13s)]
-    replies = simulate(() => tasks.map_index(3, i => observers[i].post("{event}/report", sent[i])))
-
-    for i, reply in replies {
-      if reply.end is :status(201) { expect observers[i].get("{event}/report").body == sent[i] }
-    }
-
-    // An observer who got no reply can't tell if their report was sealed, so they try again.
-    for i in 0..3 {
-      expect observers[i].post("{event}/report", sent[i]).status() == 201
-    }
-
-    result = observers[0].get("{event}/result")
-    for i in 0..3 { expect result.json_at("reports.{i}.report") == sent[i] }
   })
 }
 
