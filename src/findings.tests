@@ -15,6 +15,22 @@ fn blink(vanished_ms: Int, reappeared_ms: Int, uncertainty_ms: Int = 10) -> Sigh
   })
 }
 
+// Makes each end of a blink this much later.
+fn NamedReport.with_ends_moved(self, vanished_ms: Int, reappeared_ms: Int) -> NamedReport {
+  :blink(seen) = @report.sighting else panic("only a blink has times")
+  sighting = blink(
+    seen.vanished_at.ms() + vanished_ms,
+    seen.reappeared_at.ms() + reappeared_ms,
+    seen.uncertainty_ms,
+  )
+  NamedReport { observer: @observer, report: Report { position: @report.position, sighting } }
+}
+
+// The same blink, as timed by a clock that's this far ahead.
+fn NamedReport.with_clock(self, clock_ms: Int) -> NamedReport {
+  @with_ends_moved(clock_ms, clock_ms)
+}
+
 fn point(east_km: F64, north_km: F64) -> Point { Point { east_km, north_km } }
 
 test "a chord trails behind its observer, by the shadow's speed times the blink's length" {
@@ -108,11 +124,10 @@ fn Asteroid.seen_from(
   shadow: Shadow,
   east_km: F64,
   north_km: F64,
-  clock_ms: Int = 0,
+  uncertainty_ms: Int = 10,
 ) -> NamedReport {
   sighting: Sighting = match @covers(shadow, east_km, north_km) {
-    some((start, end)) =>
-      blink(to_ms(start) + clock_ms, max(to_ms(end), to_ms(start) + 1) + clock_ms)
+    some((start, end)) => blink(to_ms(start), max(to_ms(end), to_ms(start) + 1), uncertainty_ms)
     none => :miss
   }
 
@@ -152,6 +167,10 @@ fn random_night(edit rng: random.Rng, observers: Int) -> Night {
   Night { asteroid, shadow, places }
 }
 
+fn Night.timed_exactly(self) -> List<NamedReport> {
+  @places.map(((east, north)) => @asteroid.seen_from(@shadow, east, north))
+}
+
 fn Night.expect_recovered(self, found: Findings) {
   ellipse = found.ellipse else panic("there's no ellipse")
   tolerance = 0.01 * @asteroid.major_km
@@ -172,7 +191,7 @@ test "the fit recovers any ellipse, whichever way the shadow moves" (seed: u16) 
   var rng = random.new(seed)
   observers = 3 + rng.below(6)
   night = random_night(edit rng, observers)
-  reports = night.places.map(((east, north)) => night.asteroid.seen_from(night.shadow, east, north))
+  reports = night.timed_exactly()
   found = from_reports(night.shadow, reports)
   night.expect_recovered(found)
   expect found.corrections == []
@@ -185,10 +204,8 @@ test "an offset clock is flagged with its offset, and doesn't distort the ellips
   wrong = rng.below(observers)
   crossing_ms = to_ms(night.asteroid.major_km / night.shadow.speed_km_s)
   clock_ms = each(crossing_ms / 8, -crossing_ms, 3_600_000)
-  reports = List.filled_by(observers, i => {
-    (east, north) = night.places[i]
-    night.asteroid.seen_from(night.shadow, east, north, if i == wrong { clock_ms } else { 0 })
-  })
+  var reports = night.timed_exactly()
+  reports[wrong] = reports[wrong].with_clock(clock_ms)
 
   found = from_reports(night.shadow, reports)
   night.expect_recovered(found)
@@ -202,9 +219,9 @@ test "whatever the clocks say, the minimum size lies between the longest chord a
   var rng = random.new(seed)
   night = random_night(edit rng, 1 + rng.below(6))
   var reports = List<NamedReport>()
-  for (east, north) in night.places {
+  for exact in night.timed_exactly() {
     clock_ms = rng.between(-1_000, 1_000) * [1, 100, 100_000][rng.below(3)]
-    reports.push(night.asteroid.seen_from(night.shadow, east, north, clock_ms))
+    reports.push(exact.with_clock(clock_ms))
   }
 
   // Each of a chord's ends is moved inward by 20 ms, and rounding loses a few meters.
@@ -216,9 +233,11 @@ test "whatever the clocks say, the minimum size lies between the longest chord a
 
 const ball = Asteroid { major_km: 100.0, minor_km: 100.0, bearing_deg: 0.0 }
 
-fn across_ball(norths_km: [F64]) -> List<NamedReport> {
-  norths_km.map(north => ball.seen_from(eastward, 0.0, north))
+fn on_ball(north_km: F64, uncertainty_ms: Int = 10) -> NamedReport {
+  ball.seen_from(eastward, 0.0, north_km, uncertainty_ms)
 }
+
+fn across_ball(norths_km: [F64]) -> List<NamedReport> { norths_km.map(north => on_ball(north)) }
 
 test "with fewer than three distinct crossings there's only a minimum size" {
   found = from_reports(
@@ -286,7 +305,8 @@ test "a miss limits the ellipse just when the ellipse would reach past it otherw
     (first_km, side) = (between(edit rng, -40.0, 36.0), [-1.0, 1.0][rng.below(2)])
     var others: List<NamedReport> = [named("far side", 0.0, -60.0 * side, :miss)]
     for i in 0..3 {
-      others.push(ball_blink(first_km + 2.0 * F64(i), rng.between(-20, 20), rng.between(-20, 20)))
+      exact = on_ball(first_km + 2.0 * F64(i))
+      others.push(exact.with_ends_moved(rng.between(-20, 20), rng.between(-20, 20)))
     }
 
     north_km = side * between(edit rng, 50.0, 200.0)
@@ -317,8 +337,7 @@ test "the published ellipse never covers someone beyond the blinks who saw a mis
   night = random_night(edit rng, 7)
 
   // The two outermost observers say that they saw a miss, though the true ellipse covers them.
-  var reports =
-    night.places.map(((east, north)) => night.asteroid.seen_from(night.shadow, east, north))
+  var reports = night.timed_exactly()
   for i in [0, 6] { reports[i].report.sighting = :miss }
 
   // Shrinking it a little allows for the rounding of its numbers.
@@ -338,7 +357,7 @@ test "the published ellipse never covers someone beyond the blinks who saw a mis
 
 test "a shift that would flag a central chord's clock is taken for a bump on a grazing one" {
   (north_km, is_flagged) = each((10.0, true), (49.0, false))
-  shifted = ball.seen_from(eastward, 0.0, north_km, 300)
+  shifted = on_ball(north_km).with_clock(300)
   found = from_reports(eastward, across_ball([-40.0, -20.0, 0.0, 20.0, 40.0]) + [shifted])
   expect found.corrections.size == if is_flagged { 1 } else { 0 }
 }
@@ -428,7 +447,7 @@ test "on odd reports of mixed precision, the fit finishes and ignores their orde
       north_km = [-40.0, -1.0, 0.0, 0.000_001, 1.0, 30.0][rng.below(6)]
       clock_ms = [0, 0, 0, 1, -1][rng.below(5)] * [300, 1_100, 10_000, 3_600_000][rng.below(4)]
       uncertainty_ms = [1, 10, 300, 1_000, 3_600_000][rng.below(5)]
-      seen = ball_blink(north_km, clock_ms, clock_ms, uncertainty_ms)
+      seen = on_ball(north_km, uncertainty_ms).with_clock(clock_ms)
       reports.push(NamedReport { ..seen, observer: "{i}" })
     }
 
@@ -446,18 +465,6 @@ test "on odd reports of mixed precision, the fit finishes and ignores their orde
 
 fn ellipse_of(reports: [NamedReport]) -> Ellipse {
   from_reports(eastward, reports).ellipse else panic("there's no ellipse")
-}
-
-// A blink on the ball's track at `north_km`, whose ends are moved later by these amounts.
-fn ball_blink(
-  north_km: F64,
-  early_end_ms: Int,
-  late_end_ms: Int,
-  uncertainty_ms: Int = 10,
-) -> NamedReport {
-  (start, end) = ball.covers(eastward, 0.0, north_km) else panic("the track is outside the ball")
-  sighting = blink(to_ms(start) + early_end_ms, to_ms(end) + late_end_ms, uncertainty_ms)
-  named("at {north_km}", 0.0, north_km, sighting)
 }
 
 test "a smooth, well-covered asteroid has no warnings, and the least roughness" {
@@ -490,7 +497,7 @@ test "an ellipse that has only grown until distant misses stopped it is loose" {
 
 // Errors of one standard error, on tracks a kilometer apart, tilt the ball into a cigar.
 test "an ellipse whose chords are too close to give its tilt is loose" {
-  chords = [-1, 0, 1].map(north => ball_blink(F64(north), 100 * north, 100 * north, 100))
+  chords = [-1, 0, 1].map(north => on_ball(F64(north), 100).with_clock(100 * north))
   ellipse = ellipse_of(chords + across_ball([-51.0, 51.0]))
   expect ellipse.major_axis_km > 160.0 and ellipse.is_loose
 }
@@ -499,7 +506,7 @@ test "the published roughness is about the size of the bumps, and blames no cloc
   bump_km = each(1, 3)
   reports = List.filled_by(12, i => {
     outward_ms = 100 * if i % 2 == 0 { bump_km } else { -bump_km }
-    ball_blink(F64(7 * i) - 38.5, -outward_ms, outward_ms)
+    on_ball(F64(7 * i) - 38.5).with_ends_moved(-outward_ms, outward_ms)
   })
 
   // Both ends move together, which changes a length √2 times as much as separate bumps would.
@@ -552,13 +559,13 @@ test "of three clocks, a small offset gives a warning and a large one gives no e
     (500, true, none),
     (4_000, none, :clocks_disagree),
   )
-  found = from_reports(eastward, across_ball([-30.0, 30.0]) + [ball_blink(0.0, clock_ms, clock_ms)])
+  found = from_reports(eastward, across_ball([-30.0, 30.0]) + [on_ball(0.0).with_clock(clock_ms)])
   expect found.ellipse?.has_unexplained_offsets == has_warning and found.why_no_ellipse == why
   expect found.corrections == [] and found.minimum_size_km == 99.68
 }
 
 test "two clocks against two give no ellipse, and blame nobody" {
-  late = [10.0, 30.0].map(north => ball_blink(north, 3_600_000, 3_600_000))
+  late = [10.0, 30.0].map(north => on_ball(north).with_clock(3_600_000))
   found = from_reports(eastward, across_ball([-30.0, -10.0]) + late[..])
   expect found.ellipse is none and found.why_no_ellipse == :clocks_disagree
   expect found.corrections == [] and found.chords.size == 4
@@ -570,13 +577,13 @@ test "two clocks against two give no ellipse, and blame nobody" {
 test "an imprecise observer's honest error doesn't outweigh the precise ones, or pass for bumps" {
   (north_km, error_ms) = (each(10.0, 45.0), each(700, -700))
   precise = across_ball(each([-40.0, 0.0, 30.0], [-40.0, -20.0, 0.0, 30.0]))
-  ellipse = ellipse_of(precise + [ball_blink(north_km, -error_ms, error_ms, 500)])
+  ellipse = ellipse_of(precise + [on_ball(north_km, 500).with_ends_moved(-error_ms, error_ms)])
   expect ellipse.major_axis_km.is_near(100.0, 1.0) and ellipse.minor_axis_km.is_near(100.0, 1.0)
   expect ellipse.roughness_km <= 0.5  // the least, where the median chord is 100 km
 }
 
 test "the same error does show, if its observer claims to be precise" {
-  ellipse = ellipse_of(across_ball([-40.0, 0.0, 30.0]) + [ball_blink(10.0, -700, 700)])
+  ellipse = ellipse_of(across_ball([-40.0, 0.0, 30.0]) + [on_ball(10.0).with_ends_moved(-700, 700)])
   expect ellipse.major_axis_km > 105.0 and ellipse.roughness_km > 5.0
 }
 
@@ -584,7 +591,7 @@ test "the same error does show, if its observer claims to be precise" {
 test "a shift is only flagged if it's beyond the observer's own uncertainty" {
   (clock_ms, uncertainty_ms, is_flagged) =
     each((1_350, 500, false), (1_500, 500, true), (1_350, 10, true))
-  shifted = ball_blink(10.0, clock_ms, clock_ms, uncertainty_ms)
+  shifted = on_ball(10.0, uncertainty_ms).with_clock(clock_ms)
   found = from_reports(eastward, across_ball([-40.0, -20.0, 0.0, 30.0]) + [shifted])
   expect found.corrections.size == if is_flagged { 1 } else { 0 }
 
@@ -594,37 +601,47 @@ test "a shift is only flagged if it's beyond the observer's own uncertainty" {
   expect center.east_km.is_near(F64(at.ms()) / 100.0, 0.1)
 }
 
-// Each of an observer's times gets a random error, as large as they say. That's given as a share
-// of the time that the minor axis takes to pass. The observers are named by their positions.
-fn Night.timed(self, edit rng: random.Rng, errors: [F64]) -> List<NamedReport> {
+// How far a time is out. `normal` errors are as large as the observer says. The others are up to
+// that many times the uncertainty, and often just that much.
+type Errors = normal | within(F64)
+
+// Returns an error as a multiple of the uncertainty.
+fn Errors.draw(self, edit rng: random.Rng) -> F64 {
+  match self {
+    :normal => rng.normal()
+    :within(limit) => limit * between(edit rng, -2.0, 2.0).clamp(-1.0, 1.0)
+  }
+}
+
+// Where the errors have a limit, the extra milliseconds keep the rounding from breaking it.
+fn Errors.stated_ms(self, uncertainty: F64) -> Int {
+  match self {
+    :normal => max(to_ms(uncertainty), 1)
+    :within(_) => to_ms(uncertainty) + 2
+  }
+}
+
+// Gives each time a random error. Each observer's uncertainty is a share of the time that the minor
+// axis takes to pass. The observers are named by their positions in the list.
+fn Night.timed(self, edit rng: random.Rng, errors: Errors, shares: [F64]) -> List<NamedReport> {
   var reports = List<NamedReport>()
   for i, (east, north) in @places {
     (start, end) = @asteroid.covers(@shadow, east, north) else panic("everyone sees a blink")
-    error = errors[i] * @asteroid.minor_km / @shadow.speed_km_s
-    vanished_ms = to_ms(start + error * rng.normal())
-    reappeared_ms = max(to_ms(end + error * rng.normal()), vanished_ms + 1)
-    reports.push(named("{i}", east, north, blink(vanished_ms, reappeared_ms, max(to_ms(error), 1))))
+    uncertainty = shares[i] * @asteroid.minor_km / @shadow.speed_km_s
+    vanished_ms = to_ms(start + uncertainty * errors.draw(edit rng))
+    reappeared_ms = max(to_ms(end + uncertainty * errors.draw(edit rng)), vanished_ms + 1)
+    seen = blink(vanished_ms, reappeared_ms, errors.stated_ms(uncertainty))
+    reports.push(named("{i}", east, north, seen))
   }
 
   reports
 }
 
-// Each time is out by up to `errors` times its uncertainty, and often by just that much. The
-// uncertainty is a share of the time that the minor axis takes to pass, and the extra milliseconds
-// cover the rounding.
-fn Night.timed_within(self, edit rng: random.Rng, errors: F64, shares: [F64]) -> List<NamedReport> {
-  var reports = List<NamedReport>()
-  for i, (east, north) in @places {
-    (start, end) = @asteroid.covers(@shadow, east, north) else panic("everyone sees a blink")
-    uncertainty = shares[rng.below(shares.size)] * @asteroid.minor_km / @shadow.speed_km_s
-    limit = errors * uncertainty
-    vanished_ms = to_ms(start + limit * between(edit rng, -2.0, 2.0).clamp(-1.0, 1.0))
-    reappeared_ms = to_ms(end + limit * between(edit rng, -2.0, 2.0).clamp(-1.0, 1.0))
-    seen = blink(vanished_ms, max(reappeared_ms, vanished_ms + 1), to_ms(uncertainty) + 2)
-    reports.push(named("{i}", east, north, seen))
-  }
-
-  reports
+// Picks one of the choices for each observer.
+fn Night.draw_shares(self, edit rng: random.Rng, choices: [F64]) -> List<F64> {
+  var shares = List<F64>()
+  for _ in @places { shares.push(choices[rng.below(choices.size)]) }
+  shares
 }
 
 test "the minimum size isn't above the truth while every time is within twice its uncertainty" (
@@ -634,7 +651,8 @@ test "the minimum size isn't above the truth while every time is within twice it
 
   // A ball's chords come nearest to its greatest size.
   if rng.chance(0.5) { night.asteroid.major_km = night.asteroid.minor_km }
-  found = from_reports(night.shadow, night.timed_within(edit rng, 2.0, [0.001, 0.03, 0.3]))
+  shares = night.draw_shares(edit rng, [0.001, 0.03, 0.3])
+  found = from_reports(night.shadow, night.timed(edit rng, :within(2.0), shares))
   expect found.minimum_size_km <= night.asteroid.major_km
 }
 
@@ -649,7 +667,7 @@ test "normal errors seldom put the minimum size above the truth, though more obs
   }
 
   for _ in 0..1_000 {
-    reports = night.timed(edit rng, List.filled(observers, 0.2 / 1.5))  // 200 ms
+    reports = night.timed(edit rng, :normal, List.filled(observers, 0.2 / 1.5))  // 200 ms
     if crossings.minimum_size(chords_of(fast, blinks_in(reports))) > 30_000 { overstated += 1 }
   }
 
@@ -663,9 +681,8 @@ test "honest, noisy clocks go unflagged" {
   var rng = random.new(1), accused = 0
   for _ in 0..300 {
     night = random_night(edit rng, 4 + rng.below(6))
-    var errors = List<F64>()
-    for _ in night.places { errors.push(choices[rng.below(choices.size)]) }
-    found = from_reports(night.shadow, night.timed(edit rng, errors))
+    shares = night.draw_shares(edit rng, choices)
+    found = from_reports(night.shadow, night.timed(edit rng, :normal, shares))
     accused += found.corrections.size
     expect found.why_no_ellipse != :clocks_disagree
     expect found.ellipse?.has_unexplained_offsets != true
@@ -678,7 +695,7 @@ test "an offset clock is still found among noisy ones" {
   var rng = random.new(2)
   for _ in 0..100 {
     night = random_night(edit rng, 7)
-    var reports = night.timed(edit rng, List.filled(7, 0.01))
+    var reports = night.timed(edit rng, :normal, List.filled(7, 0.01))
     wrong = rng.below(7)
     :blink(seen) = reports[wrong].report.sighting else panic("everyone sees a blink")
     clock_ms = 20 * seen.uncertainty_ms
@@ -704,8 +721,9 @@ test "clocks aren't said to disagree while every time is within its uncertainty"
 
     night.places = night.places.map(((east, north)) => (east * squeeze, north * squeeze))
 
-    shares: List<F64> = [0.001, 0.03, 0.3, 3.0]
-    reports = night.timed_within(edit rng, 1.0, shares[rng.below(4)..]) + night.misses(edit rng)
+    choices: List<F64> = [0.001, 0.03, 0.3, 3.0][rng.below(4)..]
+    shares = night.draw_shares(edit rng, choices)
+    reports = night.timed(edit rng, :within(1.0), shares) + night.misses(edit rng)
     expect from_reports(night.shadow, reports).why_no_ellipse != :clocks_disagree
   }
 }
@@ -715,26 +733,20 @@ test "nor are they when many honest errors lean the same way" {
   (crowd, gap_km, has_distant) = (each(2, 99), each(1.0, 5.0), each(false, true))
   var reports = across_ball([-51.0, 51.0])
   for _ in 0..crowd {
-    reports.push(ball_blink(-gap_km, -2_000, -2_000, 2_000))
-    reports.push(ball_blink(gap_km, 2_000, 2_000, 2_000))
+    reports.push(on_ball(-gap_km, 2_000).with_clock(-2_000))
+    reports.push(on_ball(gap_km, 2_000).with_clock(2_000))
   }
 
-  reports.push(ball_blink(if has_distant { 45.0 } else { 0.0 }, 0, 0, 2_000))
+  reports.push(on_ball(if has_distant { 45.0 } else { 0.0 }, 2_000))
   expect from_reports(eastward, reports).why_no_ellipse is none
-}
-
-fn NamedReport.with_clock(self, clock_ms: Int) -> NamedReport {
-  :blink(seen) = @report.sighting else panic("only a blink has times")
-  sighting =
-    blink(seen.vanished_at.ms() + clock_ms, seen.reappeared_at.ms() + clock_ms, seen.uncertainty_ms)
-  NamedReport { observer: @observer, report: Report { position: @report.position, sighting } }
 }
 
 test "no offset of one clock among seven or more makes the clocks disagree" (seed: u16) {
   var rng = random.new(seed)
   night = random_night(edit rng, 7 + rng.below(4))
   share = [0.01, 0.07, 0.2][rng.below(3)]
-  honest = night.timed_within(edit rng, 1.0, [share]) + night.misses(edit rng)
+  shares = List.filled(night.places.size, share)
+  honest = night.timed(edit rng, :within(1.0), shares) + night.misses(edit rng)
   wrong = rng.below(night.places.size)
   uncertainty_ms = to_ms(share * night.asteroid.minor_km / night.shadow.speed_km_s)
   for errors in 2..=12 {
@@ -748,7 +760,7 @@ test "imprecise observers don't spoil what the precise ones measured" {
   var rng = random.new(3), with_them = 0.0, without_them = 0.0
   for _ in 0..200 {
     night = random_night(edit rng, 6)
-    reports = night.timed(edit rng, [0.005, 0.1, 0.005, 0.005, 0.1, 0.005])
+    reports = night.timed(edit rng, :normal, [0.005, 0.1, 0.005, 0.005, 0.1, 0.005])
     with_them += night.axis_error(reports)
     without_them += night.axis_error([0, 2, 3, 5].map(i => reports[i]))
   }
@@ -764,9 +776,8 @@ fn bunched_night(edit rng: random.Rng) -> (Night, List<NamedReport>) {
   squeeze = [0.03, 0.1, 0.3, 1.0][rng.below(4)]
   night.places = night.places.map(((east, north)) => (east * squeeze, north * squeeze))
 
-  var errors = List<F64>()
-  for _ in night.places { errors.push([0.001, 0.01, 0.03][rng.below(3)]) }
-  reports = night.timed(edit rng, errors) + night.misses(edit rng)
+  shares = night.draw_shares(edit rng, [0.001, 0.01, 0.03])
+  reports = night.timed(edit rng, :normal, shares) + night.misses(edit rng)
   (night, reports)
 }
 
@@ -805,8 +816,8 @@ test "with a rough observer in the middle, an ellipse that isn't loose is seldom
   var rng = random.new(7), trusted = 0, wrong = 0
   for _ in 0..1_000 {
     places: List<(F64, F64)> = [(0.0, -47.0), (0.0, between(edit rng, -20.0, 20.0)), (0.0, 47.0)]
-    errors = [0.005, [0.01, 0.1, 0.7][rng.below(3)], 0.005]
-    reports = Night { asteroid: ball, shadow: eastward, places }.timed(edit rng, errors)
+    shares = [0.005, [0.01, 0.1, 0.7][rng.below(3)], 0.005]
+    reports = Night { asteroid: ball, shadow: eastward, places }.timed(edit rng, :normal, shares)
     ellipse = from_reports(eastward, reports).ellipse else continue
     if ellipse.is_loose { continue }
     trusted += 1
@@ -964,7 +975,7 @@ test "those who time by eye do count against a clock that's ten seconds out" {
 test "an offset that those by eye can't quite tell gives a warning, and doesn't cost the ellipse" {
   (clock_ms, wrong) = (100 * each(3..=40), each<List<F64>>([0.0], [-14.0, 14.0]))
   precise = [0.0, -14.0, 14.0].map(north => {
-    ball.seen_from(eastward, 0.0, north, 10_000 + if wrong.has(north) { clock_ms } else { 0 })
+    on_ball(north).with_clock(10_000 + if wrong.has(north) { clock_ms } else { 0 })
   })
 
   found = from_reports(eastward, precise[..] + by_eye()[..])
