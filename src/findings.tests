@@ -1,7 +1,10 @@
 import random
 import ./report { Report, Sighting }
 
+// ## Reports, and reading the findings
+
 const eastward = Shadow { speed_km_s: 10.0, direction_deg: 90.0 }
+const fast = Shadow { speed_km_s: 20.0, direction_deg: 90.0 }
 
 fn named(observer: Str, east_km: F64, north_km: F64, sighting: Sighting) -> NamedReport {
   NamedReport { observer, report: Report { position: Position { east_km, north_km }, sighting } }
@@ -12,6 +15,13 @@ fn blink(vanished_ms: Int, reappeared_ms: Int, uncertainty_ms: Int = 10) -> Sigh
     vanished_at: Moment.from_ms(vanished_ms),
     reappeared_at: Moment.from_ms(reappeared_ms),
     uncertainty_ms,
+  })
+}
+
+// Each blink is its `north_km`, its two times in ms, and its uncertainty.
+fn blinks_at(blinks: [(F64, Int, Int, Int)]) -> List<NamedReport> {
+  blinks.map(((north_km, vanished_ms, reappeared_ms, uncertainty_ms)) => {
+    named("at {north_km}", 0.0, north_km, blink(vanished_ms, reappeared_ms, uncertainty_ms))
   })
 }
 
@@ -32,6 +42,186 @@ fn NamedReport.with_clock(self, clock_ms: Int) -> NamedReport {
 }
 
 fn point(east_km: F64, north_km: F64) -> Point { Point { east_km, north_km } }
+
+fn ellipse_of(reports: [NamedReport]) -> Ellipse {
+  from_reports(eastward, reports).ellipse else panic("there's no ellipse")
+}
+
+// ## A made-up asteroid
+// This works forward, from an ellipse on the map to the times when it covers a place, and shares
+// none of the fit's geometry.
+
+// The center is at the map's origin at time 0.
+type Asteroid { major_km: F64, minor_km: F64, bearing_deg: F64 }
+
+// Returns the map's vector in the axes that make the asteroid a circle of radius 1.
+fn Asteroid.scaled(self, east_km: F64, north_km: F64) -> (F64, F64) {
+  (sin, cos) = (@bearing_deg.to_radians().sin(), @bearing_deg.to_radians().cos())
+  (
+    (east_km * sin + north_km * cos) / (@major_km / 2.0),
+    (east_km * cos - north_km * sin) / (@minor_km / 2.0),
+  )
+}
+
+// Returns the seconds at which the shadow reaches this place and leaves it.
+fn Asteroid.covers(self, shadow: Shadow, east_km: F64, north_km: F64) -> (F64, F64)? {
+  angle = shadow.direction_deg.to_radians()
+  (x, y) = @scaled(east_km, north_km)
+  (dx, dy) = @scaled(shadow.speed_km_s * angle.sin(), shadow.speed_km_s * angle.cos())
+  (a, b, c) = (dx * dx + dy * dy, x * dx + y * dy, x * x + y * y - 1.0)
+  if b * b <= a * c { return none }
+  root = (b * b - a * c).sqrt()
+  ((b - root) / a, (b + root) / a)
+}
+
+fn Asteroid.seen_from(
+  self,
+  shadow: Shadow,
+  east_km: F64,
+  north_km: F64,
+  uncertainty_ms: Int = 10,
+) -> NamedReport {
+  sighting: Sighting = match @covers(shadow, east_km, north_km) {
+    some((start, end)) => blink(to_ms(start), max(to_ms(end), to_ms(start) + 1), uncertainty_ms)
+    none => :miss
+  }
+
+  named("at {north_km}", east_km, north_km, sighting)
+}
+
+fn to_ms(seconds: F64) -> Int { shadow.nearest(seconds * 1_000.0) }
+
+fn shape_of(ellipse: Ellipse) -> Asteroid {
+  Asteroid {
+    major_km: ellipse.major_axis_km,
+    minor_km: ellipse.minor_axis_km,
+    bearing_deg: ellipse.major_axis_bearing_deg,
+  }
+}
+
+// Most tests that give their own numbers use this one, under the `eastward` shadow.
+const ball = Asteroid { major_km: 100.0, minor_km: 100.0, bearing_deg: 0.0 }
+
+fn on_ball(north_km: F64, uncertainty_ms: Int = 10) -> NamedReport {
+  ball.seen_from(eastward, 0.0, north_km, uncertainty_ms)
+}
+
+fn across_ball(norths_km: [F64]) -> List<NamedReport> { norths_km.map(north => on_ball(north)) }
+
+// ## Drawn nights
+
+fn between(edit rng: random.Rng, low: F64, high: F64) -> F64 { low + (high - low) * rng.float() }
+
+type Night { asteroid: Asteroid, shadow: Shadow, places: List<(F64, F64)> }
+
+// The observers are spread unevenly over most of the shadow's width, and all of them see a blink.
+fn random_night(edit rng: random.Rng, observers: Int) -> Night {
+  minor_km = between(edit rng, 30.0, 300.0)
+  asteroid = Asteroid {
+    major_km: minor_km * between(edit rng, 1.2, 2.5),
+    minor_km,
+    bearing_deg: between(edit rng, 0.0, 180.0),
+  }
+
+  shadow = Shadow {
+    speed_km_s: between(edit rng, 2.0, 20.0),
+    direction_deg: between(edit rng, 0.0, 360.0),
+  }
+
+  angle = shadow.direction_deg.to_radians()
+  var places = List<(F64, F64)>()
+  for i in 0..observers {
+    across = 0.9 * minor_km * ((F64(i) + between(edit rng, 0.3, 0.7)) / F64(observers) - 0.5)
+    along = between(edit rng, -300.0, 300.0)
+    places.push(
+      (along * angle.sin() + across * angle.cos(), along * angle.cos() - across * angle.sin())
+    )
+  }
+
+  Night { asteroid, shadow, places }
+}
+
+fn Night.timed_exactly(self) -> List<NamedReport> {
+  @places.map(((east, north)) => @asteroid.seen_from(@shadow, east, north))
+}
+
+// How far a time is out. `normal` errors are as large as the observer says. The others are up to
+// that many times the uncertainty, and often just that much.
+type Errors = normal | within(F64)
+
+// Returns an error as a multiple of the uncertainty.
+fn Errors.draw(self, edit rng: random.Rng) -> F64 {
+  match self {
+    :normal => rng.normal()
+    :within(limit) => limit * between(edit rng, -2.0, 2.0).clamp(-1.0, 1.0)
+  }
+}
+
+// Where the errors have a limit, the extra milliseconds keep the rounding from breaking it.
+fn Errors.stated_ms(self, uncertainty: F64) -> Int {
+  match self {
+    :normal => max(to_ms(uncertainty), 1)
+    :within(_) => to_ms(uncertainty) + 2
+  }
+}
+
+// Gives each time a random error. Each observer's uncertainty is a share of the time that the minor
+// axis takes to pass. The observers are named by their positions in the list.
+fn Night.timed(self, edit rng: random.Rng, errors: Errors, shares: [F64]) -> List<NamedReport> {
+  var reports = List<NamedReport>()
+  for i, (east, north) in @places {
+    (start, end) = @asteroid.covers(@shadow, east, north) else panic("everyone sees a blink")
+    uncertainty = shares[i] * @asteroid.minor_km / @shadow.speed_km_s
+    vanished_ms = to_ms(start + uncertainty * errors.draw(edit rng))
+    reappeared_ms = max(to_ms(end + uncertainty * errors.draw(edit rng)), vanished_ms + 1)
+    seen = blink(vanished_ms, reappeared_ms, errors.stated_ms(uncertainty))
+    reports.push(named("{i}", east, north, seen))
+  }
+
+  reports
+}
+
+// Picks one of the choices for each observer.
+fn Night.draw_shares(self, edit rng: random.Rng, choices: [F64]) -> List<F64> {
+  var shares = List<F64>()
+  for _ in @places { shares.push(choices[rng.below(choices.size)]) }
+  shares
+}
+
+fn Night.misses(self, edit rng: random.Rng) -> List<NamedReport> {
+  var reports = List<NamedReport>()
+  angle = @shadow.direction_deg.to_radians()
+  for side in [-1.0, 1.0] {
+    across = side * @asteroid.major_km * between(edit rng, 0.5, 3.0)
+    reports.push(named("miss", across * angle.cos(), -across * angle.sin(), :miss))
+  }
+
+  reports
+}
+
+fn Night.expect_recovered(self, found: Findings) {
+  ellipse = found.ellipse else panic("there's no ellipse")
+  tolerance = 0.01 * @asteroid.major_km
+  expect ellipse.major_axis_km.is_near(@asteroid.major_km, tolerance)
+  expect ellipse.minor_axis_km.is_near(@asteroid.minor_km, tolerance)
+  expect (ellipse.major_axis_bearing_deg - @asteroid.bearing_deg).to_radians().sin().abs() < 0.02
+  expect 0.0 <= ellipse.major_axis_bearing_deg < 180.0
+  expect found.minimum_size_km <= @asteroid.major_km
+
+  at = found.reference_time else panic("there's no reference time")
+  moved_km = @shadow.speed_km_s * F64(at.ms()) / 1_000.0
+  angle = @shadow.direction_deg.to_radians()
+  expect ellipse.center.east_km.is_near(moved_km * angle.sin(), tolerance)
+  expect ellipse.center.north_km.is_near(moved_km * angle.cos(), tolerance)
+}
+
+// How far out the major axis is, as a share of the true one.
+fn Night.axis_error(self, reports: [NamedReport]) -> F64 {
+  ellipse = from_reports(@shadow, reports).ellipse else panic("there's no ellipse")
+  (ellipse.major_axis_km / @asteroid.major_km - 1.0).abs()
+}
+
+// ## Chords, sizes and ellipses
 
 test "a chord trails behind its observer, by the shadow's speed times the blink's length" {
   (direction_deg, tail) =
@@ -92,101 +282,6 @@ test "tracks are distinct from exactly a hundredth of the median chord, or a met
   expect found.distinct_crossings == count
 }
 
-// ## A made-up asteroid
-// This works forward, from an ellipse on the map to the times when it covers a place, and shares
-// none of the fit's geometry.
-
-// The center is at the map's origin at time 0.
-type Asteroid { major_km: F64, minor_km: F64, bearing_deg: F64 }
-
-// Returns the map's vector in the axes that make the asteroid a circle of radius 1.
-fn Asteroid.scaled(self, east_km: F64, north_km: F64) -> (F64, F64) {
-  (sin, cos) = (@bearing_deg.to_radians().sin(), @bearing_deg.to_radians().cos())
-  (
-    (east_km * sin + north_km * cos) / (@major_km / 2.0),
-    (east_km * cos - north_km * sin) / (@minor_km / 2.0),
-  )
-}
-
-// Returns the seconds at which the shadow reaches this place and leaves it.
-fn Asteroid.covers(self, shadow: Shadow, east_km: F64, north_km: F64) -> (F64, F64)? {
-  angle = shadow.direction_deg.to_radians()
-  (x, y) = @scaled(east_km, north_km)
-  (dx, dy) = @scaled(shadow.speed_km_s * angle.sin(), shadow.speed_km_s * angle.cos())
-  (a, b, c) = (dx * dx + dy * dy, x * dx + y * dy, x * x + y * y - 1.0)
-  if b * b <= a * c { return none }
-  root = (b * b - a * c).sqrt()
-  ((b - root) / a, (b + root) / a)
-}
-
-fn Asteroid.seen_from(
-  self,
-  shadow: Shadow,
-  east_km: F64,
-  north_km: F64,
-  uncertainty_ms: Int = 10,
-) -> NamedReport {
-  sighting: Sighting = match @covers(shadow, east_km, north_km) {
-    some((start, end)) => blink(to_ms(start), max(to_ms(end), to_ms(start) + 1), uncertainty_ms)
-    none => :miss
-  }
-
-  named("at {north_km}", east_km, north_km, sighting)
-}
-
-fn to_ms(seconds: F64) -> Int { shadow.nearest(seconds * 1_000.0) }
-
-fn between(edit rng: random.Rng, low: F64, high: F64) -> F64 { low + (high - low) * rng.float() }
-
-type Night { asteroid: Asteroid, shadow: Shadow, places: List<(F64, F64)> }
-
-// The observers are spread unevenly over most of the shadow's width, and all of them see a blink.
-fn random_night(edit rng: random.Rng, observers: Int) -> Night {
-  minor_km = between(edit rng, 30.0, 300.0)
-  asteroid = Asteroid {
-    major_km: minor_km * between(edit rng, 1.2, 2.5),
-    minor_km,
-    bearing_deg: between(edit rng, 0.0, 180.0),
-  }
-
-  shadow = Shadow {
-    speed_km_s: between(edit rng, 2.0, 20.0),
-    direction_deg: between(edit rng, 0.0, 360.0),
-  }
-
-  angle = shadow.direction_deg.to_radians()
-  var places = List<(F64, F64)>()
-  for i in 0..observers {
-    across = 0.9 * minor_km * ((F64(i) + between(edit rng, 0.3, 0.7)) / F64(observers) - 0.5)
-    along = between(edit rng, -300.0, 300.0)
-    places.push(
-      (along * angle.sin() + across * angle.cos(), along * angle.cos() - across * angle.sin())
-    )
-  }
-
-  Night { asteroid, shadow, places }
-}
-
-fn Night.timed_exactly(self) -> List<NamedReport> {
-  @places.map(((east, north)) => @asteroid.seen_from(@shadow, east, north))
-}
-
-fn Night.expect_recovered(self, found: Findings) {
-  ellipse = found.ellipse else panic("there's no ellipse")
-  tolerance = 0.01 * @asteroid.major_km
-  expect ellipse.major_axis_km.is_near(@asteroid.major_km, tolerance)
-  expect ellipse.minor_axis_km.is_near(@asteroid.minor_km, tolerance)
-  expect (ellipse.major_axis_bearing_deg - @asteroid.bearing_deg).to_radians().sin().abs() < 0.02
-  expect 0.0 <= ellipse.major_axis_bearing_deg < 180.0
-  expect found.minimum_size_km <= @asteroid.major_km
-
-  at = found.reference_time else panic("there's no reference time")
-  moved_km = @shadow.speed_km_s * F64(at.ms()) / 1_000.0
-  angle = @shadow.direction_deg.to_radians()
-  expect ellipse.center.east_km.is_near(moved_km * angle.sin(), tolerance)
-  expect ellipse.center.north_km.is_near(moved_km * angle.cos(), tolerance)
-}
-
 test "the fit recovers any ellipse, whichever way the shadow moves" (seed: u16) {
   var rng = random.new(seed)
   observers = 3 + rng.below(6)
@@ -230,14 +325,6 @@ test "whatever the clocks say, the minimum size lies between the longest chord a
   sure_km = longest_km - 0.040 * night.shadow.speed_km_s - 0.002
   expect sure_km <= found.minimum_size_km <= night.asteroid.major_km
 }
-
-const ball = Asteroid { major_km: 100.0, minor_km: 100.0, bearing_deg: 0.0 }
-
-fn on_ball(north_km: F64, uncertainty_ms: Int = 10) -> NamedReport {
-  ball.seen_from(eastward, 0.0, north_km, uncertainty_ms)
-}
-
-fn across_ball(norths_km: [F64]) -> List<NamedReport> { norths_km.map(north => on_ball(north)) }
 
 test "with fewer than three distinct crossings there's only a minimum size" {
   found = from_reports(
@@ -322,14 +409,6 @@ test "a miss limits the ellipse just when the ellipse would reach past it otherw
   }
 
   expect limiting >= 200
-}
-
-fn shape_of(ellipse: Ellipse) -> Asteroid {
-  Asteroid {
-    major_km: ellipse.major_axis_km,
-    minor_km: ellipse.minor_axis_km,
-    bearing_deg: ellipse.major_axis_bearing_deg,
-  }
 }
 
 test "the published ellipse never covers someone beyond the blinks who saw a miss" (seed: u16) {
@@ -463,10 +542,6 @@ test "on odd reports of mixed precision, the fit finishes and ignores their orde
 
 // ## Warnings
 
-fn ellipse_of(reports: [NamedReport]) -> Ellipse {
-  from_reports(eastward, reports).ellipse else panic("there's no ellipse")
-}
-
 test "a smooth, well-covered asteroid has no warnings, and the least roughness" {
   ellipse = ellipse_of(across_ball([-40.0, -30.0, 0.0, 30.0, 40.0]))
   expect not ellipse.is_loose and not ellipse.has_unexplained_offsets
@@ -599,49 +674,6 @@ test "a shift is only flagged if it's beyond the observer's own uncertainty" {
   at = found.reference_time else panic("there's no reference time")
   center = found.ellipse?.center else panic("there's no ellipse")
   expect center.east_km.is_near(F64(at.ms()) / 100.0, 0.1)
-}
-
-// How far a time is out. `normal` errors are as large as the observer says. The others are up to
-// that many times the uncertainty, and often just that much.
-type Errors = normal | within(F64)
-
-// Returns an error as a multiple of the uncertainty.
-fn Errors.draw(self, edit rng: random.Rng) -> F64 {
-  match self {
-    :normal => rng.normal()
-    :within(limit) => limit * between(edit rng, -2.0, 2.0).clamp(-1.0, 1.0)
-  }
-}
-
-// Where the errors have a limit, the extra milliseconds keep the rounding from breaking it.
-fn Errors.stated_ms(self, uncertainty: F64) -> Int {
-  match self {
-    :normal => max(to_ms(uncertainty), 1)
-    :within(_) => to_ms(uncertainty) + 2
-  }
-}
-
-// Gives each time a random error. Each observer's uncertainty is a share of the time that the minor
-// axis takes to pass. The observers are named by their positions in the list.
-fn Night.timed(self, edit rng: random.Rng, errors: Errors, shares: [F64]) -> List<NamedReport> {
-  var reports = List<NamedReport>()
-  for i, (east, north) in @places {
-    (start, end) = @asteroid.covers(@shadow, east, north) else panic("everyone sees a blink")
-    uncertainty = shares[i] * @asteroid.minor_km / @shadow.speed_km_s
-    vanished_ms = to_ms(start + uncertainty * errors.draw(edit rng))
-    reappeared_ms = max(to_ms(end + uncertainty * errors.draw(edit rng)), vanished_ms + 1)
-    seen = blink(vanished_ms, reappeared_ms, errors.stated_ms(uncertainty))
-    reports.push(named("{i}", east, north, seen))
-  }
-
-  reports
-}
-
-// Picks one of the choices for each observer.
-fn Night.draw_shares(self, edit rng: random.Rng, choices: [F64]) -> List<F64> {
-  var shares = List<F64>()
-  for _ in @places { shares.push(choices[rng.below(choices.size)]) }
-  shares
 }
 
 test "the minimum size isn't above the truth while every time is within twice its uncertainty" (
@@ -781,17 +813,6 @@ fn bunched_night(edit rng: random.Rng) -> (Night, List<NamedReport>) {
   (night, reports)
 }
 
-fn Night.misses(self, edit rng: random.Rng) -> List<NamedReport> {
-  var reports = List<NamedReport>()
-  angle = @shadow.direction_deg.to_radians()
-  for side in [-1.0, 1.0] {
-    across = side * @asteroid.major_km * between(edit rng, 0.5, 3.0)
-    reports.push(named("miss", across * angle.cos(), -across * angle.sin(), :miss))
-  }
-
-  reports
-}
-
 // The warning is at two standard errors, so a few may slip by. Warning of them all won't do either.
 test "wherever the observers stand, an ellipse that isn't loose is within twice the true size" {
   var rng = random.new(4), trusted = 0, wrong = 0
@@ -828,22 +849,7 @@ test "with a rough observer in the middle, an ellipse that isn't loose is seldom
   expect 40 * wrong <= trusted
 }
 
-// How far out the major axis is, as a share of the true one.
-fn Night.axis_error(self, reports: [NamedReport]) -> F64 {
-  ellipse = from_reports(@shadow, reports).ellipse else panic("there's no ellipse")
-  (ellipse.major_axis_km / @asteroid.major_km - 1.0).abs()
-}
-
 // ## Nights that were reported
-
-const fast = Shadow { speed_km_s: 20.0, direction_deg: 90.0 }
-
-// Each blink is its `north_km`, its two times in ms, and its uncertainty.
-fn blinks_at(blinks: [(F64, Int, Int, Int)]) -> List<NamedReport> {
-  blinks.map(((north_km, vanished_ms, reappeared_ms, uncertainty_ms)) => {
-    named("at {north_km}", 0.0, north_km, blink(vanished_ms, reappeared_ms, uncertainty_ms))
-  })
-}
 
 // The ball is 30 km across, so each end of the last blink is 1.5 standard errors out.
 test "an honest blink that's too long doesn't put the minimum size above the truth" {
