@@ -1,3 +1,4 @@
+// The tests come after the helpers, under the rule that they check. Numbered rules are in NOTES.md.
 import random
 import ./report { Report, Sighting }
 
@@ -221,7 +222,7 @@ fn Night.axis_error(self, reports: [NamedReport]) -> F64 {
   (ellipse.major_axis_km / @asteroid.major_km - 1.0).abs()
 }
 
-// ## Chords, sizes and ellipses
+// ## Chords
 
 test "a chord trails behind its observer, by the shadow's speed times the blink's length" {
   (direction_deg, tail) =
@@ -250,20 +251,7 @@ test "without a blink there are no chords" {
   expect from_reports(eastward, [named("ann", 0.0, 0.0, each(:miss, :clouded_out))]).chords == []
 }
 
-test "the minimum size allows for the stated uncertainty" {
-  (uncertainty_ms, size_km) = each((10, 19.6), (250, 10.0), (500, 0.0), (5_000, 0.0))
-  found = from_reports(eastward, [named("ann", 0.0, 0.0, blink(0, 2_000, uncertainty_ms))])
-  expect found.minimum_size_km == size_km
-}
-
-test "a wrong clock doesn't change the minimum size" {
-  offset = each(0, 700, -3_600_000)
-  found = from_reports(eastward, [
-    named("ann", 0.0, 0.0, blink(0, 9_040)),
-    named("bo", 0.0, 60.0, blink(offset, offset + 7_040)),
-  ])
-  expect found.minimum_size_km == 100.0 and found.distinct_crossings == 2
-}
+// ## Distinct crossings (rule 6)
 
 test "observers on nearly the same track make one crossing, however far apart they stand" {
   found = from_reports(eastward, [
@@ -282,30 +270,35 @@ test "tracks are distinct from exactly a hundredth of the median chord, or a met
   expect found.distinct_crossings == count
 }
 
-test "the fit recovers any ellipse, whichever way the shadow moves" (seed: u16) {
-  var rng = random.new(seed)
-  observers = 3 + rng.below(6)
-  night = random_night(edit rng, observers)
-  reports = night.timed_exactly()
-  found = from_reports(night.shadow, reports)
-  night.expect_recovered(found)
-  expect found.corrections == []
+test "with fewer than three distinct crossings there's only a minimum size" {
+  found = from_reports(
+    eastward,
+    across_ball(each([0.0, 60.0, -60.0], [0.0, 30.0, 60.0], [0.0, 30.0, 30.5])),
+  )
+  expect found.ellipse is none and found.why_no_ellipse == :too_few_crossings
+  expect found.minimum_size_km == 99.6
 }
 
-test "an offset clock is flagged with its offset, and doesn't distort the ellipse" (seed: u16) {
-  var rng = random.new(seed)
-  observers = 4 + rng.below(6)
-  night = random_night(edit rng, observers)
-  wrong = rng.below(observers)
-  crossing_ms = to_ms(night.asteroid.major_km / night.shadow.speed_km_s)
-  clock_ms = each(crossing_ms / 8, -crossing_ms, 3_600_000)
-  var reports = night.timed_exactly()
-  reports[wrong] = reports[wrong].with_clock(clock_ms)
+// ## The minimum size (rule 6)
 
-  found = from_reports(night.shadow, reports)
-  night.expect_recovered(found)
-  expect found.corrections.map(it => it.observer) == [reports[wrong].observer]
-  expect (found.corrections[0].clock_offset_ms - clock_ms).abs() <= 3
+test "the minimum size allows for the stated uncertainty" {
+  (uncertainty_ms, size_km) = each((10, 19.6), (250, 10.0), (500, 0.0), (5_000, 0.0))
+  found = from_reports(eastward, [named("ann", 0.0, 0.0, blink(0, 2_000, uncertainty_ms))])
+  expect found.minimum_size_km == size_km
+}
+
+test "each end of a lone blink is moved inward by twice its uncertainty" {
+  expect from_reports(fast, blinks_at([(0.0, 8_500, 11_500, 500)])).minimum_size_km == 20.0
+  expect from_reports(fast, blinks_at([(0.0, 9_250, 10_750, 500)])).minimum_size_km == 0.0
+}
+
+test "a wrong clock doesn't change the minimum size" {
+  offset = each(0, 700, -3_600_000)
+  found = from_reports(eastward, [
+    named("ann", 0.0, 0.0, blink(0, 9_040)),
+    named("bo", 0.0, 60.0, blink(offset, offset + 7_040)),
+  ])
+  expect found.minimum_size_km == 100.0 and found.distinct_crossings == 2
 }
 
 test "whatever the clocks say, the minimum size lies between the longest chord and the truth" (
@@ -326,13 +319,62 @@ test "whatever the clocks say, the minimum size lies between the longest chord a
   expect sure_km <= found.minimum_size_km <= night.asteroid.major_km
 }
 
-test "with fewer than three distinct crossings there's only a minimum size" {
-  found = from_reports(
-    eastward,
-    across_ball(each([0.0, 60.0, -60.0], [0.0, 30.0, 60.0], [0.0, 30.0, 30.5])),
-  )
-  expect found.ellipse is none and found.why_no_ellipse == :too_few_crossings
-  expect found.minimum_size_km == 99.6
+// The ball is 30 km across, so each end of the last blink is 1.5 standard errors out.
+test "an honest blink that's too long doesn't put the minimum size above the truth" {
+  found = from_reports(fast, blinks_at([
+    (-12.0, 9_550, 10_450, 10),
+    (12.0, 9_550, 10_450, 10),
+    (-9.0, 9_400, 10_600, 10),
+    (9.0, 9_400, 10_600, 10),
+    (0.0, 8_500, 11_500, 500),
+  ]))
+  expect found.minimum_size_km == 29.526
+
+  ellipse = found.ellipse else panic("there's no ellipse")
+  expect ellipse.major_axis_km == 30.032 and ellipse.minor_axis_km == 29.976
+  expect not ellipse.is_loose
+}
+
+test "the minimum size isn't above the truth while every time is within twice its uncertainty" (
+  seed: u16,
+) {
+  var rng = random.new(seed), night = random_night(edit rng, 1 + rng.below(12))
+
+  // A ball's chords come nearest to its greatest size.
+  if rng.chance(0.5) { night.asteroid.major_km = night.asteroid.minor_km }
+  shares = night.draw_shares(edit rng, [0.001, 0.03, 0.3])
+  found = from_reports(night.shadow, night.timed(edit rng, :within(2.0), shares))
+  expect found.minimum_size_km <= night.asteroid.major_km
+}
+
+// README.md gives the rates that these limits allow for, as measured on more events.
+test "normal errors seldom put the minimum size above the truth, though more observers add to it" {
+  (observers, most_overstated) = each((5, 10), (10, 20), (25, 60))
+  var rng = random.new(6), overstated = 0
+  night = Night {
+    asteroid: Asteroid { major_km: 30.0, minor_km: 30.0, bearing_deg: 0.0 },
+    shadow: fast,
+    places: List.filled_by(observers, i => (0.0, 24.0 * F64(i) / F64(observers - 1) - 12.0)),
+  }
+
+  for _ in 0..1_000 {
+    reports = night.timed(edit rng, :normal, List.filled(observers, 0.2 / 1.5))  // 200 ms
+    if crossings.minimum_size(chords_of(fast, blinks_in(reports))) > 30_000 { overstated += 1 }
+  }
+
+  expect overstated <= most_overstated
+}
+
+// ## The ellipse
+
+test "the fit recovers any ellipse, whichever way the shadow moves" (seed: u16) {
+  var rng = random.new(seed)
+  observers = 3 + rng.below(6)
+  night = random_night(edit rng, observers)
+  reports = night.timed_exactly()
+  found = from_reports(night.shadow, reports)
+  night.expect_recovered(found)
+  expect found.corrections == []
 }
 
 test "chords that don't taper give only a minimum size" {
@@ -340,6 +382,35 @@ test "chords that don't taper give only a minimum size" {
   found = from_reports(eastward, reports)
   expect found.ellipse is none and found.why_no_ellipse == :open_ended
 }
+
+// An uncertainty of 500 ms is 5 km, so a chord that's 14 km out is two standard errors out.
+test "an imprecise observer's honest error doesn't outweigh the precise ones, or pass for bumps" {
+  (north_km, error_ms) = (each(10.0, 45.0), each(700, -700))
+  precise = across_ball(each([-40.0, 0.0, 30.0], [-40.0, -20.0, 0.0, 30.0]))
+  ellipse = ellipse_of(precise + [on_ball(north_km, 500).with_ends_moved(-error_ms, error_ms)])
+  expect ellipse.major_axis_km.is_near(100.0, 1.0) and ellipse.minor_axis_km.is_near(100.0, 1.0)
+  expect ellipse.roughness_km <= 0.5  // the least, where the median chord is 100 km
+}
+
+test "the same error does show, if its observer claims to be precise" {
+  ellipse = ellipse_of(across_ball([-40.0, 0.0, 30.0]) + [on_ball(10.0).with_ends_moved(-700, 700)])
+  expect ellipse.major_axis_km > 105.0 and ellipse.roughness_km > 5.0
+}
+
+test "imprecise observers don't spoil what the precise ones measured" {
+  var rng = random.new(3), with_them = 0.0, without_them = 0.0
+  for _ in 0..200 {
+    night = random_night(edit rng, 6)
+    reports = night.timed(edit rng, :normal, [0.005, 0.1, 0.005, 0.005, 0.1, 0.005])
+    with_them += night.axis_error(reports)
+    without_them += night.axis_error([0, 2, 3, 5].map(i => reports[i]))
+  }
+
+  expect with_them <= 1.1 * without_them
+  expect with_them / 200.0 < 0.03
+}
+
+// ## Misses and clouds (rules 4 and 5)
 
 test "a miss limits the ellipse, unless it lies outside anyway or among the blinks" {
   (north_km, effect, limit_km) = each(
@@ -434,11 +505,197 @@ test "the published ellipse never covers someone beyond the blinks who saw a mis
   }
 }
 
-test "a shift that would flag a central chord's clock is taken for a bump on a grazing one" {
-  (north_km, is_flagged) = each((10.0, true), (49.0, false))
-  shifted = on_ball(north_km).with_clock(300)
-  found = from_reports(eastward, across_ball([-40.0, -20.0, 0.0, 20.0, 40.0]) + [shifted])
-  expect found.corrections.size == if is_flagged { 1 } else { 0 }
+test "a clouded-out observer changes nothing, even where a miss would" {
+  reports = across_ball([-30.0, 0.0, 30.0])
+  clouded = named("dee", 0.0, each(10.0, 45.0), :clouded_out)
+  expect from_reports(eastward, [clouded] + reports) == from_reports(eastward, reports)
+}
+
+// ## Roughness
+
+test "a smooth, well-covered asteroid has no warnings, and the least roughness" {
+  ellipse = ellipse_of(across_ball([-40.0, -30.0, 0.0, 30.0, 40.0]))
+  expect not ellipse.is_loose and not ellipse.has_unexplained_offsets
+  expect ellipse.roughness_km == 0.4  // 0.5% of the median chord, which is 80 km
+}
+
+test "the published roughness is about the size of the bumps, and blames no clock" {
+  bump_km = each(1, 3)
+  reports = List.filled_by(12, i => {
+    outward_ms = 100 * if i % 2 == 0 { bump_km } else { -bump_km }
+    on_ball(F64(7 * i) - 38.5).with_ends_moved(-outward_ms, outward_ms)
+  })
+
+  // Both ends move together, which changes a length √2 times as much as separate bumps would.
+  found = from_reports(eastward, reports)
+  roughness_km = found.ellipse?.roughness_km else panic("there's no ellipse")
+  expect 1.4 * F64(bump_km) <= roughness_km <= 1.8 * F64(bump_km)
+  expect found.corrections == []
+}
+
+// The miss squeezes the ellipse until its chord at 30 km is 27 km long, and not 80.
+test "three chords that a miss keeps the ellipse from fitting don't pass for smooth" {
+  ellipse = ellipse_of(across_ball([-30.0, 0.0, 30.0]) + [named("dee", 0.0, 31.0, :miss)])
+  expect ellipse.roughness_km > 20.0
+}
+
+test "the published roughness never understates how far the chords are from the ellipse" (
+  seed: u16,
+) {
+  var rng = random.new(seed), reports = List<NamedReport>()
+  count = 3 + rng.below(4)
+  for i in 0..count {
+    half_ms = rng.between(2_000, 5_000)
+    reports.push(named("{i}", 0.0, 15.0 * F64(i), blink(-half_ms, half_ms)))
+  }
+
+  reports.push(named("south", 0.0, -between(edit rng, 1.0, 60.0), :miss))
+  reports.push(named("north", 0.0, 15.0 * F64(count - 1) + between(edit rng, 1.0, 60.0), :miss))
+
+  found = from_reports(eastward, reports)
+  ellipse = found.ellipse else panic("the misses close both sides")
+  published = shape_of(ellipse)
+
+  // A chord's misfit is shared by its two ends, whose times are each known to 0.1 km.
+  var squares = 0.0
+  for chord in found.chords {
+    (start, end) = published.covers(
+      eastward,
+      0.0,
+      chord.vanished.north_km - ellipse.center.north_km,
+    ) else panic("the ellipse takes in every track")
+    squares += (chord.length_km - (end - start) * eastward.speed_km_s).powi(2) / 2.0
+  }
+
+  expect (squares / F64(count)).sqrt() <= ellipse.roughness_km.hypot(0.1)
+}
+
+// ## Loose ellipses
+
+test "chords from the middle alone give a loose ellipse, until misses close in both sides" {
+  reports = across_ball([-10.0, 0.0, 10.0])
+  expect ellipse_of(reports).is_loose
+  expect not ellipse_of(reports + across_ball([-55.0, 55.0])).is_loose
+}
+
+// At half of the width, chi-squared is 10.7 for the first chords, and only 2.4 for the second.
+test "an ellipse is loose if just one side is left open, or if it could be half as wide" {
+  side = each(1.0, -1.0)
+  (norths_km, could_be_half) = each(([49.9, 45.0, 40.0], false), ([49.9, 48.0, 45.0], true))
+  reports = across_ball(norths_km.map(north => north * side))
+  expect ellipse_of(reports).is_loose
+  expect ellipse_of(reports + across_ball([-55.0 * side])).is_loose == could_be_half
+}
+
+// These times are within about one standard error of the ball's.
+test "an ellipse that has only grown until distant misses stopped it is loose" {
+  chords = [-10.0, 0.0, 10.0].map(north => named("ann", 0.0, north, blink(-5_000, 5_000, 100)))
+  ellipse = ellipse_of(chords + across_ball([-400.0, 400.0]))
+  expect ellipse.major_axis_km == 800.0 and ellipse.is_loose
+}
+
+// The ball is 30 km across, so the middle chord is 1.8 standard errors too long at 1,000 ms.
+test "an ellipse whose length rests on one rough blink is loose" {
+  (uncertainty_ms, is_loose) = each((1_000, true), (20, false))
+  found = from_reports(fast, blinks_at([
+    (-14.0, 9_731, 10_269, 20),
+    (14.0, 9_731, 10_269, 20),
+    (0.0, 8_000, 12_000, uncertainty_ms),
+  ]))
+  ellipse = found.ellipse else panic("there's no ellipse")
+  expect ellipse.major_axis_km == 80.0 and ellipse.minor_axis_km == 28.257
+  expect ellipse.is_loose == is_loose
+}
+
+// Errors of one standard error, on tracks a kilometer apart, tilt the ball into a cigar.
+test "an ellipse whose chords are too close to give its tilt is loose" {
+  chords = [-1, 0, 1].map(north => on_ball(F64(north), 100).with_clock(100 * north))
+  ellipse = ellipse_of(chords + across_ball([-51.0, 51.0]))
+  expect ellipse.major_axis_km > 160.0 and ellipse.is_loose
+}
+
+// Every time is within 250 ms of the 30 km ball's, yet the middles lie on a slope of 12.5.
+test "honest errors on close tracks give a loose ellipse" {
+  misses = [-20.0, 20.0].map(north => named("miss", 0.0, north, :miss))
+  found = from_reports(
+    fast,
+    misses[..] + blinks_at([
+      (-0.4, 9_000, 10_500, 300),
+      (0.0, 9_250, 10_750, 300),
+      (0.4, 9_500, 11_000, 300),
+    ]),
+  )
+  expect found.why_no_ellipse is none and found.corrections == []
+
+  ellipse = found.ellipse else panic("there's no ellipse")
+  expect ellipse.is_loose and not ellipse.has_unexplained_offsets
+  expect ellipse.major_axis_km.is_near(40.0, 0.1) and ellipse.minor_axis_km.is_near(30.0, 0.1)
+}
+
+// Three to five observers stand in a band that may be a small part of the shadow, and time it with
+// honest errors. Someone on each side sees a miss, and may be far away.
+fn bunched_night(edit rng: random.Rng) -> (Night, List<NamedReport>) {
+  var night = random_night(edit rng, 3 + rng.below(3))
+  squeeze = [0.03, 0.1, 0.3, 1.0][rng.below(4)]
+  night.places = night.places.map(((east, north)) => (east * squeeze, north * squeeze))
+
+  shares = night.draw_shares(edit rng, [0.001, 0.01, 0.03])
+  reports = night.timed(edit rng, :normal, shares) + night.misses(edit rng)
+  (night, reports)
+}
+
+// The warning is at two standard errors, so a few may slip by. Warning of them all won't do either.
+test "wherever the observers stand, an ellipse that isn't loose is within twice the true size" {
+  var rng = random.new(4), trusted = 0, wrong = 0
+  for _ in 0..1_000 {
+    (night, reports) = bunched_night(edit rng)
+    ellipse = from_reports(night.shadow, reports).ellipse else continue
+    if ellipse.is_loose { continue }
+    trusted += 1
+    ratios = [
+      ellipse.major_axis_km / night.asteroid.major_km,
+      ellipse.minor_axis_km / night.asteroid.minor_km,
+    ]
+    if not ratios.all(it => 0.5 < it < 2.0) { wrong += 1 }
+  }
+
+  expect trusted >= 200
+  expect 40 * wrong <= trusted
+}
+
+// Two precise observers near the edges fix the width, and say little about the length.
+test "with a rough observer in the middle, an ellipse that isn't loose is seldom far out" {
+  var rng = random.new(7), trusted = 0, wrong = 0
+  for _ in 0..1_000 {
+    places: List<(F64, F64)> = [(0.0, -47.0), (0.0, between(edit rng, -20.0, 20.0)), (0.0, 47.0)]
+    shares = [0.005, [0.01, 0.1, 0.7][rng.below(3)], 0.005]
+    reports = Night { asteroid: ball, shadow: eastward, places }.timed(edit rng, :normal, shares)
+    ellipse = from_reports(eastward, reports).ellipse else continue
+    if ellipse.is_loose { continue }
+    trusted += 1
+    if ellipse.major_axis_km >= 200.0 or ellipse.minor_axis_km <= 50.0 { wrong += 1 }
+  }
+
+  expect trusted >= 200
+  expect 40 * wrong <= trusted
+}
+
+// ## Flagging a clock (rule 7)
+
+test "an offset clock is flagged with its offset, and doesn't distort the ellipse" (seed: u16) {
+  var rng = random.new(seed)
+  observers = 4 + rng.below(6)
+  night = random_night(edit rng, observers)
+  wrong = rng.below(observers)
+  crossing_ms = to_ms(night.asteroid.major_km / night.shadow.speed_km_s)
+  clock_ms = each(crossing_ms / 8, -crossing_ms, 3_600_000)
+  var reports = night.timed_exactly()
+  reports[wrong] = reports[wrong].with_clock(clock_ms)
+
+  found = from_reports(night.shadow, reports)
+  night.expect_recovered(found)
+  expect found.corrections.map(it => it.observer) == [reports[wrong].observer]
+  expect (found.corrections[0].clock_offset_ms - clock_ms).abs() <= 3
 }
 
 test "each correction goes to its own observer, wherever misses and clouds are listed" (seed: u16) {
@@ -456,10 +713,216 @@ test "each correction goes to its own observer, wherever misses and clouds are l
   expect corrections.map(it => it.corrected_vanished_at.ms()) == [-4_800, -4_000]
 }
 
-test "a clouded-out observer changes nothing, even where a miss would" {
-  reports = across_ball([-30.0, 0.0, 30.0])
-  clouded = named("dee", 0.0, each(10.0, 45.0), :clouded_out)
-  expect from_reports(eastward, [clouded] + reports) == from_reports(eastward, reports)
+// The middle of a blink has a standard error of 354 ms if each of its times has one of 500 ms.
+test "a shift is only flagged if it's beyond the observer's own uncertainty" {
+  (clock_ms, uncertainty_ms, is_flagged) =
+    each((1_350, 500, false), (1_500, 500, true), (1_350, 10, true))
+  shifted = on_ball(10.0, uncertainty_ms).with_clock(clock_ms)
+  found = from_reports(eastward, across_ball([-40.0, -20.0, 0.0, 30.0]) + [shifted])
+  expect found.corrections.size == if is_flagged { 1 } else { 0 }
+
+  // Flagged or not, it hardly moves the center, which is at the origin at time 0.
+  at = found.reference_time else panic("there's no reference time")
+  center = found.ellipse?.center else panic("there's no ellipse")
+  expect center.east_km.is_near(F64(at.ms()) / 100.0, 0.1)
+}
+
+test "a shift that would flag a central chord's clock is taken for a bump on a grazing one" {
+  (north_km, is_flagged) = each((10.0, true), (49.0, false))
+  shifted = on_ball(north_km).with_clock(300)
+  found = from_reports(eastward, across_ball([-40.0, -20.0, 0.0, 20.0, 40.0]) + [shifted])
+  expect found.corrections.size == if is_flagged { 1 } else { 0 }
+}
+
+// These count rare outcomes, so their seeds are fixed. Four standard errors should flag one honest
+// clock in 16,000, and each run of this has about 2,000.
+test "honest, noisy clocks go unflagged" {
+  choices: List<F64> = each([0.01], [0.03], [0.001, 0.01, 0.05])
+  var rng = random.new(1), accused = 0
+  for _ in 0..300 {
+    night = random_night(edit rng, 4 + rng.below(6))
+    shares = night.draw_shares(edit rng, choices)
+    found = from_reports(night.shadow, night.timed(edit rng, :normal, shares))
+    accused += found.corrections.size
+    expect found.why_no_ellipse != :clocks_disagree
+    expect found.ellipse?.has_unexplained_offsets != true
+  }
+
+  expect accused <= 1
+}
+
+test "an offset clock is still found among noisy ones" {
+  var rng = random.new(2)
+  for _ in 0..100 {
+    night = random_night(edit rng, 7)
+    var reports = night.timed(edit rng, :normal, List.filled(7, 0.01))
+    wrong = rng.below(7)
+    :blink(seen) = reports[wrong].report.sighting else panic("everyone sees a blink")
+    clock_ms = 20 * seen.uncertainty_ms
+    reports[wrong] = reports[wrong].with_clock(clock_ms)
+
+    corrections = from_reports(night.shadow, reports).corrections
+    expect corrections.map(it => it.observer) == ["{wrong}"]
+    expect (corrections[0].clock_offset_ms - clock_ms).abs() <= 4 * seen.uncertainty_ms
+  }
+}
+
+// ## Who can tell an offset (rule 7)
+
+// These four have the true times of a 100 km ball that passes at 10 s, but can't tell an offset of
+// under 2.8 s.
+fn by_eye() -> List<NamedReport> {
+  blinks_at([
+    (-30.0, 6_000, 14_000, 1_000),
+    (30.0, 6_000, 14_000, 1_000),
+    (-40.0, 7_000, 13_000, 1_000),
+    (40.0, 7_000, 13_000, 1_000),
+  ])
+}
+
+test "a right clock isn't flagged by two that share an offset, whoever watches by eye" {
+  precise =
+    blinks_at([(0.0, 5_000, 15_000, 10), (-14.0, 6_200, 15_800, 10), (14.0, 6_200, 15_800, 10)])
+  found = from_reports(eastward, precise + each(by_eye(), [])[..])
+  expect found.corrections == [] and found.ellipse?.has_unexplained_offsets == true
+}
+
+fn expect_only_center_flagged(reports: [NamedReport], clock_ms: Int) {
+  found = from_reports(eastward, reports)
+  expect found.corrections.map(it => (it.observer, it.clock_offset_ms)) == [("at 0", clock_ms)]
+  expect found.ellipse?.major_axis_km == 100.0 and found.ellipse?.minor_axis_km == 100.0
+}
+
+test "those who time by eye don't shield a clock, even if they're many and share its offset" {
+  (copies, their_clock_ms) = (each(2, 48), each(0, 1_000))
+  var reports = blinks_at([
+    (0.0, 6_000, 16_000, 10),
+    (-14.0, 5_200, 14_800, 10),
+    (14.0, 5_200, 14_800, 10),
+    (-30.0, 6_000, 14_000, 10),
+    (30.0, 6_000, 14_000, 10),
+  ])
+  for _ in 0..copies {
+    reports.append(by_eye().map(it => it.with_clock(their_clock_ms)))
+  }
+
+  expect_only_center_flagged(reports, 1_000)
+}
+
+test "those who time by eye do count against a clock that's ten seconds out" {
+  precise =
+    blinks_at([(0.0, 15_000, 25_000, 10), (-14.0, 5_200, 14_800, 10), (14.0, 5_200, 14_800, 10)])
+  expect_only_center_flagged(precise + by_eye()[..], 10_000)
+}
+
+test "an offset that those by eye can't quite tell gives a warning, and doesn't cost the ellipse" {
+  (clock_ms, wrong) = (100 * each(3..=40), each<List<F64>>([0.0], [-14.0, 14.0]))
+  precise = [0.0, -14.0, 14.0].map(north => {
+    on_ball(north).with_clock(10_000 + if wrong.has(north) { clock_ms } else { 0 })
+  })
+
+  found = from_reports(eastward, precise[..] + by_eye()[..])
+  flagged: List<Text> = if clock_ms > 2_830 { wrong.map(north => "at {north}") } else { [] }
+  expect found.corrections.map(it => it.observer) == flagged
+  expect found.ellipse?.has_unexplained_offsets == flagged.is_empty()
+}
+
+// ## Clocks that disagree (rule 14)
+
+test "of three clocks, a small offset gives a warning and a large one gives no ellipse" {
+  (clock_ms, has_warning, why) = each<(Int, Bool?, NoOutline?)>(
+    (0, false, none),
+    (500, true, none),
+    (4_000, none, :clocks_disagree),
+  )
+  found = from_reports(eastward, across_ball([-30.0, 30.0]) + [on_ball(0.0).with_clock(clock_ms)])
+  expect found.ellipse?.has_unexplained_offsets == has_warning and found.why_no_ellipse == why
+  expect found.corrections == [] and found.minimum_size_km == 99.68
+}
+
+test "two clocks against two give no ellipse, and blame nobody" {
+  late = [10.0, 30.0].map(north => on_ball(north).with_clock(3_600_000))
+  found = from_reports(eastward, across_ball([-30.0, -10.0]) + late[..])
+  expect found.ellipse is none and found.why_no_ellipse == :clocks_disagree
+  expect found.corrections == [] and found.chords.size == 4
+}
+
+test "two precise clocks that are four seconds from two others still disagree" {
+  found = from_reports(eastward, blinks_at([
+    (-40.0, 7_000, 13_000, 10),
+    (-14.0, 10_200, 19_800, 10),
+    (14.0, 10_200, 19_800, 10),
+    (40.0, 7_000, 13_000, 10),
+  ]))
+  expect found.why_no_ellipse == :clocks_disagree
+}
+
+test "one clock of seven doesn't cost the others their ellipse" {
+  clock_ms = 10 * each(0..=100)
+  found = from_reports(fast, blinks_at([
+    (-12.0, 9_450, 10_350, 100),
+    (-9.0, 9_400 + clock_ms, 10_600 + clock_ms, 100),
+    (-5.0, 9_393, 10_807, 100),
+    (0.0, 9_350, 10_850, 100),
+    (5.0, 9_193, 10_607, 100),
+    (9.0, 9_350, 10_550, 100),
+    (12.0, 9_450, 10_350, 100),
+  ]))
+  expect found.why_no_ellipse is none
+
+  flagged = found.corrections.map(it => it.observer)
+  is_warned = flagged == [] and found.ellipse?.has_unexplained_offsets == true
+  if clock_ms >= 500 { expect flagged == ["at -9"] or is_warned }
+  if clock_ms >= 600 { expect flagged == ["at -9"] }
+}
+
+test "no offset of one clock among seven or more makes the clocks disagree" (seed: u16) {
+  var rng = random.new(seed)
+  night = random_night(edit rng, 7 + rng.below(4))
+  share = [0.01, 0.07, 0.2][rng.below(3)]
+  shares = List.filled(night.places.size, share)
+  honest = night.timed(edit rng, :within(1.0), shares) + night.misses(edit rng)
+  wrong = rng.below(night.places.size)
+  uncertainty_ms = to_ms(share * night.asteroid.minor_km / night.shadow.speed_km_s)
+  for errors in 2..=12 {
+    var reports = copy honest
+    reports[wrong] = honest[wrong].with_clock(errors * uncertainty_ms)
+    expect from_reports(night.shadow, reports).why_no_ellipse != :clocks_disagree
+  }
+}
+
+// The observers may stand in a narrow band, and misses close both sides.
+test "clocks aren't said to disagree while every time is within its uncertainty" (seed: u16) {
+  var rng = random.new(seed)
+  for _ in 0..10 {
+    var night = random_night(edit rng, [3, 3, 4, 6, 30][rng.below(5)])
+    var squeeze = [0.04, 0.1, 1.0][rng.below(3)]
+    if rng.chance(0.3) {
+      night.asteroid.major_km = night.asteroid.minor_km
+      night.asteroid.minor_km /= 20.0
+      squeeze /= 20.0
+    }
+
+    night.places = night.places.map(((east, north)) => (east * squeeze, north * squeeze))
+
+    choices: List<F64> = [0.001, 0.03, 0.3, 3.0][rng.below(4)..]
+    shares = night.draw_shares(edit rng, choices)
+    reports = night.timed(edit rng, :within(1.0), shares) + night.misses(edit rng)
+    expect from_reports(night.shadow, reports).why_no_ellipse != :clocks_disagree
+  }
+}
+
+// Two crowds err in opposite ways, so they seem to measure a steep tilt very well.
+test "clocks aren't said to disagree when many honest errors lean the same way" {
+  (crowd, gap_km, has_distant) = (each(2, 99), each(1.0, 5.0), each(false, true))
+  var reports = across_ball([-51.0, 51.0])
+  for _ in 0..crowd {
+    reports.push(on_ball(-gap_km, 2_000).with_clock(-2_000))
+    reports.push(on_ball(gap_km, 2_000).with_clock(2_000))
+  }
+
+  reports.push(on_ball(if has_distant { 45.0 } else { 0.0 }, 2_000))
+  expect from_reports(eastward, reports).why_no_ellipse is none
 }
 
 // ## Odd input
@@ -538,454 +1001,4 @@ test "on odd reports of mixed precision, the fit finishes and ignores their orde
     expect reversed.corrections.reversed().map(it => it.observer)
       == found.corrections.map(it => it.observer)
   }
-}
-
-// ## Warnings
-
-test "a smooth, well-covered asteroid has no warnings, and the least roughness" {
-  ellipse = ellipse_of(across_ball([-40.0, -30.0, 0.0, 30.0, 40.0]))
-  expect not ellipse.is_loose and not ellipse.has_unexplained_offsets
-  expect ellipse.roughness_km == 0.4  // 0.5% of the median chord, which is 80 km
-}
-
-test "chords from the middle alone give a loose ellipse, until misses close in both sides" {
-  reports = across_ball([-10.0, 0.0, 10.0])
-  expect ellipse_of(reports).is_loose
-  expect not ellipse_of(reports + across_ball([-55.0, 55.0])).is_loose
-}
-
-// At half of the width, chi-squared is 10.7 for the first chords, and only 2.4 for the second.
-test "an ellipse is loose if just one side is left open, or if it could be half as wide" {
-  side = each(1.0, -1.0)
-  (norths_km, could_be_half) = each(([49.9, 45.0, 40.0], false), ([49.9, 48.0, 45.0], true))
-  reports = across_ball(norths_km.map(north => north * side))
-  expect ellipse_of(reports).is_loose
-  expect ellipse_of(reports + across_ball([-55.0 * side])).is_loose == could_be_half
-}
-
-// These times are within about one standard error of the ball's.
-test "an ellipse that has only grown until distant misses stopped it is loose" {
-  chords = [-10.0, 0.0, 10.0].map(north => named("ann", 0.0, north, blink(-5_000, 5_000, 100)))
-  ellipse = ellipse_of(chords + across_ball([-400.0, 400.0]))
-  expect ellipse.major_axis_km == 800.0 and ellipse.is_loose
-}
-
-// Errors of one standard error, on tracks a kilometer apart, tilt the ball into a cigar.
-test "an ellipse whose chords are too close to give its tilt is loose" {
-  chords = [-1, 0, 1].map(north => on_ball(F64(north), 100).with_clock(100 * north))
-  ellipse = ellipse_of(chords + across_ball([-51.0, 51.0]))
-  expect ellipse.major_axis_km > 160.0 and ellipse.is_loose
-}
-
-test "the published roughness is about the size of the bumps, and blames no clock" {
-  bump_km = each(1, 3)
-  reports = List.filled_by(12, i => {
-    outward_ms = 100 * if i % 2 == 0 { bump_km } else { -bump_km }
-    on_ball(F64(7 * i) - 38.5).with_ends_moved(-outward_ms, outward_ms)
-  })
-
-  // Both ends move together, which changes a length √2 times as much as separate bumps would.
-  found = from_reports(eastward, reports)
-  roughness_km = found.ellipse?.roughness_km else panic("there's no ellipse")
-  expect 1.4 * F64(bump_km) <= roughness_km <= 1.8 * F64(bump_km)
-  expect found.corrections == []
-}
-
-// The miss squeezes the ellipse until its chord at 30 km is 27 km long, and not 80.
-test "three chords that a miss keeps the ellipse from fitting don't pass for smooth" {
-  ellipse = ellipse_of(across_ball([-30.0, 0.0, 30.0]) + [named("dee", 0.0, 31.0, :miss)])
-  expect ellipse.roughness_km > 20.0
-}
-
-test "the published roughness never understates how far the chords are from the ellipse" (
-  seed: u16,
-) {
-  var rng = random.new(seed), reports = List<NamedReport>()
-  count = 3 + rng.below(4)
-  for i in 0..count {
-    half_ms = rng.between(2_000, 5_000)
-    reports.push(named("{i}", 0.0, 15.0 * F64(i), blink(-half_ms, half_ms)))
-  }
-
-  reports.push(named("south", 0.0, -between(edit rng, 1.0, 60.0), :miss))
-  reports.push(named("north", 0.0, 15.0 * F64(count - 1) + between(edit rng, 1.0, 60.0), :miss))
-
-  found = from_reports(eastward, reports)
-  ellipse = found.ellipse else panic("the misses close both sides")
-  published = shape_of(ellipse)
-
-  // A chord's misfit is shared by its two ends, whose times are each known to 0.1 km.
-  var squares = 0.0
-  for chord in found.chords {
-    (start, end) = published.covers(
-      eastward,
-      0.0,
-      chord.vanished.north_km - ellipse.center.north_km,
-    ) else panic("the ellipse takes in every track")
-    squares += (chord.length_km - (end - start) * eastward.speed_km_s).powi(2) / 2.0
-  }
-
-  expect (squares / F64(count)).sqrt() <= ellipse.roughness_km.hypot(0.1)
-}
-
-test "of three clocks, a small offset gives a warning and a large one gives no ellipse" {
-  (clock_ms, has_warning, why) = each<(Int, Bool?, NoOutline?)>(
-    (0, false, none),
-    (500, true, none),
-    (4_000, none, :clocks_disagree),
-  )
-  found = from_reports(eastward, across_ball([-30.0, 30.0]) + [on_ball(0.0).with_clock(clock_ms)])
-  expect found.ellipse?.has_unexplained_offsets == has_warning and found.why_no_ellipse == why
-  expect found.corrections == [] and found.minimum_size_km == 99.68
-}
-
-test "two clocks against two give no ellipse, and blame nobody" {
-  late = [10.0, 30.0].map(north => on_ball(north).with_clock(3_600_000))
-  found = from_reports(eastward, across_ball([-30.0, -10.0]) + late[..])
-  expect found.ellipse is none and found.why_no_ellipse == :clocks_disagree
-  expect found.corrections == [] and found.chords.size == 4
-}
-
-// ## Timing errors
-
-// An uncertainty of 500 ms is 5 km, so a chord that's 14 km out is two standard errors out.
-test "an imprecise observer's honest error doesn't outweigh the precise ones, or pass for bumps" {
-  (north_km, error_ms) = (each(10.0, 45.0), each(700, -700))
-  precise = across_ball(each([-40.0, 0.0, 30.0], [-40.0, -20.0, 0.0, 30.0]))
-  ellipse = ellipse_of(precise + [on_ball(north_km, 500).with_ends_moved(-error_ms, error_ms)])
-  expect ellipse.major_axis_km.is_near(100.0, 1.0) and ellipse.minor_axis_km.is_near(100.0, 1.0)
-  expect ellipse.roughness_km <= 0.5  // the least, where the median chord is 100 km
-}
-
-test "the same error does show, if its observer claims to be precise" {
-  ellipse = ellipse_of(across_ball([-40.0, 0.0, 30.0]) + [on_ball(10.0).with_ends_moved(-700, 700)])
-  expect ellipse.major_axis_km > 105.0 and ellipse.roughness_km > 5.0
-}
-
-// The middle of a blink has a standard error of 354 ms if each of its times has one of 500 ms.
-test "a shift is only flagged if it's beyond the observer's own uncertainty" {
-  (clock_ms, uncertainty_ms, is_flagged) =
-    each((1_350, 500, false), (1_500, 500, true), (1_350, 10, true))
-  shifted = on_ball(10.0, uncertainty_ms).with_clock(clock_ms)
-  found = from_reports(eastward, across_ball([-40.0, -20.0, 0.0, 30.0]) + [shifted])
-  expect found.corrections.size == if is_flagged { 1 } else { 0 }
-
-  // Flagged or not, it hardly moves the center, which is at the origin at time 0.
-  at = found.reference_time else panic("there's no reference time")
-  center = found.ellipse?.center else panic("there's no ellipse")
-  expect center.east_km.is_near(F64(at.ms()) / 100.0, 0.1)
-}
-
-test "the minimum size isn't above the truth while every time is within twice its uncertainty" (
-  seed: u16,
-) {
-  var rng = random.new(seed), night = random_night(edit rng, 1 + rng.below(12))
-
-  // A ball's chords come nearest to its greatest size.
-  if rng.chance(0.5) { night.asteroid.major_km = night.asteroid.minor_km }
-  shares = night.draw_shares(edit rng, [0.001, 0.03, 0.3])
-  found = from_reports(night.shadow, night.timed(edit rng, :within(2.0), shares))
-  expect found.minimum_size_km <= night.asteroid.major_km
-}
-
-// README.md gives the rates that these limits allow for, as measured on more events.
-test "normal errors seldom put the minimum size above the truth, though more observers add to it" {
-  (observers, most_overstated) = each((5, 10), (10, 20), (25, 60))
-  var rng = random.new(6), overstated = 0
-  night = Night {
-    asteroid: Asteroid { major_km: 30.0, minor_km: 30.0, bearing_deg: 0.0 },
-    shadow: fast,
-    places: List.filled_by(observers, i => (0.0, 24.0 * F64(i) / F64(observers - 1) - 12.0)),
-  }
-
-  for _ in 0..1_000 {
-    reports = night.timed(edit rng, :normal, List.filled(observers, 0.2 / 1.5))  // 200 ms
-    if crossings.minimum_size(chords_of(fast, blinks_in(reports))) > 30_000 { overstated += 1 }
-  }
-
-  expect overstated <= most_overstated
-}
-
-// These count rare outcomes, so their seeds are fixed. Four standard errors should flag one honest
-// clock in 16,000, and each run of this has about 2,000.
-test "honest, noisy clocks go unflagged" {
-  choices: List<F64> = each([0.01], [0.03], [0.001, 0.01, 0.05])
-  var rng = random.new(1), accused = 0
-  for _ in 0..300 {
-    night = random_night(edit rng, 4 + rng.below(6))
-    shares = night.draw_shares(edit rng, choices)
-    found = from_reports(night.shadow, night.timed(edit rng, :normal, shares))
-    accused += found.corrections.size
-    expect found.why_no_ellipse != :clocks_disagree
-    expect found.ellipse?.has_unexplained_offsets != true
-  }
-
-  expect accused <= 1
-}
-
-test "an offset clock is still found among noisy ones" {
-  var rng = random.new(2)
-  for _ in 0..100 {
-    night = random_night(edit rng, 7)
-    var reports = night.timed(edit rng, :normal, List.filled(7, 0.01))
-    wrong = rng.below(7)
-    :blink(seen) = reports[wrong].report.sighting else panic("everyone sees a blink")
-    clock_ms = 20 * seen.uncertainty_ms
-    reports[wrong] = reports[wrong].with_clock(clock_ms)
-
-    corrections = from_reports(night.shadow, reports).corrections
-    expect corrections.map(it => it.observer) == ["{wrong}"]
-    expect (corrections[0].clock_offset_ms - clock_ms).abs() <= 4 * seen.uncertainty_ms
-  }
-}
-
-// The observers may stand in a narrow band, and misses close both sides.
-test "clocks aren't said to disagree while every time is within its uncertainty" (seed: u16) {
-  var rng = random.new(seed)
-  for _ in 0..10 {
-    var night = random_night(edit rng, [3, 3, 4, 6, 30][rng.below(5)])
-    var squeeze = [0.04, 0.1, 1.0][rng.below(3)]
-    if rng.chance(0.3) {
-      night.asteroid.major_km = night.asteroid.minor_km
-      night.asteroid.minor_km /= 20.0
-      squeeze /= 20.0
-    }
-
-    night.places = night.places.map(((east, north)) => (east * squeeze, north * squeeze))
-
-    choices: List<F64> = [0.001, 0.03, 0.3, 3.0][rng.below(4)..]
-    shares = night.draw_shares(edit rng, choices)
-    reports = night.timed(edit rng, :within(1.0), shares) + night.misses(edit rng)
-    expect from_reports(night.shadow, reports).why_no_ellipse != :clocks_disagree
-  }
-}
-
-// Two crowds err in opposite ways, so they seem to measure a steep tilt very well.
-test "nor are they when many honest errors lean the same way" {
-  (crowd, gap_km, has_distant) = (each(2, 99), each(1.0, 5.0), each(false, true))
-  var reports = across_ball([-51.0, 51.0])
-  for _ in 0..crowd {
-    reports.push(on_ball(-gap_km, 2_000).with_clock(-2_000))
-    reports.push(on_ball(gap_km, 2_000).with_clock(2_000))
-  }
-
-  reports.push(on_ball(if has_distant { 45.0 } else { 0.0 }, 2_000))
-  expect from_reports(eastward, reports).why_no_ellipse is none
-}
-
-test "no offset of one clock among seven or more makes the clocks disagree" (seed: u16) {
-  var rng = random.new(seed)
-  night = random_night(edit rng, 7 + rng.below(4))
-  share = [0.01, 0.07, 0.2][rng.below(3)]
-  shares = List.filled(night.places.size, share)
-  honest = night.timed(edit rng, :within(1.0), shares) + night.misses(edit rng)
-  wrong = rng.below(night.places.size)
-  uncertainty_ms = to_ms(share * night.asteroid.minor_km / night.shadow.speed_km_s)
-  for errors in 2..=12 {
-    var reports = copy honest
-    reports[wrong] = honest[wrong].with_clock(errors * uncertainty_ms)
-    expect from_reports(night.shadow, reports).why_no_ellipse != :clocks_disagree
-  }
-}
-
-test "imprecise observers don't spoil what the precise ones measured" {
-  var rng = random.new(3), with_them = 0.0, without_them = 0.0
-  for _ in 0..200 {
-    night = random_night(edit rng, 6)
-    reports = night.timed(edit rng, :normal, [0.005, 0.1, 0.005, 0.005, 0.1, 0.005])
-    with_them += night.axis_error(reports)
-    without_them += night.axis_error([0, 2, 3, 5].map(i => reports[i]))
-  }
-
-  expect with_them <= 1.1 * without_them
-  expect with_them / 200.0 < 0.03
-}
-
-// Three to five observers stand in a band that may be a small part of the shadow, and time it with
-// honest errors. Someone on each side sees a miss, and may be far away.
-fn bunched_night(edit rng: random.Rng) -> (Night, List<NamedReport>) {
-  var night = random_night(edit rng, 3 + rng.below(3))
-  squeeze = [0.03, 0.1, 0.3, 1.0][rng.below(4)]
-  night.places = night.places.map(((east, north)) => (east * squeeze, north * squeeze))
-
-  shares = night.draw_shares(edit rng, [0.001, 0.01, 0.03])
-  reports = night.timed(edit rng, :normal, shares) + night.misses(edit rng)
-  (night, reports)
-}
-
-// The warning is at two standard errors, so a few may slip by. Warning of them all won't do either.
-test "wherever the observers stand, an ellipse that isn't loose is within twice the true size" {
-  var rng = random.new(4), trusted = 0, wrong = 0
-  for _ in 0..1_000 {
-    (night, reports) = bunched_night(edit rng)
-    ellipse = from_reports(night.shadow, reports).ellipse else continue
-    if ellipse.is_loose { continue }
-    trusted += 1
-    ratios = [
-      ellipse.major_axis_km / night.asteroid.major_km,
-      ellipse.minor_axis_km / night.asteroid.minor_km,
-    ]
-    if not ratios.all(it => 0.5 < it < 2.0) { wrong += 1 }
-  }
-
-  expect trusted >= 200
-  expect 40 * wrong <= trusted
-}
-
-// Two precise observers near the edges fix the width, and say little about the length.
-test "with a rough observer in the middle, an ellipse that isn't loose is seldom far out" {
-  var rng = random.new(7), trusted = 0, wrong = 0
-  for _ in 0..1_000 {
-    places: List<(F64, F64)> = [(0.0, -47.0), (0.0, between(edit rng, -20.0, 20.0)), (0.0, 47.0)]
-    shares = [0.005, [0.01, 0.1, 0.7][rng.below(3)], 0.005]
-    reports = Night { asteroid: ball, shadow: eastward, places }.timed(edit rng, :normal, shares)
-    ellipse = from_reports(eastward, reports).ellipse else continue
-    if ellipse.is_loose { continue }
-    trusted += 1
-    if ellipse.major_axis_km >= 200.0 or ellipse.minor_axis_km <= 50.0 { wrong += 1 }
-  }
-
-  expect trusted >= 200
-  expect 40 * wrong <= trusted
-}
-
-// ## Nights that were reported
-
-// The ball is 30 km across, so each end of the last blink is 1.5 standard errors out.
-test "an honest blink that's too long doesn't put the minimum size above the truth" {
-  found = from_reports(fast, blinks_at([
-    (-12.0, 9_550, 10_450, 10),
-    (12.0, 9_550, 10_450, 10),
-    (-9.0, 9_400, 10_600, 10),
-    (9.0, 9_400, 10_600, 10),
-    (0.0, 8_500, 11_500, 500),
-  ]))
-  expect found.minimum_size_km == 29.526
-
-  ellipse = found.ellipse else panic("there's no ellipse")
-  expect ellipse.major_axis_km == 30.032 and ellipse.minor_axis_km == 29.976
-  expect not ellipse.is_loose
-}
-
-test "each end of a lone blink is moved inward by twice its uncertainty" {
-  expect from_reports(fast, blinks_at([(0.0, 8_500, 11_500, 500)])).minimum_size_km == 20.0
-  expect from_reports(fast, blinks_at([(0.0, 9_250, 10_750, 500)])).minimum_size_km == 0.0
-}
-
-// The ball is 30 km across, so the middle chord is 1.8 standard errors too long at 1,000 ms.
-test "an ellipse whose length rests on one rough blink is loose" {
-  (uncertainty_ms, is_loose) = each((1_000, true), (20, false))
-  found = from_reports(fast, blinks_at([
-    (-14.0, 9_731, 10_269, 20),
-    (14.0, 9_731, 10_269, 20),
-    (0.0, 8_000, 12_000, uncertainty_ms),
-  ]))
-  ellipse = found.ellipse else panic("there's no ellipse")
-  expect ellipse.major_axis_km == 80.0 and ellipse.minor_axis_km == 28.257
-  expect ellipse.is_loose == is_loose
-}
-
-// Every time is within 250 ms of the 30 km ball's, yet the middles lie on a slope of 12.5.
-test "honest errors on close tracks give a loose ellipse" {
-  misses = [-20.0, 20.0].map(north => named("miss", 0.0, north, :miss))
-  found = from_reports(
-    fast,
-    misses[..] + blinks_at([
-      (-0.4, 9_000, 10_500, 300),
-      (0.0, 9_250, 10_750, 300),
-      (0.4, 9_500, 11_000, 300),
-    ]),
-  )
-  expect found.why_no_ellipse is none and found.corrections == []
-
-  ellipse = found.ellipse else panic("there's no ellipse")
-  expect ellipse.is_loose and not ellipse.has_unexplained_offsets
-  expect ellipse.major_axis_km.is_near(40.0, 0.1) and ellipse.minor_axis_km.is_near(30.0, 0.1)
-}
-
-test "two precise clocks that are four seconds from two others still disagree" {
-  found = from_reports(eastward, blinks_at([
-    (-40.0, 7_000, 13_000, 10),
-    (-14.0, 10_200, 19_800, 10),
-    (14.0, 10_200, 19_800, 10),
-    (40.0, 7_000, 13_000, 10),
-  ]))
-  expect found.why_no_ellipse == :clocks_disagree
-}
-
-test "one clock of seven doesn't cost the others their ellipse" {
-  clock_ms = 10 * each(0..=100)
-  found = from_reports(fast, blinks_at([
-    (-12.0, 9_450, 10_350, 100),
-    (-9.0, 9_400 + clock_ms, 10_600 + clock_ms, 100),
-    (-5.0, 9_393, 10_807, 100),
-    (0.0, 9_350, 10_850, 100),
-    (5.0, 9_193, 10_607, 100),
-    (9.0, 9_350, 10_550, 100),
-    (12.0, 9_450, 10_350, 100),
-  ]))
-  expect found.why_no_ellipse is none
-
-  flagged = found.corrections.map(it => it.observer)
-  is_warned = flagged == [] and found.ellipse?.has_unexplained_offsets == true
-  if clock_ms >= 500 { expect flagged == ["at -9"] or is_warned }
-  if clock_ms >= 600 { expect flagged == ["at -9"] }
-}
-
-// These four have the true times of a 100 km ball that passes at 10 s, but can't tell an offset of
-// under 2.8 s.
-fn by_eye() -> List<NamedReport> {
-  blinks_at([
-    (-30.0, 6_000, 14_000, 1_000),
-    (30.0, 6_000, 14_000, 1_000),
-    (-40.0, 7_000, 13_000, 1_000),
-    (40.0, 7_000, 13_000, 1_000),
-  ])
-}
-
-test "a right clock isn't flagged by two that share an offset, whoever watches by eye" {
-  precise =
-    blinks_at([(0.0, 5_000, 15_000, 10), (-14.0, 6_200, 15_800, 10), (14.0, 6_200, 15_800, 10)])
-  found = from_reports(eastward, precise + each(by_eye(), [])[..])
-  expect found.corrections == [] and found.ellipse?.has_unexplained_offsets == true
-}
-
-fn expect_only_center_flagged(reports: [NamedReport], clock_ms: Int) {
-  found = from_reports(eastward, reports)
-  expect found.corrections.map(it => (it.observer, it.clock_offset_ms)) == [("at 0", clock_ms)]
-  expect found.ellipse?.major_axis_km == 100.0 and found.ellipse?.minor_axis_km == 100.0
-}
-
-test "those who time by eye don't shield a clock, even if they're many and share its offset" {
-  (copies, their_clock_ms) = (each(2, 48), each(0, 1_000))
-  var reports = blinks_at([
-    (0.0, 6_000, 16_000, 10),
-    (-14.0, 5_200, 14_800, 10),
-    (14.0, 5_200, 14_800, 10),
-    (-30.0, 6_000, 14_000, 10),
-    (30.0, 6_000, 14_000, 10),
-  ])
-  for _ in 0..copies {
-    reports.append(by_eye().map(it => it.with_clock(their_clock_ms)))
-  }
-
-  expect_only_center_flagged(reports, 1_000)
-}
-
-test "those who time by eye do count against a clock that's ten seconds out" {
-  precise =
-    blinks_at([(0.0, 15_000, 25_000, 10), (-14.0, 5_200, 14_800, 10), (14.0, 5_200, 14_800, 10)])
-  expect_only_center_flagged(precise + by_eye()[..], 10_000)
-}
-
-test "an offset that those by eye can't quite tell gives a warning, and doesn't cost the ellipse" {
-  (clock_ms, wrong) = (100 * each(3..=40), each<List<F64>>([0.0], [-14.0, 14.0]))
-  precise = [0.0, -14.0, 14.0].map(north => {
-    on_ball(north).with_clock(10_000 + if wrong.has(north) { clock_ms } else { 0 })
-  })
-
-  found = from_reports(eastward, precise[..] + by_eye()[..])
-  flagged: List<Text> = if clock_ms > 2_830 { wrong.map(north => "at {north}") } else { [] }
-  expect found.corrections.map(it => it.observer) == flagged
-  expect found.ellipse?.has_unexplained_offsets == flagged.is_empty()
 }
