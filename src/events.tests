@@ -38,6 +38,21 @@ test "a bad event is refused, and the reply names the field" with scenarios {
   })
 }
 
+test "a title has 1 to 200 characters, and an event at most 200 observers" with scenarios {
+  with_server(() => {
+    ann = sign_up("ann")
+    expect ann.post("/events", event_body(["ann"], "é".repeat(200))).status() == 201
+    for (body, field) in [
+      (event_body(["ann"], "é".repeat(201)), "title"),
+      (event_body(["ann"], ""), "title"),
+      (event_body(List.filled_by(201, i => "observer{i}")), "observers"),
+    ] {
+      reply = ann.post("/events", body)
+      expect reply.status() == 400 and reply.text_at("field") == field
+    }
+  })
+}
+
 test "an event is shown to its organizer and its observers, and to nobody else" with scenarios {
   with_server(() => {
     (org, ann, eve) = (sign_up("org"), sign_up("ann"), sign_up("eve"))
@@ -195,6 +210,46 @@ test "events are listed in pages, newest first" with scenarios {
 
 test "a filter lists my events that have that kind of sighting, in pages" with scenarios {
   with_server(() => expect_five_filtered(five_nights().0))
+}
+
+// For events that have numbers as titles.
+fn numbers_in(page: scenarios.Reply) -> List<Int?> {
+  List.filled_by(page.int_at("events.size"), i => page.text_at("events.{i}.title").to_int())
+}
+
+test "a page has 50 events, and each list follows its own cursor but not the other's"
+    with scenarios {
+  with_server(() => {
+    club = Club(["pat"])
+    nights = List.filled_by(51, i => club.hold([("pat", miss(0))], "{i + 1}"))
+    newest = List.filled_by(50, i => some(51 - i))
+    for (query, other) in [("", "with=miss"), ("with=miss", "")] {
+      first = club.list("pat", query)
+      expect numbers_in(first) == newest
+
+      last = club.list("pat", "{query}&from={first.text_at("next")}")
+      expect numbers_in(last) == [1] and last.json_at("next") == "null"
+
+      others_next = club.list("pat", other).text_at("next")
+      expect club.list("pat", "{query}&from={others_next}").body == first.body
+    }
+
+    tenth_id = nights[9].created.text_at("id")
+    expect numbers_in(club.list("pat", "with=miss&limit=2&from={tenth_id}")) == [9, 8]
+  })
+}
+
+test "a limit is 1 to 200, with or without a filter" with scenarios {
+  with_server(() => {
+    ann = sign_up("ann")
+    for filter in ["", "&with=miss"] {
+      expect ann.get("/events?limit=200{filter}").status() == 200
+      for limit in [0, 201] {
+        reply = ann.get("/events?limit={limit}{filter}")
+        expect reply.status() == 400 and reply.text_at("field") == "limit"
+      }
+    }
+  })
 }
 
 test "a bad filter is refused, and the reply names it" with scenarios {

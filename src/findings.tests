@@ -713,6 +713,37 @@ test "each correction goes to its own observer, wherever misses and clouds are l
   expect corrections.map(it => it.corrected_vanished_at.ms()) == [-4_800, -4_000]
 }
 
+fn expect_ball_without_warning(found: Findings) {
+  ellipse = found.ellipse else panic("there's no ellipse")
+  expect ellipse.major_axis_km == 100.0 and ellipse.minor_axis_km == 100.0
+  expect not ellipse.is_loose and not ellipse.has_unexplained_offsets
+}
+
+fn offsets_in(found: Findings) -> List<(Text, Int)> {
+  found.corrections.map(it => (it.observer, it.clock_offset_ms))
+}
+
+test "two observers who seal the very same report are each corrected under their own name" {
+  (bos_clock_ms, offsets) =
+    each<(Int, List<(Text, Int)>)>((1_000, [("ann", 1_000), ("bo", 1_000)]), (0, [("ann", 1_000)]))
+  others = blinks_at([
+    (-40.0, 7_000, 13_000, 10),
+    (-14.0, 5_200, 14_800, 10),
+    (14.0, 5_200, 14_800, 10),
+    (30.0, 6_000, 14_000, 10),
+    (40.0, 7_000, 13_000, 10),
+  ])
+  found = from_reports(
+    eastward,
+    others + [
+      named("ann", 0.0, 0.0, blink(6_000, 16_000)),
+      named("bo", 0.0, 0.0, blink(5_000, 15_000)).with_clock(bos_clock_ms),
+    ],
+  )
+  expect offsets_in(found) == offsets
+  expect_ball_without_warning(found)
+}
+
 // The middle of a blink has a standard error of 354 ms if each of its times has one of 500 ms.
 test "a shift is only flagged if it's beyond the observer's own uncertainty" {
   (clock_ms, uncertainty_ms, is_flagged) =
@@ -789,7 +820,7 @@ test "a right clock isn't flagged by two that share an offset, whoever watches b
 
 fn expect_only_center_flagged(reports: [NamedReport], clock_ms: Int) {
   found = from_reports(eastward, reports)
-  expect found.corrections.map(it => (it.observer, it.clock_offset_ms)) == [("at 0", clock_ms)]
+  expect offsets_in(found) == [("at 0", clock_ms)]
   expect found.ellipse?.major_axis_km == 100.0 and found.ellipse?.minor_axis_km == 100.0
 }
 
@@ -813,6 +844,22 @@ test "those who time by eye do count against a clock that's ten seconds out" {
   precise =
     blinks_at([(0.0, 15_000, 25_000, 10), (-14.0, 5_200, 14_800, 10), (14.0, 5_200, 14_800, 10)])
   expect_only_center_flagged(precise + by_eye()[..], 10_000)
+}
+
+test "a precise clock and one by eye are both corrected, each by those who can tell" {
+  found = from_reports(eastward, blinks_at([
+    (0.0, 6_000, 16_000, 10),
+    (-14.0, 5_200, 14_800, 10),
+    (14.0, 5_200, 14_800, 10),
+    (-30.0, 6_000, 14_000, 10),
+    (30.0, 6_000, 14_000, 10),
+    (-40.0, 17_000, 23_000, 1_000),
+    (40.0, 7_000, 13_000, 1_000),
+    (-30.0, 6_000, 14_000, 1_000),
+    (30.0, 6_000, 14_000, 1_000),
+  ]))
+  expect offsets_in(found) == [("at 0", 1_000), ("at -40", 10_000)]
+  expect_ball_without_warning(found)
 }
 
 test "an offset that those by eye can't quite tell gives a warning, and doesn't cost the ellipse" {

@@ -15,6 +15,19 @@ pub fn with_server(scenario: fn()) { scenarios.run(main, scenario) }
 
 // ## Accounts
 
+test "logging out ends just that token's session" with scenarios {
+  with_server(() => {
+    (joined, logged_in) = (sign_up("ann"), log_in("ann"))
+    expect logged_in.post("/logout", "").status() == 204
+    expect logged_in.get("/events").status() == 401
+    expect joined.get("/events").status() == 200
+  })
+}
+
+test "the health check needs no token" with scenarios {
+  with_server(() => { expect anonymous().get("/healthz").status() == 200 })
+}
+
 fn credentials(name: Str) -> Text {
   json.object().put("name", name).put("password", "a long password").finish()
 }

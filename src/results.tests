@@ -120,6 +120,29 @@ test "a whole night: an offset clock is corrected beside the times that were sea
   })
 }
 
+test "times come back in UTC, and a leap second is read as the next second" with scenarios {
+  (sent, shown, length_km) = each(
+    (
+      blink_between(0, "2027-01-08T08:30:05.001+05:30", "2027-01-07T19:00:15.001-08:00"),
+      blink_between(0, "2027-01-08T03:00:05.001Z", "2027-01-08T03:00:15.001Z"),
+      "100",
+    ),
+    (
+      blink_between(0, "2016-12-31T23:59:59.500Z", "2016-12-31T23:59:60.250Z"),
+      blink_between(0, "2016-12-31T23:59:59.500Z", "2017-01-01T00:00:00.250Z"),
+      "7.5",
+    ),
+  )
+  with_server(() => {
+    night = hold_night([("ann", sent)])
+    expect night.get("ann", "report").body == shown
+
+    result = night.get("ann", "result")
+    expect result.json_at("reports.0.report") == shown
+    expect result.json_at("findings.chords.0.length_km") == length_km
+  })
+}
+
 test "a result warns of chords that leave the width open, and a clock that can't be named"
     with scenarios {
   with_server(() => {

@@ -276,6 +276,30 @@ test "only the organizer can revise, whatever is sent" with scenarios {
   })
 }
 
+test "a used-up quota is the last reason to refuse an amendment or a revision" with scenarios {
+  with_server(() => {
+    night = night_with_offset()
+    for i in 1..=5 {
+      expect night.post("ann", "amendments", offsetting(i)).status() == 201
+    }
+
+    for _ in 0..20 {
+      expect night.post("org", "revisions", revising([], [])).status() == 201
+    }
+
+    for (name, route, body, status, key, value) in [
+      ("ann", "amendments", offsetting(1), 409, "error", "too_many_amendments"),
+      ("ann", "amendments", replacing(miss(0)), 400, "field", "report.sighting.kind"),
+      ("org", "revisions", revising([], []), 409, "error", "too_many_revisions"),
+      ("org", "revisions", revising([], [6]), 400, "field", "amendments[0]"),
+      ("ann", "revisions", revising([], [6]), 403, "error", "not_the_organizer"),
+    ] {
+      reply = night.post(name, route, body)
+      expect reply.status() == status and reply.text_at(key) == value
+    }
+  })
+}
+
 // ## Races and faults, with amendments too
 
 test "when two race for the last amendment or revision, just one gets it" with scenarios {
