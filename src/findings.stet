@@ -125,8 +125,8 @@ fn from_clear_skies(shadow: Shadow, blinks: [SeenBlink], misses: [NamedReport]) 
   claim if fit returns found {
     identical(result.ellipse, some(found.on_map(shadow)))
       and result.why_no_ellipse is none
-      and result.corrections.size == found.midline.offset.size
-      and every k, it in found.midline.offset { result.corrections[k].is_for(blinks[it.position]) }
+      and result.corrections.size == found.midline.flags.size
+      and every k, it in found.midline.flags { result.corrections[k].is_for(blinks[it.position]) }
   }
 
   // Every blink and every miss is listed, under its own observer's name.
@@ -142,7 +142,7 @@ fn from_clear_skies(shadow: Shadow, blinks: [SeenBlink], misses: [NamedReport]) 
   var corrections = List<Correction>()
   if fitted?.midline is some(midline) {
     // A clock that's ahead makes its times late, which puts its chord behind the others.
-    corrections = midline.offset.map(it => {
+    corrections = midline.flags.map(it => {
       correct(
         blinks[it.position],
         nearest(-it.line.shift(chords[it.position]) / shadow.mm_per_ms()),

@@ -6,7 +6,7 @@
 part of midline
 
 // A line is a rival of the best one if its score is within two standard errors, squared.
-const rivalry = 4.0
+const rival_margin = 4.0
 
 // What the `jury_size` most precise chords make of each other. `line` leaves out the suspects.
 type Verdict { jury_size: Size, suspects: List<Chord>, line: Line }
@@ -33,7 +33,7 @@ fn line_against(accused: Chord, chords: [Chord], verdicts: [Verdict]) -> Line? {
 fn can_tell(chord: Chord, shift: F64) -> Bool {
   claim result == is_four_errors_for(chord, shift)
 
-  shift * shift > disagreement * middle_variance(chord)
+  shift * shift > max_errors_squared * middle_variance(chord)
 }
 
 fn Verdict.blames(self, accused: Chord, chords: [Chord]) -> Bool {
@@ -92,7 +92,7 @@ fn line_through(a: Chord, b: Chord, resolution: Int) -> Line? {
 
 // A chord that's off the line costs the same however far off it is.
 fn Line.cost(self, chord: Chord, weight: F64) -> F64 {
-  min(weight * @shift(chord).powi(2), disagreement)
+  min(weight * @shift(chord).powi(2), max_errors_squared)
 }
 
 // Nobody is suspected unless most of the jury are on the line of the rest. A jury on a single track
@@ -111,7 +111,7 @@ fn deliberate(jury: [Chord], candidates: [Candidate]) -> Verdict? {
 // is suspected.
 fn find_suspects(jury: [Chord], candidates: [Candidate]) -> List<Chord> {
   best = candidates.min_by(it => it.score) else return []
-  rivals = candidates.filter(it => it.score <= best.score + rivalry)
+  rivals = candidates.filter(it => it.score <= best.score + rival_margin)
 
   // Exact times make thousands of rivals, so this saves trying each on a chord that's far from all.
   // Two lines are furthest apart at the first track or the last.

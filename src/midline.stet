@@ -7,24 +7,26 @@ part juries
 import math
 import ./shadow { Chord }
 
-// A middle disagrees with a line if it's over four standard errors away. This is that, squared.
-const disagreement = 16.0
+// A middle is off a line if it's over this many standard errors away.
+const max_errors = 4.0
+const max_errors_squared = max_errors * max_errors
 
 // A steeper line would make the asteroid over twenty times as long as it is wide.
 const max_slope = 10.0
 
-// No bump moves a middle by over this many times the resolution, which is a tenth of the median
-// chord.
-const max_bump = 10.0
+// The furthest that a bump may move a middle, as a multiple of the resolution. That's a hundredth
+// of the median chord, so the largest bump is a tenth of it.
+const max_bump_in_resolutions = 10.0
 
 pub data Midline {
   line: Line,
-  offset: List<Offset>,  // the chords whose clocks seem offset
-  has_strays: Bool,      // whether other middles disagree too, with no telling whose clock is wrong
+  flags: List<Flag>,  // in the order of their chords
+  has_strays: Bool,  // whether other middles are off the line, with no telling whose clock is wrong
 }
 
-// A chord's position in the list, and the line of those who can tell that it's off.
-pub data Offset { position: Size, line: Line }
+// The chord at `position` in the list seems to have an offset clock. `line` is that of those who
+// can tell, and the offset is measured from it.
+pub data Flag { position: Size, line: Line }
 
 // The line passes through `middle` at `track`, which is where it's best known.
 pub data Line {
@@ -48,12 +50,12 @@ fn Line.agrees(self, chord: Chord) -> Bool {
   lever = F64(chord.track) - @track
   variance = middle_variance(chord) + @variance + @slope_variance * lever * lever
   shift = @shift(chord)
-  shift * shift <= disagreement * variance
+  shift * shift <= max_errors_squared * variance
 }
 
 fn middle_variance(chord: Chord) -> F64 { chord.end_error.powi(2) / 2.0 }
 
-fn four_errors(chord: Chord) -> F64 { (disagreement * middle_variance(chord)).sqrt() }
+fn four_errors(chord: Chord) -> F64 { (max_errors_squared * middle_variance(chord)).sqrt() }
 
 // The rule in NOTES.md, for claims. It shares nothing with `agrees`, so that a change to that test
 // can't pass unnoticed.
@@ -85,7 +87,7 @@ spec fn shift_from(line: Line, chord: Chord) -> F64 {
 }
 
 pub spec fn Midline.blames_fairly(self, chords: [Chord]) -> Bool {
-  every it in @offset {
+  every it in @flags {
     it.position < chords.size and is_outvoted(it.line, chords, chords[it.position])
   }
 }
@@ -93,7 +95,7 @@ pub spec fn Midline.blames_fairly(self, chords: [Chord]) -> Bool {
 // There's a warning just when some chord is off the line and its clock isn't blamed.
 pub spec fn Midline.hides_nothing(self, chords: [Chord]) -> Bool {
   @has_strays == any i in 0..chords.size {
-    not @offset.any(it => it.position == i) and not is_within_four_errors(@line, chords[i])
+    not @flags.any(it => it.position == i) and not is_within_four_errors(@line, chords[i])
   }
 }
 
@@ -103,23 +105,21 @@ pub fn fit(chords: [Chord], resolution: Int) -> Midline? {
   claim if result is some(found) { found.blames_fairly(chords) and found.hides_nothing(chords) }
 
   verdicts = hear_juries(chords, resolution)
-  var offset = List<Offset>()
+  var flags = List<Flag>()
   for position, chord in chords {
-    if line_against(chord, chords, verdicts) is some(line) {
-      offset.push(Offset { position, line })
-    }
+    if line_against(chord, chords, verdicts) is some(line) { flags.push(Flag { position, line }) }
   }
 
   // The line leaves out whoever the whole group suspects, so one who can't be blamed shows as a
   // stray. But if rough observers have shielded a clock there, it leaves out just the blamed.
   everyone = verdicts.last() else panic("two tracks are distinct")
-  unblamed = without(chords, offset.map(it => it.position))
-  is_shielded = offset.any(it => not everyone.suspects.has(chords[it.position]))
+  unblamed = without(chords, flags.map(it => it.position))
+  is_shielded = flags.any(it => not everyone.suspects.has(chords[it.position]))
   trusted = unblamed.filter(chord => is_shielded or not everyone.suspects.has(chord))
   line = least_squares(trusted) else everyone.line
   has_strays = unblamed.any(chord => not line.agrees(chord))
   if (has_strays or line.was_too_steep) and disagree_widely(trusted, resolution) { return none }
-  Midline { line, offset, has_strays }
+  Midline { line, flags, has_strays }
 }
 
 // Tests whether every line of a plausible slope misses some middle, by over four of its standard
@@ -127,7 +127,7 @@ pub fn fit(chords: [Chord], resolution: Int) -> Midline? {
 // errors can pull that one far from the truth. Each pair of middles limits the slope, and there's
 // such a line just if one slope suits all of the pairs.
 fn disagree_widely(chords: [Chord], resolution: Int) -> Bool {
-  leeways = chords.map(chord => four_errors(chord) + max_bump * F64(resolution))
+  leeways = chords.map(chord => four_errors(chord) + max_bump_in_resolutions * F64(resolution))
   var least_slope = -max_slope, greatest_slope = max_slope
   for i, a in chords {
     for j, b in chords {

@@ -13,7 +13,7 @@ fn shifted(shifts: [(Int, F64)], end_error_km: F64 = 0.1) -> List<Chord> {
 
 fn fit_shifted(shifts: [(Int, F64)]) -> Midline? { fit(shifted(shifts), 1_000_000) }
 
-fn Midline.blamed(self) -> List<Size> { @offset.map(it => it.position) }
+fn Midline.blamed(self) -> List<Size> { @flags.map(it => it.position) }
 
 fn blamed(shifts: [(Int, F64)]) -> List<Size>? { fit_shifted(shifts).map(it => it.blamed()) }
 
@@ -103,7 +103,7 @@ test "a slope of over ten is no tilt" {
 // Returns the positions of the clocks that are blamed for an offset of under `limit_km`.
 fn blamed_for_under(limit_km: F64, chords: [Chord]) -> List<Size> {
   found = fit(chords, 1_000_000) else panic("there's no line")
-  found.offset
+  found.flags
     .filter(it => it.line.shift(chords[it.position]).abs() < limit_km * 1e6)
     .map(it => it.position)
 }
