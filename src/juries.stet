@@ -1,25 +1,45 @@
-// Decides whose clock is wrong.
+// Decides whose clock is wrong, by rule 7 in NOTES.md: a clock is flagged only if most of those who
+// are precise enough to tell agree with each other, and not with it.
 //
-// Only those who are precise enough to see an offset may judge it, but its size isn't known until
-// there's a line. So every possible jury is heard: the most precise observers alone, then those and
-// the next, and so on up to everyone. Each offset is then left to the jury that can see it.
+// Who can tell depends on the offset's size, which isn't known until there's a line. So:
+// 1. `hear_juries` hears every possible jury: the most precise observers alone, then those and the
+//    next, and so on up to everyone. Each gives a line, and the chords that it *suspects*.
+// 2. A verdict *blames* a suspect if most of those who can tell are against it. That's rule 7.
+// 3. A clock is *flagged* if it's blamed by the jury of just those who can tell, so that rougher
+//    observers can neither get it flagged nor shield it.
 part of midline
 
 // A line is a rival of the best one if its score is within two standard errors, squared.
 const rival_margin = 4.0
 
-// What the `jury_size` most precise chords make of each other. `line` leaves out the suspects.
-type Verdict { jury_size: Size, suspects: List<Chord>, line: Line }
+// What the `jury_size` most precise chords make of each other. `suspects` has the positions of
+// those that `line` leaves out.
+type Verdict { jury_size: Size, suspects: List<Size>, line: Line }
+
+fn flag_clocks(chords: [Chord], verdicts: [Verdict]) -> List<Flag> {
+  claim every it in result {
+    it.position < chords.size and is_outvoted(it.line, chords, chords[it.position])
+  }
+
+  var flags = List<Flag>()
+  for position in 0..chords.size {
+    if line_against(position, chords, verdicts) is some(line) {
+      flags.push(Flag { position, line })
+    }
+  }
+
+  flags
+}
 
 // Returns the line that shows the accused's clock to be offset, if there is one.
-fn line_against(accused: Chord, chords: [Chord], verdicts: [Verdict]) -> Line? {
-  claim if result is some(line) { is_outvoted(line, chords, accused) }
+fn line_against(accused: Size, chords: [Chord], verdicts: [Verdict]) -> Line? {
+  claim if result is some(line) { is_outvoted(line, chords, chords[accused]) }
 
   for verdict in verdicts {
     if not verdict.blames(accused, chords) { continue }
 
     // This jury has to include all who can tell, and they have to say the same by themselves.
-    shift = verdict.line.shift(accused)
+    shift = verdict.line.shift(chords[accused])
     tellers = chords.count(it => can_tell(it, shift))
     if tellers <= verdict.jury_size
         and verdicts.any(it => it.jury_size == tellers and it.blames(accused, chords)) {
@@ -36,11 +56,13 @@ fn can_tell(chord: Chord, shift: F64) -> Bool {
   shift * shift > max_errors_squared * middle_variance(chord)
 }
 
-fn Verdict.blames(self, accused: Chord, chords: [Chord]) -> Bool {
-  claim if result { is_outvoted(@line, chords, accused) }
+fn Verdict.blames(self, accused: Size, chords: [Chord]) -> Bool {
+  claim if result { is_outvoted(@line, chords, chords[accused]) }
 
-  if not @suspects.has(accused) or @line.agrees(accused) { return false }
-  shift = @line.shift(accused)
+  if not @suspects.has(accused) or @line.agrees(chords[accused]) { return false }
+  shift = @line.shift(chords[accused])
+
+  // Someone is against the accused if they're on the line, and nearer to it than to the accused.
   against = chords.count(it => {
     can_tell(it, shift)
       and @line.agrees(it)
@@ -58,7 +80,8 @@ type Candidate { line: Line, score: F64 }
 // Its candidates are the lines through each pair of middles, since a least-squares line would be
 // dragged toward the very clocks that it's meant to find. Each jury adds to the scores of the last.
 fn hear_juries(chords: [Chord], resolution: Int) -> List<Verdict> {
-  in_order = chords.sorted_by(chord => middle_variance(chord))
+  seats = List.filled_by(chords.size, it => Size(it)).sorted_by(it => middle_variance(chords[it]))
+  in_order = at_positions(chords, seats)
   weights = in_order.map(chord => 1.0 / middle_variance(chord))
   var candidates = List<Candidate>(), verdicts = List<Verdict>()
   for seat, newcomer in in_order {
@@ -76,7 +99,7 @@ fn hear_juries(chords: [Chord], resolution: Int) -> List<Verdict> {
       continue
     }
 
-    if deliberate(jury, candidates) is some(verdict) { verdicts.push(verdict) }
+    if deliberate(seats[..seat + 1], chords, candidates) is some(verdict) { verdicts.push(verdict) }
   }
 
   verdicts
@@ -97,25 +120,34 @@ fn Line.cost(self, chord: Chord, weight: F64) -> F64 {
 
 // Nobody is suspected unless most of the jury are on the line of the rest. A jury on a single track
 // has no verdict.
-fn deliberate(jury: [Chord], candidates: [Candidate]) -> Verdict? {
-  suspects = find_suspects(jury, candidates)
-  rest = jury.filter(chord => not suspects.has(chord))
-  if least_squares(rest) is some(line) and 2 * jury.count(chord => line.agrees(chord)) > jury.size {
+fn deliberate(jury: [Size], chords: [Chord], candidates: [Candidate]) -> Verdict? {
+  suspects = find_suspects(jury, chords, candidates)
+  rest = at_positions(chords, jury.filter(it => not suspects.has(it)))
+  if least_squares(rest) is some(line)
+      and 2 * jury.count(it => line.agrees(chords[it])) > jury.size {
     return Verdict { jury_size: jury.size, suspects, line }
   }
 
-  Verdict { jury_size: jury.size, suspects: [], line: try least_squares(jury) }
+  Verdict {
+    jury_size: jury.size,
+    suspects: [],
+    line: try least_squares(at_positions(chords, jury)),
+  }
 }
 
-// Returns the chords that lie off the best line and off all of its rivals. Without any line, nobody
+fn at_positions(chords: [Chord], positions: [Size]) -> List<Chord> {
+  positions.map(it => chords[it])
+}
+
+// Returns the jurors who lie off the best line and off all of its rivals. Without any line, nobody
 // is suspected.
-fn find_suspects(jury: [Chord], candidates: [Candidate]) -> List<Chord> {
+fn find_suspects(jury: [Size], chords: [Chord], candidates: [Candidate]) -> List<Size> {
   best = candidates.min_by(it => it.score) else return []
   rivals = candidates.filter(it => it.score <= best.score + rival_margin)
 
   // Exact times make thousands of rivals, so this saves trying each on a chord that's far from all.
   // Two lines are furthest apart at the first track or the last.
-  tracks = jury.map(chord => F64(chord.track)).sorted()
+  tracks = jury.map(it => F64(chords[it].track)).sorted()
   var reach = 0.0
   for track in [tracks[0], tracks[tracks.size - 1]] {
     middle = best.line.middle_at(track)
@@ -124,7 +156,8 @@ fn find_suspects(jury: [Chord], candidates: [Candidate]) -> List<Chord> {
     }
   }
 
-  jury.filter(chord => {
+  jury.filter(position => {
+    chord = chords[position]
     best.line.shift(chord).abs() > reach + four_errors(chord)
       or not rivals.any(it => it.line.agrees(chord))
   })

@@ -2,6 +2,8 @@
 //
 // The middles of an ellipse's parallel chords lie on one straight line, whose slope gives its tilt.
 // An offset clock slides its chord along its track, and so takes that middle off the line.
+// juries.stet decides which clocks to flag. Throughout, a chord is known by its position in the
+// list that `fit` is given.
 part juries
 
 import math
@@ -27,6 +29,78 @@ pub data Midline {
 // The chord at `position` in the list seems to have an offset clock. `line` is that of those who
 // can tell, and the offset is measured from it.
 pub data Flag { position: Size, line: Line }
+
+// Returns none if the clocks disagree too much to give a line. Tracks that are `resolution` apart
+// are distinct, and at least two have to be. Each chord's `end_error` should allow for bumps.
+pub fn fit(chords: [Chord], resolution: Int) -> Midline? {
+  claim if result is some(found) { found.blames_fairly(chords) and found.hides_nothing(chords) }
+
+  verdicts = hear_juries(chords, resolution)
+  flags = flag_clocks(chords, verdicts)
+
+  whole_group = verdicts.last() else panic("two tracks are distinct")
+  trusted = without(chords, left_out_of_line(flags, whole_group))
+  line = least_squares(trusted) else whole_group.line
+
+  found = Midline { line, flags, has_strays: has_strays(line, chords, flags) }
+  if found.is_in_doubt() and disagree_widely(trusted, resolution) { none } else { found }
+}
+
+// The ellipse's line leaves out whoever the whole group suspects, so a suspect who can't be flagged
+// shows as a stray. But rough observers may have shielded a flagged clock from the whole group's
+// suspicion. Its verdict is then no guide, and the line leaves out just the flagged.
+fn left_out_of_line(flags: [Flag], whole_group: Verdict) -> List<Size> {
+  flagged = flags.map(it => it.position)
+  is_shielded = flagged.any(position => not whole_group.suspects.has(position))
+  if is_shielded { flagged } else { whole_group.suspects }
+}
+
+// A stray is a middle that's off the line, and has no flag to explain it.
+fn has_strays(line: Line, chords: [Chord], flags: [Flag]) -> Bool {
+  without(chords, flags.map(it => it.position)).any(chord => not line.agrees(chord))
+}
+
+// Only a line that's in doubt is given up for clocks that disagree.
+fn Midline.is_in_doubt(self) -> Bool { @has_strays or @line.was_too_steep }
+
+// Tests whether every line of a plausible slope misses some middle, by over four of its standard
+// errors and the largest bump. Asking this of the fitted line alone wouldn't do, since honest
+// errors can pull that one far from the truth. Each pair of middles limits the slope, and there's
+// such a line just if one slope suits all of the pairs.
+fn disagree_widely(chords: [Chord], resolution: Int) -> Bool {
+  leeways = chords.map(chord => four_errors(chord) + max_bump_in_resolutions * F64(resolution))
+  var least_slope = -max_slope, greatest_slope = max_slope
+  for i, a in chords {
+    for j, b in chords {
+      (rise, leeway) = (b.middle - a.middle, leeways[i] + leeways[j])
+      if a.track == b.track and rise > leeway { return true }
+      if a.track >= b.track { continue }
+      least_slope = max(least_slope, (rise - leeway) / F64(b.track - a.track))
+      greatest_slope = min(greatest_slope, (rise + leeway) / F64(b.track - a.track))
+    }
+  }
+
+  least_slope > greatest_slope
+}
+
+fn without(chords: [Chord], positions: [Size]) -> List<Chord> {
+  claim every i in 0..chords.size {
+    positions.has(i) or any it in result { identical(it, chords[i]) }
+  }
+
+  claim every it in result {
+    any i in 0..chords.size { not positions.has(i) and identical(it, chords[i]) }
+  }
+
+  var kept = List<Chord>()
+  for i, chord in chords {
+    if not positions.has(i) { kept.push(chord) }
+  }
+
+  kept
+}
+
+// ## Lines
 
 // The line passes through `middle` at `track`, which is where it's best known.
 pub data Line {
@@ -57,8 +131,43 @@ fn middle_variance(chord: Chord) -> F64 { chord.end_error.powi(2) / 2.0 }
 
 fn four_errors(chord: Chord) -> F64 { (max_errors_squared * middle_variance(chord)).sqrt() }
 
-// The rule in NOTES.md, for claims. It shares nothing with `agrees`, so that a change to that test
-// can't pass unnoticed.
+// Returns none unless the chords lie on two tracks or more.
+fn least_squares(chords: [Chord]) -> Line? {
+  if chords.all(chord => chord.track == chords[0].track) { return none }
+
+  weights = chords.map(chord => 1.0 / middle_variance(chord))
+  total = math.sum(weights)
+  track = math.dot(weights, chords.map(chord => F64(chord.track))) / total
+  middle = math.dot(weights, chords.map(chord => chord.middle)) / total
+
+  var spread = 0.0, lean = 0.0
+  for i, chord in chords {
+    lever = F64(chord.track) - track
+    spread += weights[i] * lever * lever
+    lean += weights[i] * lever * (chord.middle - middle)
+  }
+
+  Line {
+    track,
+    middle,
+    slope: lean / spread,
+    variance: 1.0 / total,
+    slope_variance: 1.0 / spread,
+  }.made_plausible()
+}
+
+// Timing errors on close tracks can give any slope. One that's too steep is replaced by the
+// gentlest within two standard errors of it, or else by the steepest that's plausible.
+fn Line.made_plausible(self) -> Line {
+  if @slope.abs() <= max_slope { return self }
+  steepness = (@slope.abs() - 2.0 * @slope_variance.sqrt()).clamp(0.0, max_slope)
+  Line { ..self, slope: if @slope < 0.0 { -steepness } else { steepness }, was_too_steep: true }
+}
+
+// ## The rules, as the claims state them
+// These share nothing with the code, so that a change to a test such as `agrees` can't pass
+// unnoticed.
+
 spec fn is_within_four_errors(line: Line, chord: Chord) -> Bool {
   lever = F64(chord.track) - line.track
   shift = shift_from(line, chord)
@@ -97,97 +206,4 @@ pub spec fn Midline.hides_nothing(self, chords: [Chord]) -> Bool {
   @has_strays == any i in 0..chords.size {
     not @flags.any(it => it.position == i) and not is_within_four_errors(@line, chords[i])
   }
-}
-
-// Returns none if the clocks disagree too much to give a line. Tracks that are `resolution` apart
-// are distinct, and at least two have to be. Each chord's `end_error` should allow for bumps.
-pub fn fit(chords: [Chord], resolution: Int) -> Midline? {
-  claim if result is some(found) { found.blames_fairly(chords) and found.hides_nothing(chords) }
-
-  verdicts = hear_juries(chords, resolution)
-  var flags = List<Flag>()
-  for position, chord in chords {
-    if line_against(chord, chords, verdicts) is some(line) { flags.push(Flag { position, line }) }
-  }
-
-  // The line leaves out whoever the whole group suspects, so one who can't be blamed shows as a
-  // stray. But if rough observers have shielded a clock there, it leaves out just the blamed.
-  everyone = verdicts.last() else panic("two tracks are distinct")
-  unblamed = without(chords, flags.map(it => it.position))
-  is_shielded = flags.any(it => not everyone.suspects.has(chords[it.position]))
-  trusted = unblamed.filter(chord => is_shielded or not everyone.suspects.has(chord))
-  line = least_squares(trusted) else everyone.line
-  has_strays = unblamed.any(chord => not line.agrees(chord))
-  if (has_strays or line.was_too_steep) and disagree_widely(trusted, resolution) { return none }
-  Midline { line, flags, has_strays }
-}
-
-// Tests whether every line of a plausible slope misses some middle, by over four of its standard
-// errors and the largest bump. Asking this of the fitted line alone wouldn't do, since honest
-// errors can pull that one far from the truth. Each pair of middles limits the slope, and there's
-// such a line just if one slope suits all of the pairs.
-fn disagree_widely(chords: [Chord], resolution: Int) -> Bool {
-  leeways = chords.map(chord => four_errors(chord) + max_bump_in_resolutions * F64(resolution))
-  var least_slope = -max_slope, greatest_slope = max_slope
-  for i, a in chords {
-    for j, b in chords {
-      (rise, leeway) = (b.middle - a.middle, leeways[i] + leeways[j])
-      if a.track == b.track and rise > leeway { return true }
-      if a.track >= b.track { continue }
-      least_slope = max(least_slope, (rise - leeway) / F64(b.track - a.track))
-      greatest_slope = min(greatest_slope, (rise + leeway) / F64(b.track - a.track))
-    }
-  }
-
-  least_slope > greatest_slope
-}
-
-// Returns none unless the chords lie on two tracks or more.
-fn least_squares(chords: [Chord]) -> Line? {
-  if chords.all(chord => chord.track == chords[0].track) { return none }
-
-  weights = chords.map(chord => 1.0 / middle_variance(chord))
-  total = math.sum(weights)
-  track = math.dot(weights, chords.map(chord => F64(chord.track))) / total
-  middle = math.dot(weights, chords.map(chord => chord.middle)) / total
-
-  var spread = 0.0, lean = 0.0
-  for i, chord in chords {
-    lever = F64(chord.track) - track
-    spread += weights[i] * lever * lever
-    lean += weights[i] * lever * (chord.middle - middle)
-  }
-
-  Line {
-    track,
-    middle,
-    slope: lean / spread,
-    variance: 1.0 / total,
-    slope_variance: 1.0 / spread,
-  }.made_plausible()
-}
-
-// Timing errors on close tracks can give any slope. One that's too steep is replaced by the
-// gentlest within two standard errors of it, or else by the steepest that's plausible.
-fn Line.made_plausible(self) -> Line {
-  if @slope.abs() <= max_slope { return self }
-  steepness = (@slope.abs() - 2.0 * @slope_variance.sqrt()).clamp(0.0, max_slope)
-  Line { ..self, slope: if @slope < 0.0 { -steepness } else { steepness }, was_too_steep: true }
-}
-
-fn without(chords: [Chord], positions: [Size]) -> List<Chord> {
-  claim every i in 0..chords.size {
-    positions.has(i) or any it in result { identical(it, chords[i]) }
-  }
-
-  claim every it in result {
-    any i in 0..chords.size { not positions.has(i) and identical(it, chords[i]) }
-  }
-
-  var kept = List<Chord>()
-  for i, chord in chords {
-    if not positions.has(i) { kept.push(chord) }
-  }
-
-  kept
 }
