@@ -9,9 +9,6 @@
 //    observers can neither get it flagged nor shield it.
 part of midline
 
-// A line is a rival of the best one if its score is within two standard errors, squared.
-const rival_margin = 4.0
-
 // What the `jury_size` most precise chords make of each other. `suspects` has the positions of
 // those that `line` leaves out.
 type Verdict { jury_size: Size, suspects: List<Size>, line: Line }
@@ -72,56 +69,31 @@ fn Verdict.blames(self, accused: Size, chords: [Chord]) -> Bool {
   2 * against > chords.count(it => can_tell(it, shift))
 }
 
-// The lower a line's score, the better it suits the jury.
-type Candidate { line: Line, score: F64 }
-
-// Returns the verdicts from the smallest jury to the largest. Equally precise chords sit together.
-//
-// Its candidates are the lines through each pair of middles, since a least-squares line would be
-// dragged toward the very clocks that it's meant to find. Each jury adds to the scores of the last.
+// Returns the verdicts from the smallest jury to the largest.
 fn hear_juries(chords: [Chord], resolution: Int) -> List<Verdict> {
-  seats = List.filled_by(chords.size, it => Size(it)).sorted_by(it => middle_variance(chords[it]))
-  in_order = at_positions(chords, seats)
-  weights = in_order.map(chord => 1.0 / middle_variance(chord))
-  var candidates = List<Candidate>(), verdicts = List<Verdict>()
-  for seat, newcomer in in_order {
-    jury = in_order[..seat + 1]
-    weight = weights[seat]
-    for edit it in candidates { it.score += it.line.cost(newcomer, weight) }
-    for other in in_order[..seat] {
-      line = line_through(other, newcomer, resolution) else continue
-      score =
-        math.sum_of_pairs(jury, weights[..seat + 1], (it, its_weight) => line.cost(it, its_weight))
-      candidates.push(Candidate { line, score })
-    }
+  var jury = List<Size>(), scoreboard = Scoreboard { resolution }, verdicts = List<Verdict>()
+  for newcomers in by_precision(chords) {
+    jury.extend(newcomers)
+    for position in newcomers { scoreboard.add(chords[position]) }
 
-    if in_order.get(seat + 1) is some(next) and middle_variance(next) == middle_variance(newcomer) {
-      continue
-    }
-
-    if deliberate(seats[..seat + 1], chords, candidates) is some(verdict) { verdicts.push(verdict) }
+    suspects = find_suspects(jury, chords, scoreboard.candidates)
+    if deliberate(jury, suspects, chords) is some(verdict) { verdicts.push(verdict) }
   }
 
   verdicts
 }
 
-// Returns none if the tracks aren't distinct, or the line would be too steep.
-fn line_through(a: Chord, b: Chord, resolution: Int) -> Line? {
-  if (b.track - a.track).abs() < resolution { return none }
-  slope = (b.middle - a.middle) / F64(b.track - a.track)
-  if slope.abs() > max_slope { return none }
-  Line { track: F64(a.track), middle: a.middle, slope }
-}
-
-// A chord that's off the line costs the same however far off it is.
-fn Line.cost(self, chord: Chord, weight: F64) -> F64 {
-  min(weight * @shift(chord).powi(2), max_errors_squared)
+// Returns the chords' positions, from the most precise to the least. Equally precise ones are in
+// one group, and join a jury together.
+fn by_precision(chords: [Chord]) -> List<List<Size>> {
+  positions = List.filled_by(chords.size, it => Size(it))
+  in_order = positions.sorted_by(it => middle_variance(chords[it]))
+  in_order.chunks_by(it => middle_variance(chords[it])).map(group => copy group)
 }
 
 // Nobody is suspected unless most of the jury are on the line of the rest. A jury on a single track
 // has no verdict.
-fn deliberate(jury: [Size], chords: [Chord], candidates: [Candidate]) -> Verdict? {
-  suspects = find_suspects(jury, chords, candidates)
+fn deliberate(jury: [Size], take suspects: List<Size>, chords: [Chord]) -> Verdict? {
   rest = at_positions(chords, jury.filter(it => not suspects.has(it)))
   if least_squares(rest) is some(line)
       and 2 * jury.count(it => line.agrees(chords[it])) > jury.size {
@@ -137,28 +109,4 @@ fn deliberate(jury: [Size], chords: [Chord], candidates: [Candidate]) -> Verdict
 
 fn at_positions(chords: [Chord], positions: [Size]) -> List<Chord> {
   positions.map(it => chords[it])
-}
-
-// Returns the jurors who lie off the best line and off all of its rivals. Without any line, nobody
-// is suspected.
-fn find_suspects(jury: [Size], chords: [Chord], candidates: [Candidate]) -> List<Size> {
-  best = candidates.min_by(it => it.score) else return []
-  rivals = candidates.filter(it => it.score <= best.score + rival_margin)
-
-  // Exact times make thousands of rivals, so this saves trying each on a chord that's far from all.
-  // Two lines are furthest apart at the first track or the last.
-  tracks = jury.map(it => F64(chords[it].track)).sorted()
-  var reach = 0.0
-  for track in [tracks[0], tracks[tracks.size - 1]] {
-    middle = best.line.middle_at(track)
-    for it in rivals {
-      reach = max(reach, (it.line.middle_at(track) - middle).abs())
-    }
-  }
-
-  jury.filter(position => {
-    chord = chords[position]
-    best.line.shift(chord).abs() > reach + four_errors(chord)
-      or not rivals.any(it => it.line.agrees(chord))
-  })
 }

@@ -4,7 +4,7 @@
 // An offset clock slides its chord along its track, and so takes that middle off the line.
 // juries.stet decides which clocks to flag. Throughout, a chord is known by its position in the
 // list that `fit` is given.
-part juries
+part juries, suspects
 
 import math
 import ./shadow { Chord }
