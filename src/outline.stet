@@ -40,7 +40,8 @@ pub fn with_bumps(chords: [Chord], lengths: Profile) -> List<Chord> {
 fn Outline.has_loose_tilt(self) -> Bool {
   half_width = F64(@profile.right - @profile.left) / 2.0
   line = @midline.line
-  line.was_too_steep or 2.0 * line.slope_variance.sqrt() * half_width > @profile.longest / 2.0
+  line.was_too_steep
+    or 2.0 * line.slope_variance.sqrt() * half_width > @profile.central_length / 2.0
 }
 
 // The axes are full lengths, and the major one's bearing is clockwise from north, from 0 up to 180.
@@ -60,9 +61,9 @@ pub fn Outline.on_map(self, shadow: Shadow) -> Ellipse {
   claim result.is_loose == (@profile.is_loose or @has_loose_tilt())
   claim result.has_unexplained_offsets == @midline.has_strays
 
-  Profile { left, right, longest, roughness, .. } = @profile
+  Profile { left, right, central_length, roughness, .. } = @profile
   line = @midline.line
-  (half_length, half_width) = (longest / 2.0, F64(right - left) / 2.0)
+  (half_length, half_width) = (central_length / 2.0, F64(right - left) / 2.0)
   center_track = F64(left) + half_width
 
   // Half of the central chord and half of the midline are conjugate radii. The axes are the

@@ -10,7 +10,7 @@ import ./shadow { Chord, Track }
 pub data Profile {
   left: Int,
   right: Int,
-  longest: F64,    // the length of the chord through the center
+  central_length: F64,  // that of the fitted chord through the center
   roughness: F64,  // how far the chords' ends stray from the ellipse, beyond their stated errors
   is_loose: Bool,  // whether a very different width or length would fit about as well
 }
@@ -18,7 +18,7 @@ pub data Profile {
 // How far a bump may be expected to move an end of this chord along its track. A short chord meets
 // the limb at a shallow angle, so the same bump moves it further, up to a limit at a bare graze.
 pub fn Profile.bump_error(self, chord: Chord) -> F64 {
-  @roughness * min(@longest / chord.length, 5.0)
+  @roughness * min(@central_length / chord.length, 5.0)
 }
 
 // Tests whether an edge is within a meter of the track. Where the chords say little about an edge,
@@ -52,8 +52,8 @@ pub fn fit(chords: [Chord], misses: [Track], least_roughness: F64) -> Profile? {
   tracks = chords.map(chord => chord.track)
   first = tracks.min() else panic("there are chords")
   last = tracks.max() else panic("there are chords")
-  longest = chords.map(chord => chord.length).max() else panic("there are chords")
-  reach = max_overhang * max(last - first, shadow.nearest(longest))
+  longest_seen = chords.map(chord => chord.length).max() else panic("there are chords")
+  reach = max_overhang * max(last - first, shadow.nearest(longest_seen))
 
   // The search goes twice as far as an edge may lie, so that one that runs away is plain to see.
   var lefts = Span { low: first - 2 * reach, high: first }
@@ -75,11 +75,13 @@ pub fn fit(chords: [Chord], misses: [Track], least_roughness: F64) -> Profile? {
   Profile {
     left: curve.left,
     right: curve.right,
-    longest: curve.longest(),
+    central_length: curve.central_length(),
     roughness: curve.roughness(chords, least_roughness),
     is_loose: curve.could_be_wider(samples, lefts, rights)
       or curve.could_be_narrower(samples, lefts, rights)
-      or [0.5, 1.5].any(factor => curve.could_be_stretched(factor, samples, lefts, rights)),
+      or [0.5, 1.5].any(
+        factor => curve.could_have_length(factor * curve.central_length(), samples, lefts, rights)
+      ),
   }
 }
 
@@ -98,7 +100,9 @@ fn weigh(chords: [Chord], roughness: F64) -> List<Sample> {
   })
 }
 
-type Curve { left: Int, right: Int, k: F64, chi_squared: F64 }
+// Between fixed edges, chi-squared is a parabola in `k`. Moving `k` by d from its best value adds
+// `stiffness` times d².
+type Curve { left: Int, right: Int, k: F64, chi_squared: F64, stiffness: F64 }
 
 fn shape(left: Int, right: Int, track: Int) -> F64 {
   (F64(track - left) * F64(right - track)).sqrt()
@@ -106,10 +110,10 @@ fn shape(left: Int, right: Int, track: Int) -> F64 {
 
 fn Curve.length_at(self, track: Int) -> F64 { @k * shape(@left, @right, track) }
 
-fn Curve.longest(self) -> F64 { @length_at((@left + @right) / 2) }
+fn Curve.central_length(self) -> F64 { @length_at((@left + @right) / 2) }
 
-// The weighted least-squares fit that has these edges, and this central chord if one is given.
-fn curve_between(samples: [Sample], left: Int, right: Int, longest: F64? = none) -> Curve {
+// The weighted least-squares fit that has these edges.
+fn curve_between(samples: [Sample], left: Int, right: Int) -> Curve {
   var shapes = 0.0, products = 0.0, lengths = 0.0
   for sample in samples {
     unscaled = shape(left, right, sample.track)
@@ -118,21 +122,28 @@ fn curve_between(samples: [Sample], left: Int, right: Int, longest: F64? = none)
     lengths += sample.weight * sample.length * sample.length
   }
 
-  best_k = products / shapes
-  k = longest.map(it => 2.0 * it / F64(right - left)) else best_k
-  Curve { left, right, k, chi_squared: lengths - best_k * products + shapes * (k - best_k).powi(2) }
+  k = products / shapes
+  Curve { left, right, k, chi_squared: lengths - k * products, stiffness: shapes }
 }
 
-fn best_curve(samples: [Sample], lefts: Span, rights: Span, longest: F64? = none) -> Curve {
+// The chi-squared of the curve that has these edges, and a central chord of this length.
+fn chi_squared_at_length(samples: [Sample], left: Int, right: Int, central_length: F64) -> F64 {
+  best = curve_between(samples, left, right)
+  k = 2.0 * central_length / F64(right - left)
+  best.chi_squared + best.stiffness * (k - best.k).powi(2)
+}
+
+fn best_curve(samples: [Sample], lefts: Span, rights: Span) -> Curve {
   claim lefts.low <= result.left <= lefts.high and rights.low <= result.right <= rights.high
 
-  left = cheapest(lefts, track => best_curve_from(samples, track, rights, longest).chi_squared)
-  best_curve_from(samples, left, rights, longest)
+  (left, right) = cheapest_edges(lefts, rights, (a, b) => curve_between(samples, a, b).chi_squared)
+  curve_between(samples, left, right)
 }
 
-fn best_curve_from(samples: [Sample], left: Int, rights: Span, longest: F64?) -> Curve {
-  right = cheapest(rights, track => curve_between(samples, left, track, longest).chi_squared)
-  curve_between(samples, left, right, longest)
+// Each left edge is judged together with the right edge that suits it best.
+fn cheapest_edges(lefts: Span, rights: Span, cost: fn(Int, Int) -> F64) -> (Int, Int) {
+  left = cheapest(lefts, tried => cost(tried, cheapest(rights, right => cost(tried, right))))
+  (left, cheapest(rights, right => cost(left, right)))
 }
 
 // Tries evenly spaced tracks, and closes in around the best of them until it has tried every one.
@@ -207,11 +218,11 @@ fn Curve.could_be_narrower(self, samples: [Sample], lefts: Span, rights: Span) -
   curve_between(samples, left, left + width).chi_squared < @chi_squared + noticeably_worse
 }
 
-// Tests whether a curve whose central chord is `factor` times as long could fit too. It doesn't try
+// Tests whether a curve with this central chord could fit too. It doesn't try
 // edges that are further out than `could_be_wider` does, which makes the search finer.
-fn Curve.could_be_stretched(
+fn Curve.could_have_length(
   self,
-  factor: F64,
+  length: F64,
   samples: [Sample],
   lefts: Span,
   rights: Span,
@@ -219,6 +230,7 @@ fn Curve.could_be_stretched(
   half = (@right - @left) / 2
   near_lefts = Span { low: max(lefts.low, @left - half), high: lefts.high }
   near_rights = Span { low: rights.low, high: min(rights.high, @right + half) }
-  stretched = best_curve(samples, near_lefts, near_rights, factor * @longest())
-  stretched.chi_squared < @chi_squared + noticeably_worse
+  (left, right) =
+    cheapest_edges(near_lefts, near_rights, (a, b) => chi_squared_at_length(samples, a, b, length))
+  chi_squared_at_length(samples, left, right, length) < @chi_squared + noticeably_worse
 }

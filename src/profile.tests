@@ -24,7 +24,7 @@ fn fitted(chords: [Chord], misses: [Track] = []) -> Profile {
 test "three exact chords give the whole circle, even from one side of it" {
   found = fitted(circle(each([-30.0, 0.0, 40.0], [30.0, 40.0, 48.0], [-49.9, -20.0, -10.0])))
   expect (found.left + 50 * km).abs() < 1_000 and (found.right - 50 * km).abs() < 1_000
-  expect found.longest.is_near(100e6, 1_000.0) and not found.is_loose
+  expect found.central_length.is_near(100e6, 1_000.0) and not found.is_loose
 }
 
 test "the nearest miss holds back an edge, and one that's far off or among the chords doesn't" {
@@ -54,11 +54,11 @@ test "an edge may lie up to ten times the observed size beyond the chords" {
 
 test "one very precise chord on a bump doesn't rule the fit" {
   smooth = circle(List.filled_by(9, i => 10.0 * F64(i) - 40.0), 0.5)
-  expect fitted(smooth + [chord(0.0, 90.0, 0.001)]).longest.is_near(100e6, 3e6)
+  expect fitted(smooth + [chord(0.0, 90.0, 0.001)]).central_length.is_near(100e6, 3e6)
 }
 
 test "a bump moves a short chord's end further, up to five times as far" {
-  profile = Profile { left: 0, right: 1, longest: 100e6, roughness: 1.0, is_loose: false }
+  profile = Profile { left: 0, right: 1, central_length: 100e6, roughness: 1.0, is_loose: false }
   expect [100.0, 50.0, 1.0].map(length => profile.bump_error(chord(0.0, length))) == [1.0, 2.0, 5.0]
 }
 
@@ -70,7 +70,7 @@ test "close and imprecise chords give a loose fit, unless misses rule out a wide
 
 test "of two chords on a track, the one with twice the error has a quarter of the weight" {
   found = fitted(circle([-40.0, 40.0]) + [chord(0.0, 100.2, 1.0), chord(0.0, 99.2, 2.0)])
-  expect found.longest.is_near(100e6, 1_000.0)
+  expect found.central_length.is_near(100e6, 1_000.0)
 }
 
 test "a bump shows as roughness" {
@@ -152,7 +152,7 @@ test "a fit that isn't loose rules out half of its length, and half as much agai
     samples = weigh(chords, found.roughness)
     best = curve_between(samples, found.left, found.right)
     (shortest, longest) = lengths_that_fit(samples, best, lefts, rights)
-    expect 0.5 * found.longest < shortest and longest < 1.5 * found.longest
+    expect 0.5 * found.central_length < shortest and longest < 1.5 * found.central_length
   }
 }
 
