@@ -49,28 +49,14 @@ pub fn fit(chords: [Chord], misses: [Track], least_roughness: F64) -> Profile? {
   require chords.size >= 3
   claim if result is some(found) { found.respects(chords, misses) }
 
-  tracks = chords.map(chord => chord.track)
-  first = tracks.min() else panic("there are chords")
-  last = tracks.max() else panic("there are chords")
-  longest_seen = chords.map(chord => chord.length).max() else panic("there are chords")
-  reach = max_overhang * max(last - first, shadow.nearest(longest_seen))
+  crossed = crossed_tracks(chords)
+  reach = max_overhang * observed_size(chords, crossed)
 
   // The search goes twice as far as an edge may lie, so that one that runs away is plain to see.
-  var lefts = Span { low: first - 2 * reach, high: first }
-  var rights = Span { low: last, high: last + 2 * reach }
-  for done, miss in misses {
-    invariant every it in misses[..done] { not (lefts.low < it < first or last < it < rights.high) }
-
-    if lefts.low < miss < first { lefts.low = miss }
-    if last < miss < rights.high { rights.high = miss }
-  }
-
-  // The first fit only measures the roughness. With that allowed for, the second isn't ruled by
-  // whoever happened to time one bump most precisely.
-  trial = best_curve(weigh(chords, least_roughness), lefts, rights)
-  samples = weigh(chords, trial.roughness(chords, least_roughness))
+  (lefts, rights) = room_for_edges(crossed, 2 * reach, misses)
+  samples = weigh_for_roughness(chords, least_roughness, lefts, rights)
   curve = best_curve(samples, lefts, rights)
-  if first - curve.left > reach or curve.right - last > reach { return none }
+  if crossed.low - curve.left > reach or curve.right - crossed.high > reach { return none }
 
   Profile {
     left: curve.left,
@@ -79,13 +65,55 @@ pub fn fit(chords: [Chord], misses: [Track], least_roughness: F64) -> Profile? {
     roughness: curve.roughness(chords, least_roughness),
     is_loose: curve.could_be_wider(samples, lefts, rights)
       or curve.could_be_narrower(samples, lefts, rights)
-      or [0.5, 1.5].any(
-        factor => curve.could_have_length(factor * curve.central_length(), samples, lefts, rights)
-      ),
+      or [0.5, 1.5].any(factor => {
+        curve.could_have_length(factor * curve.central_length(), samples, lefts, rights)
+      }),
   }
 }
 
-// The tracks where an edge may lie.
+fn crossed_tracks(chords: [Chord]) -> Span {
+  tracks = chords.map(chord => chord.track)
+  Span {
+    low: tracks.min() else panic("there are chords"),
+    high: tracks.max() else panic("there are chords"),
+  }
+}
+
+// How far the chords reach across the shadow or along it, whichever is more.
+fn observed_size(chords: [Chord], crossed: Span) -> Int {
+  longest = chords.map(chord => chord.length).max() else panic("there are chords")
+  max(crossed.high - crossed.low, shadow.nearest(longest))
+}
+
+// Returns where the left edge may lie, and the right. That's up to `overhang` beyond the crossed
+// tracks, but not past a miss.
+fn room_for_edges(crossed: Span, overhang: Int, misses: [Track]) -> (Span, Span) {
+  claim result.0.high == crossed.low and result.1.low == crossed.high
+  claim every it in misses {
+    not (result.0.low < it < crossed.low or crossed.high < it < result.1.high)
+  }
+
+  (first, last) = (crossed.low, crossed.high)
+  var lefts = Span { low: first - overhang, high: first }
+  var rights = Span { low: last, high: last + overhang }
+  for done, miss in misses {
+    invariant every it in misses[..done] { not (lefts.low < it < first or last < it < rights.high) }
+
+    if lefts.low < miss < first { lefts.low = miss }
+    if last < miss < rights.high { rights.high = miss }
+  }
+
+  (lefts, rights)
+}
+
+// This makes a first fit, only to measure the roughness. With that allowed for, the real fit isn't
+// ruled by whoever happened to time one bump most precisely.
+fn weigh_for_roughness(chords: [Chord], least: F64, lefts: Span, rights: Span) -> List<Sample> {
+  trial = best_curve(weigh(chords, least), lefts, rights)
+  weigh(chords, trial.roughness(chords, least))
+}
+
+// A range of tracks, such as those where an edge may lie.
 type Span { low: Int, high: Int } where low <= high
 
 fn Span.only(track: Int) -> Span { Span { low: track, high: track } }
