@@ -35,15 +35,6 @@ pub fn with_bumps(chords: [Chord], lengths: Profile) -> List<Chord> {
   chords.map(it => Chord { ..it, end_error: it.end_error.hypot(lengths.bump_error(it)) })
 }
 
-// Tests whether the middles gave no plausible slope, or two standard errors of it would slide the
-// ellipse's edges along their tracks by over half of the central chord.
-fn Outline.has_loose_tilt(self) -> Bool {
-  half_width = F64(@profile.right - @profile.left) / 2.0
-  line = @midline.line
-  line.was_too_steep
-    or 2.0 * line.slope_variance.sqrt() * half_width > @profile.central_length / 2.0
-}
-
 // The axes are full lengths, and the major one's bearing is clockwise from north, from 0 up to 180.
 pub data Ellipse {
   center: Point,
@@ -58,7 +49,7 @@ pub data Ellipse {
 pub Ellipse is Json
 
 pub fn Outline.on_map(self, shadow: Shadow) -> Ellipse {
-  claim result.is_loose == (@profile.is_loose or @has_loose_tilt())
+  claim result.is_loose == @profile.is_loose(@midline.line)
   claim result.has_unexplained_offsets == @midline.has_strays
 
   Profile { left, right, central_length, roughness, .. } = @profile
@@ -82,7 +73,7 @@ pub fn Outline.on_map(self, shadow: Shadow) -> Ellipse {
     minor_axis_km: to_km(2.0 * minor),
     major_axis_bearing_deg: F64(hundredths.floor_mod(18_000)) / 100.0,
     roughness_km: to_km(roughness),
-    is_loose: @profile.is_loose or @has_loose_tilt(),
+    is_loose: @profile.is_loose(line),
     has_unexplained_offsets: @midline.has_strays,
   }
 }

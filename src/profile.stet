@@ -4,7 +4,10 @@
 // However an ellipse is tilted, its chord on track t has the length k √((t - left)(right - t)),
 // where `left` and `right` are the tracks that just graze it. For given edges the best k has a
 // formula, so the search is only over the two edges, and a miss is simply a limit on one of them.
+part looseness
+
 import math
+import ./midline { Line }
 import ./shadow { Chord, Track }
 
 pub data Profile {
@@ -12,7 +15,7 @@ pub data Profile {
   right: Int,
   central_length: F64,  // that of the fitted chord through the center
   roughness: F64,  // how far the chords' ends stray from the ellipse, beyond their stated errors
-  is_loose: Bool,  // whether a very different width or length would fit about as well
+  has_loose_size: Bool,  // whether a very different width or length would fit about as well
 }
 
 // How far a bump may be expected to move an end of this chord along its track. A short chord meets
@@ -30,9 +33,6 @@ pub fn Profile.touches(self, track: Track) -> Bool {
 // If the best edge is further than this many times the observed size beyond the chords, they don't
 // taper enough to say where the asteroid ends.
 const max_overhang = 10
-
-// Two standard errors, as a rise in chi-squared.
-const noticeably_worse = 4.0
 
 // The edges take in every chord, and pass no miss unless it lies among the chords.
 pub spec fn Profile.respects(self, chords: [Chord], misses: [Track]) -> Bool {
@@ -63,11 +63,7 @@ pub fn fit(chords: [Chord], misses: [Track], least_roughness: F64) -> Profile? {
     right: curve.right,
     central_length: curve.central_length(),
     roughness: curve.roughness(chords, least_roughness),
-    is_loose: curve.could_be_wider(samples, lefts, rights)
-      or curve.could_be_narrower(samples, lefts, rights)
-      or [0.5, 1.5].any(factor => {
-        curve.could_have_length(factor * curve.central_length(), samples, lefts, rights)
-      }),
+    has_loose_size: curve.has_loose_size(samples, lefts, rights),
   }
 }
 
@@ -222,43 +218,4 @@ fn Curve.misfits_beyond_errors(self, samples: [Sample]) -> Bool {
 
 fn Curve.misfit(self, samples: [Sample]) -> F64 {
   math.sum_of(samples, sample => sample.weight * (sample.length - @length_at(sample.track)).powi(2))
-}
-
-// Tests whether either edge could move out by half of the width, with no miss in its way.
-fn Curve.could_be_wider(self, samples: [Sample], lefts: Span, rights: Span) -> Bool {
-  half = (@right - @left) / 2
-  limit = @chi_squared + noticeably_worse
-  (@left - half >= lefts.low
-      and best_curve(samples, Span.only(@left - half), rights).chi_squared < limit)
-    or (@right + half <= rights.high
-      and best_curve(samples, lefts, Span.only(@right + half)).chi_squared < limit)
-}
-
-// Tests whether a curve of half the width could fit too. A miss only says where an edge can't be,
-// so one that stops an edge doesn't measure it.
-fn Curve.could_be_narrower(self, samples: [Sample], lefts: Span, rights: Span) -> Bool {
-  width = (@right - @left) / 2
-  low = max(lefts.low, rights.low - width)
-  high = min(lefts.high, rights.high - width)
-  if low > high { return false }  // The chords' tracks span more than that.
-
-  left = cheapest(Span { low, high }, it => curve_between(samples, it, it + width).chi_squared)
-  curve_between(samples, left, left + width).chi_squared < @chi_squared + noticeably_worse
-}
-
-// Tests whether a curve with this central chord could fit too. It doesn't try
-// edges that are further out than `could_be_wider` does, which makes the search finer.
-fn Curve.could_have_length(
-  self,
-  length: F64,
-  samples: [Sample],
-  lefts: Span,
-  rights: Span,
-) -> Bool {
-  half = (@right - @left) / 2
-  near_lefts = Span { low: max(lefts.low, @left - half), high: lefts.high }
-  near_rights = Span { low: rights.low, high: min(rights.high, @right + half) }
-  (left, right) =
-    cheapest_edges(near_lefts, near_rights, (a, b) => chi_squared_at_length(samples, a, b, length))
-  chi_squared_at_length(samples, left, right, length) < @chi_squared + noticeably_worse
 }

@@ -24,7 +24,7 @@ fn fitted(chords: [Chord], misses: [Track] = []) -> Profile {
 test "three exact chords give the whole circle, even from one side of it" {
   found = fitted(circle(each([-30.0, 0.0, 40.0], [30.0, 40.0, 48.0], [-49.9, -20.0, -10.0])))
   expect (found.left + 50 * km).abs() < 1_000 and (found.right - 50 * km).abs() < 1_000
-  expect found.central_length.is_near(100e6, 1_000.0) and not found.is_loose
+  expect found.central_length.is_near(100e6, 1_000.0) and not found.has_loose_size
 }
 
 test "the nearest miss holds back an edge, and one that's far off or among the chords doesn't" {
@@ -58,14 +58,21 @@ test "one very precise chord on a bump doesn't rule the fit" {
 }
 
 test "a bump moves a short chord's end further, up to five times as far" {
-  profile = Profile { left: 0, right: 1, central_length: 100e6, roughness: 1.0, is_loose: false }
+  profile = Profile {
+    left: 0,
+    right: 1,
+    central_length: 100e6,
+    roughness: 1.0,
+    has_loose_size: false,
+  }
+
   expect [100.0, 50.0, 1.0].map(length => profile.bump_error(chord(0.0, length))) == [1.0, 2.0, 5.0]
 }
 
 test "close and imprecise chords give a loose fit, unless misses rule out a wider one" {
   chords = circle([-10.0, 0.0, 10.0], 1.0)
-  expect fitted(chords).is_loose
-  expect not fitted(chords, [-55 * km, 55 * km]).is_loose
+  expect fitted(chords).has_loose_size
+  expect not fitted(chords, [-55 * km, 55 * km]).has_loose_size
 }
 
 test "of two chords on a track, the one with twice the error has a quarter of the weight" {
@@ -145,7 +152,7 @@ test "a fit that isn't loose rules out half of its length, and half as much agai
     found = fit(chords, [-miss, miss], 1_000.0) else panic("the misses close both sides")
 
     // A rougher fit weighs its chords by a roughness that it doesn't publish.
-    if found.is_loose or found.roughness > 1_000.0 { continue }
+    if found.has_loose_size or found.roughness > 1_000.0 { continue }
     tracks = chords.map(it => it.track).sorted()
     lefts = Span { low: -miss, high: tracks[0] }
     rights = Span { low: tracks[tracks.size - 1], high: miss }
@@ -159,6 +166,6 @@ test "a fit that isn't loose rules out half of its length, and half as much agai
 // Two standard errors of the central chord's length are 2.83 times the error of each end. The
 // chords near the edges pin those to within a kilometer.
 test "a fit is loose from where two standard errors reach half of its length" {
-  (error_km, is_loose) = each((17.0, false), (18.5, true))
-  expect fitted(circle([-49.9, 49.9]) + circle([0.0], error_km)).is_loose == is_loose
+  (error_km, has_loose_size) = each((17.0, false), (18.5, true))
+  expect fitted(circle([-49.9, 49.9]) + circle([0.0], error_km)).has_loose_size == has_loose_size
 }
