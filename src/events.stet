@@ -3,7 +3,6 @@ import error
 import json { Json }
 import server/http { Created, Reply, Request, Response, SignedIn }
 import server/members { Members }
-import server/store
 import server/verbs { Verbs }
 import ./refusals { bad_field }
 import ./shadow { Shadow }
@@ -125,14 +124,9 @@ fn list(caller: SignedIn<Text>, request: Request, wanted: Wanted) -> EventsReply
   database.read(request, state => events_reply(state, caller.id, wanted))
 }
 
-pub fn page_of_ids(state: State, viewer_id: Str, wanted: Wanted) -> store.Page<Text> {
-  kind = wanted.kind else return state.event_ids(viewer_id, wanted.from, wanted.limit)
-  state.event_ids_with(viewer_id, kind, wanted.from, wanted.limit)
-}
-
 pub fn events_reply(state: State, viewer_id: Str, wanted: Wanted) -> EventsReply {
   // privacy.stet needs these, since its proof can't follow a count of rows inside a `map`.
-  spec ids = page_of_ids(state, viewer_id, wanted)
+  spec ids = state.event_ids(viewer_id, wanted.kind, wanted.from, wanted.limit)
   claim succeeds == every id in ids.items { state.event(viewer_id, id) succeeds }
   claim if fails refusal { identical(refusal, error.not_found()) }
   claim if succeeds {
@@ -142,6 +136,6 @@ pub fn events_reply(state: State, viewer_id: Str, wanted: Wanted) -> EventsReply
     }
   }
 
-  page = page_of_ids(state, viewer_id, wanted)
+  page = state.event_ids(viewer_id, wanted.kind, wanted.from, wanted.limit)
   EventsReply { events: page.items.map(id => event_reply(state, viewer_id, id)), next: page.next }
 }

@@ -48,8 +48,8 @@ fn Curve.could_be_narrower(self, samples: [Sample], lefts: Span, rights: Span) -
   curve_between(samples, left, left + width).chi_squared < @chi_squared + noticeably_worse
 }
 
-// Tests whether a curve with this central chord could fit too. It doesn't try
-// edges that are further out than `could_be_wider` does, which makes the search finer.
+// Tests whether a curve with this central chord could fit too. It doesn't try edges that are
+// further out than `could_be_wider` does, which makes the search finer.
 fn Curve.could_have_length(
   self,
   length: F64,

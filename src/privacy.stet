@@ -56,8 +56,8 @@ pub fn list_hides(
     )
   }
 
-  prove if events.page_of_ids(swapped, caller_id, wanted) returns a
-      and events.page_of_ids(state, caller_id, wanted) returns b {
+  prove if swapped.event_ids(caller_id, wanted.kind, wanted.from, wanted.limit) returns a
+      and state.event_ids(caller_id, wanted.kind, wanted.from, wanted.limit) returns b {
     identical(a, b)
   }
 

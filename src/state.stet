@@ -1,6 +1,6 @@
 // The stored data, and the rules that every change has to follow. This is the only module that can
 // reach the tables, and access.stet says who may see what's in them.
-part access, privacy
+part access, paging, privacy
 
 import error
 import json { Json }
