@@ -1,11 +1,21 @@
 // Who may see what. State's tables are private, so the routes get their rows only from here.
 part of state
 
-// An event is for its organizer and its observers. Anyone else gets 404, as if it didn't exist.
+// The viewer organizes the event, or observes it.
+spec fn State.takes_part(self, viewer_id: Str, id: Str) -> Bool {
+  @events.row(id) is some(row)
+    and (row.organizer_id == viewer_id or row.observers.any(it => it.id == viewer_id))
+}
+
+spec fn State.may_read_all(self, viewer_id: Str, id: Str) -> Bool {
+  @takes_part(viewer_id, id) and @events.row(id)?.closed_at is not none
+}
+
+// ## Any event
+
+// An event is for those who take part. Anyone else gets 404, as if it didn't exist.
 pub fn State.event(self, viewer_id: Str, id: Str) -> Event {
-  claim succeeds
-    == (@events.row(id) is some(row)
-      and (row.organizer_id == viewer_id or row.observers.any(it => it.id == viewer_id)))
+  claim succeeds == @takes_part(viewer_id, id)
   claim if succeeds { @events.row(id) is some(row) and identical(result, row) }
 
   event = error.found(@events.get(id))
@@ -30,12 +40,7 @@ pub fn State.own_report(self, viewer_id: Str, id: Str) -> Report? {
   @reports.get((id, viewer_id))
 }
 
-// The event has closed, and the viewer takes part in it.
-spec fn State.may_read_all(self, viewer_id: Str, id: Str) -> Bool {
-  @events.row(id) is some(row)
-    and row.closed_at is not none
-    and (row.organizer_id == viewer_id or row.observers.any(it => it.id == viewer_id))
-}
+// ## A closed event
 
 // Every way to someone else's report starts here.
 pub fn State.closed_event(self, viewer_id: Str, id: Str) -> Event {
@@ -52,12 +57,10 @@ pub fn State.closed_event(self, viewer_id: Str, id: Str) -> Event {
 
 // The reports are as they were sealed. Any correction is in the findings.
 pub data Outcome { findings: Findings, reports: List<NamedReport> }
+pub Outcome is Json
 
 pub fn State.outcome(self, viewer_id: Str, id: Str) -> Outcome {
-  claim succeeds
-    == (@events.row(id) is some(row)
-      and row.closed_at is not none
-      and (row.organizer_id == viewer_id or row.observers.any(it => it.id == viewer_id)))
+  claim succeeds == @may_read_all(viewer_id, id)
 
   // That claim leaves out a call that panics, so this rules out the panic below.
   claim if @is_valid() { no_findings never called }
@@ -66,29 +69,9 @@ pub fn State.outcome(self, viewer_id: Str, id: Str) -> Outcome {
     @findings.row(id) is some(saved) and identical(result.findings, saved)
   }
 
-  claim if succeeds and @events.row(id) is some(row) {
-    every shown in result.reports {
-      any observer in row.observers {
-        shown.observer == observer.name
-          and @reports.row((id, observer.id)) is some(sealed)
-          and identical(shown.report, sealed)
-      }
-    }
-  }
-
-  // No sealed report is left out or shown twice.
+  // Every sealed report is shown once, as it was sealed and under its observer's name.
   claim if succeeds and @events.row(id) is some(row) {
     identical(result.reports, @sealed_reports(id, row))
-  }
-
-  claim if succeeds and @events.row(id) is some(row) {
-    every observer in row.observers {
-      if @reports.row((id, observer.id)) is some(sealed) {
-        any shown in result.reports {
-          shown.observer == observer.name and identical(shown.report, sealed)
-        }
-      }
-    }
   }
 
   event = @closed_event(viewer_id, id)
@@ -111,6 +94,8 @@ pub fn State.sightings(self, viewer_id: Str, id: Str) -> Tally? {
   event = @closed_event(viewer_id, id) catch _ { return none }
   tally.of(@all_reports(id, event))
 }
+
+// ## Amendments and revisions
 
 // Returns the caller as an observer, and the report that they sealed. It fails if they have none to
 // amend.

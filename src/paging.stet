@@ -76,11 +76,7 @@ fn State.filtered_page(
 }
 
 fn State.all_event_ids(self, viewer_id: Str) -> List<Text> {
-  claim every id: Text {
-    result.has(id)
-      == (@events.row(id) is some(row)
-        and (row.organizer_id == viewer_id or row.observers.any(it => it.id == viewer_id)))
-  }
+  claim every id: Text { result.has(id) == @takes_part(viewer_id, id) }
 
   claim every i in 0..result.size {
     every j in 0..i { result[j] != result[i] }

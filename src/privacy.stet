@@ -11,7 +11,6 @@ import server/members { Members }
 import ./amendments
 import ./events
 import ./reports
-import ./results
 import ./revisions
 
 // Another report that the observer might have sealed for the event.
@@ -94,8 +93,8 @@ pub fn result_hides(state: State, caller_id: Str, swap: Swap, id: Str) -> ProofO
   claim result
 
   swapped = state.swapped(caller_id, swap) else return proof_only(true)
-  before = answer(() => results.result_reply(state, caller_id, id))
-  after = answer(() => results.result_reply(swapped, caller_id, id))
+  before = answer(() => state.outcome(caller_id, id))
+  after = answer(() => swapped.outcome(caller_id, id))
   proof_only(identical(before, after))
 }
 
