@@ -1,6 +1,6 @@
-// The stored data, and the rules that every change has to follow. This is the only module that can
-// reach the tables, and access.stet says who may see what's in them.
-part access, paging, privacy
+// The stored data, and the changes to it. This is the only module that can reach the tables.
+// access.stet says who may see what's in them, and rules.stet what every change has to follow.
+part access, paging, privacy, rules
 
 import error
 import json { Json }
@@ -89,15 +89,6 @@ pub type State {
 }
 
 pub State is store.Tables
-
-// Every closed event has findings.
-spec fn State.is_valid(self) -> Bool {
-  every id: Text {
-    if @events.row(id)?.closed_at is not none { @findings.row(id) is not none }
-  }
-}
-
-pub proof fn new_state_is_valid() { claim State {}.is_valid() }
 
 pub const database = saved_state.Database<State>.new()
 
@@ -271,144 +262,4 @@ fn State.listed_reports(self, id: Str, event: Event, selection: Selection) -> Li
 
 fn State.refit(self, id: Str, event: Event, selection: Selection) -> Findings {
   findings.from_reports(event.shadow, selecting.used_reports(@listed_reports(id, event, selection)))
-}
-
-pub State is saved_state.Stored {
-  keeps_members = true
-
-  // This runs after every change, whichever route or job made it. If a rule is broken, nothing is
-  // saved.
-  fn rules(before: State, after: State, edit tx: Tx) {
-    State { events, reports, findings: found, amendments, revisions } = after
-
-    terms_are_fixed = events.all_changes(before.events, (_, was, now) => match (was, now) {
-      (none, _) => true
-      (some(_), none) => false
-      (some(open), some(closed)) => open == Event { ..closed, closed_at: none }
-    })
-
-    kept_terms = tx.keeps_rule("the only change to an event is to close it, once", terms_are_fixed)
-    proved require kept_terms
-
-    closed_when_due = events.all_changes(before.events, (id, _, row) => {
-      event = row else return true
-      event.closed_at is none
-        or tx.now >= event.deadline
-        or event.observers.all(it => reports.has((id, it.id)))
-    })
-
-    kept_open = tx.keeps_rule("an event waits for everyone until its deadline", closed_when_due)
-    proved require kept_open
-
-    stay_sealed = reports.all_old_rows(before.reports, _ => false)
-    kept_seals = tx.keeps_rule("a sealed report is never changed or removed", stay_sealed)
-    proved require kept_seals
-
-    sealed_fairly = reports.all_changes(before.reports, ((id, observer_id), _, _) => {
-      observer_id == tx.user_id
-        and before.events.get(id) is some(event)
-        and event.observers.any(it => it.id == observer_id)
-        and event.closed_at is none
-        and tx.now < event.deadline
-    })
-
-    kept_fair = tx.keeps_rule("a report is sealed by its own observer, in time", sealed_fairly)
-    proved require kept_fair
-
-    closed_when_complete = reports.all_changes(before.reports, ((id, _), _, _) => {
-      event = events.get(id) else return true
-      event.closed_at is not none or not event.observers.all(it => reports.has((id, it.id)))
-    })
-
-    kept_prompt = tx.keeps_rule("the last report closes the event", closed_when_complete)
-    proved require kept_prompt
-
-    closed_with_findings =
-      events.all_changes(before.events, (id, _, row) => { row?.closed_at is none or found.has(id) })
-
-    kept_result = tx.keeps_rule("closing an event saves its findings", closed_with_findings)
-    proved require kept_result
-
-    found_at_closing = found.all_changes(before.findings, (id, was, _) => {
-      was is none and events.get(id)?.closed_at is not none
-    })
-
-    kept_findings = tx.keeps_rule("findings are saved once, for a closed event", found_at_closing)
-    proved require kept_findings
-
-    amendments_stay = amendments.all_old_rows(before.amendments, _ => false)
-    kept_amendments = tx.keeps_rule("an amendment is never changed or removed", amendments_stay)
-    proved require kept_amendments
-
-    amended_fairly = amendments.all_changes(before.amendments, ((id, _), _, row) => {
-      amendment = row else return true
-      amendment.observer.id == tx.user_id
-        and before.events.get(id) is some(event)
-        and event.closed_at is not none
-        and event.observers.has(amendment.observer)
-        and before.reports.has((id, tx.user_id))
-    })
-
-    kept_own =
-      tx.keeps_rule("a report is amended by its own observer, after closing", amended_fairly)
-    proved require kept_own
-
-    revisions_stay = revisions.all_old_rows(before.revisions, _ => false)
-    kept_revisions = tx.keeps_rule("a revision is never changed or removed", revisions_stay)
-    proved require kept_revisions
-
-    // A number that was still free could be taken later, which would change the revision.
-    revised_fairly = revisions.all_changes(before.revisions, ((id, _), _, row) => {
-      revision = row else return true
-      before.events.get(id) is some(event)
-        and event.organizer_id == tx.user_id
-        and event.closed_at is not none
-        and revision.selection.amendments.all(number => before.amendments.has((id, number)))
-    })
-
-    kept_organizer = tx.keeps_rule(
-      "a closed event is revised by its organizer, with amendments that were made",
-      revised_fairly,
-    )
-    proved require kept_organizer
-
-    // These are only proved, since a guard would have to read every event or run the fit again.
-    if not tx.skips_proof {
-      proved require if before.is_valid() { after.is_valid() }
-
-      // The findings that are saved are those of the event's own shadow and all of its reports.
-      proved require every id: Text {
-        if before.findings.row(id) is none and found.row(id) is some(saved) {
-          events.row(id) is some(event)
-            and identical(
-              saved,
-              findings.from_reports(event.shadow, after.sealed_reports(id, event)),
-            )
-        }
-      }
-
-      // A revision's come from the same fit, of just the reports that it lists as used.
-      proved require every id: Text, number: Int {
-        if before.revisions.row((id, number)) is none
-            and revisions.row((id, number)) is some(saved) {
-          events.row(id) is some(event)
-            and identical(
-              saved.findings,
-              findings.from_reports(
-                event.shadow,
-                selecting.used_reports(after.listed_reports(id, event, saved.selection)),
-              ),
-            )
-        }
-      }
-    }
-
-    // A request may break this rule, and then gets 409 with the message.
-    within_quota = events.all_new_values(
-      before.events,
-      event => event.organizer_id,
-      id => events.count_by(it => it.organizer, id) <= max_events_per_organizer,
-    )
-    tx.guard_rule("an organizer's quota", within_quota, message: "You have too many events.")
-  }
 }
