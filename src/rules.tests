@@ -1,4 +1,4 @@
-// These tests break each rule in `State.rules` on purpose. The routes never do, so nothing else
+// These tests break each rule in rules.stet on purpose. The routes never do, so nothing else
 // would notice if a rule were weakened or removed.
 
 const deadline = Moment.from_seconds(1_000)
@@ -28,26 +28,6 @@ fn is_allowed(before: State, user_id: Str, now: Moment, make_edit: fn(edit State
   tx.broken_rule is none
 }
 
-test "not even the organizer can change or remove an event" {
-  changed = each(
-    Event { ..sample_event(), deadline: early },
-    Event { ..sample_event(), deadline: early, closed_at: early },
-    Event { ..sample_event(), observers: [] },
-    Event { ..sample_event(), shadow: Shadow { speed_km_s: 11.0, direction_deg: 90.0 } },
-  )
-  expect not is_allowed(with_event(), "org", early, state => state.events.put("e", changed))
-  expect not is_allowed(with_event(), "org", early, state => state.events.remove("e"))
-}
-
-test "an organizer has at most 1,000 events" {
-  count = each(1_000, 1_001)
-  allowed = is_allowed(State {}, "org", early, state => {
-    for i in 0..count { state.events.insert("{i}", sample_event()) }
-  })
-
-  expect allowed == (count == 1_000)
-}
-
 fn sample_report(east_km: report.Coordinate = 0.0) -> Report {
   Report { position: report.Position { east_km, north_km: 0.0 }, sighting: :miss }
 }
@@ -56,13 +36,6 @@ fn with_reports(names: [Str]) -> State {
   var state = with_event()
   for name in names { state.reports.insert(("e", name), sample_report()) }
   state
-}
-
-test "not even its observer can change or remove a report" {
-  before = with_reports(["ann"])
-  key: (Text, Text) = ("e", "ann")
-  expect not is_allowed(before, "ann", early, state => state.reports.put(key, sample_report(1.0)))
-  expect not is_allowed(before, "ann", early, state => state.reports.remove(key))
 }
 
 fn may_add_report(before: State, user_id: Str, now: Moment, id: Str, observer_id: Str) -> Bool {
@@ -74,17 +47,29 @@ fn may_add_report(before: State, user_id: Str, now: Moment, id: Str, observer_id
   )
 }
 
-test "a report is sealed by its own observer, in time" {
-  expect may_add_report(with_event(), "ann", early, "e", "ann")
-  expect not may_add_report(with_event(), "ann", deadline, "e", "ann")
-  expect not may_add_report(with_event(), "bo", early, "e", "ann")
-  expect not may_add_report(with_event(), "org", early, "e", "org")
-  expect not may_add_report(with_event(), "ann", early, "other", "ann")
-}
-
 fn State.force_closed(edit self, closed_at: Moment?) {
   @events.put("e", Event { ..sample_event(), closed_at })
   if not @findings.has("e") { @findings.insert("e", Findings {}) }
+}
+
+// Ann has reported and Bo hasn't, and the deadline has closed the event.
+fn with_closed_event() -> State {
+  var state = with_reports(["ann"])
+  state.close_if_due("e", deadline)
+  state
+}
+
+// ## Events
+
+test "not even the organizer can change or remove an event" {
+  changed = each(
+    Event { ..sample_event(), deadline: early },
+    Event { ..sample_event(), deadline: early, closed_at: early },
+    Event { ..sample_event(), observers: [] },
+    Event { ..sample_event(), shadow: Shadow { speed_km_s: 11.0, direction_deg: 90.0 } },
+  )
+  expect not is_allowed(with_event(), "org", early, state => state.events.put("e", changed))
+  expect not is_allowed(with_event(), "org", early, state => state.events.remove("e"))
 }
 
 test "an event waits for everyone until its deadline" {
@@ -101,14 +86,36 @@ test "a closed event stays closed, even if the clock is set back" {
   expect closed.seal("e", "bo", sample_report(), early) fails error.Error { status: 409, .. }
 }
 
-test "findings are saved once, for a closed event" {
-  var state = with_reports(["ann"])
-  other = Findings { reference_time: early }
-  expect not is_allowed(state, "", deadline, after => after.findings.put("e", other))
+test "closing an event saves its findings" {
+  closed = Event { ..sample_event(), closed_at: deadline }
+  expect not is_allowed(with_event(), "", deadline, state => state.events.put("e", closed))
+  expect not is_allowed(State {}, "org", deadline, state => state.events.insert("e", closed))
+}
 
-  state.close_if_due("e", deadline)
-  expect not is_allowed(state, "", deadline, after => after.findings.put("e", other))
-  expect not is_allowed(state, "", deadline, after => after.findings.remove("e"))
+test "an organizer has at most 1,000 events" {
+  count = each(1_000, 1_001)
+  allowed = is_allowed(State {}, "org", early, state => {
+    for i in 0..count { state.events.insert("{i}", sample_event()) }
+  })
+
+  expect allowed == (count == 1_000)
+}
+
+// ## Reports
+
+test "not even its observer can change or remove a report" {
+  before = with_reports(["ann"])
+  key: (Text, Text) = ("e", "ann")
+  expect not is_allowed(before, "ann", early, state => state.reports.put(key, sample_report(1.0)))
+  expect not is_allowed(before, "ann", early, state => state.reports.remove(key))
+}
+
+test "a report is sealed by its own observer, in time" {
+  expect may_add_report(with_event(), "ann", early, "e", "ann")
+  expect not may_add_report(with_event(), "ann", deadline, "e", "ann")
+  expect not may_add_report(with_event(), "bo", early, "e", "ann")
+  expect not may_add_report(with_event(), "org", early, "e", "org")
+  expect not may_add_report(with_event(), "ann", early, "other", "ann")
 }
 
 test "the last report closes the event" {
@@ -120,18 +127,19 @@ test "the last report closes the event" {
   })
 }
 
-test "closing an event saves its findings" {
-  closed = Event { ..sample_event(), closed_at: deadline }
-  expect not is_allowed(with_event(), "", deadline, state => state.events.put("e", closed))
-  expect not is_allowed(State {}, "org", deadline, state => state.events.insert("e", closed))
+// ## Findings
+
+test "findings are saved once, for a closed event" {
+  var state = with_reports(["ann"])
+  other = Findings { reference_time: early }
+  expect not is_allowed(state, "", deadline, after => after.findings.put("e", other))
+
+  state.close_if_due("e", deadline)
+  expect not is_allowed(state, "", deadline, after => after.findings.put("e", other))
+  expect not is_allowed(state, "", deadline, after => after.findings.remove("e"))
 }
 
-// Ann has reported and Bo hasn't, and the deadline has closed the event.
-fn with_closed_event() -> State {
-  var state = with_reports(["ann"])
-  state.close_if_due("e", deadline)
-  state
-}
+// ## Amendments
 
 fn sample_amendment(observer_id: Str, name: Str) -> Amendment {
   Amendment {
@@ -164,6 +172,8 @@ test "not even its observer can change or remove an amendment" {
   expect not is_allowed(before, "ann", deadline, state => state.amendments.put(key, other))
   expect not is_allowed(before, "ann", deadline, state => state.amendments.remove(key))
 }
+
+// ## Revisions
 
 fn sample_revision(amendments: List<Int> = []) -> Revision {
   Revision {
