@@ -1,6 +1,6 @@
 // Holds observers' timings of an occultation until all are in, and then fits the asteroid's
-// outline. NOTES.md lists what must always hold, and README.md says what checks each of those
-// rules.
+// outline. NOTES.md lists what must always hold, and README.md says what's proved and what's only
+// tested.
 
 import cores
 import settings
