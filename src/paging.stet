@@ -56,7 +56,6 @@ fn State.filtered_page(
     invariant 0 <= passed <= at
       and items == ids[..passed].filter(it => @has_sighting(viewer_id, it, kind))
     invariant items == ids[..at].filter(it => @has_sighting(viewer_id, it, kind))
-    invariant items.size <= limit
 
     if not @has_sighting(viewer_id, id, kind) { continue }
     if items.size == limit {

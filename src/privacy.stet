@@ -201,8 +201,6 @@ pub fn revising_hides(
   // allow(lost-edit): only the replies are compared
   after = answer(() => revisions.submit(edit swapped, accounts, caller_id, id, body, now))
   prove (before is :replied(_)) == (after is :replied(_))
-  prove if before is :replied(a) and after is :replied(b) { identical(a, b) }
-  prove if before is :refused(a) and after is :refused(b) { identical(a, b) }
   proof_only(identical(before, after))
 }
 

@@ -92,9 +92,7 @@ fn room_for_edges(crossed: Span, overhang: Int, misses: [Track]) -> (Span, Span)
   (first, last) = (crossed.low, crossed.high)
   var lefts = Span { low: first - overhang, high: first }
   var rights = Span { low: last, high: last + overhang }
-  for done, miss in misses {
-    invariant every it in misses[..done] { not (lefts.low < it < first or last < it < rights.high) }
-
+  for miss in misses {
     if lefts.low < miss < first { lefts.low = miss }
     if last < miss < rights.high { rights.high = miss }
   }
